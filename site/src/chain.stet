@@ -1,0 +1,113 @@
+// The search for the chain with the fewest handoffs.
+import ./handoff { Handoff, ends_with, holder_after, is_chain, nobody_carries_past }
+import ./person { Person, Terms, can_take_part }
+import ./span { Span }
+
+// If the story can't arrive, `handoffs` takes it as far as it can go.
+pub data Chain { handoffs: List<Handoff>, arrives: Bool }
+
+// Until the holder can tell `to` themselves, they tell whoever will outlast them the longest.
+pub fn shortest(people: [Person], terms: Terms, from: Size, to: Size) -> Chain {
+  require from < people.size and to < people.size
+  claim terminates
+  claim never panics
+  claim is_chain(people, terms, from, result.handoffs)
+  claim result.arrives == ends_with(from, result.handoffs, to)
+
+  // If any chain at all gets there, this one does, and in no more handoffs.
+  claim every rival: List<Handoff> {
+    if is_chain(people, terms, from, rival) and ends_with(from, rival, to) {
+      result.arrives and result.handoffs.size <= rival.size
+    }
+  }
+
+  var handoffs = List<Handoff>()
+  if from == to { return Chain { handoffs, arrives: true } }
+  start = people[from].story_years(terms) else return Chain { handoffs, arrives: false }
+  goal = people[to].story_years(terms) else return Chain { handoffs, arrives: false }
+  if goal.last < start.first {
+    prove every rival: List<Handoff> {
+      if is_chain(people, terms, from, rival) { not ends_with(from, rival, to) }
+    } by {
+      handoff.never_runs_backward(people, terms, from, rival, 0, rival.size - 1)
+    }
+
+    return Chain { handoffs, arrives: false }
+  }
+
+  // `held` is the years in which the holder has the story to tell.
+  var holder = from, held = start
+  while held.last < goal.first {
+    invariant is_chain(people, terms, from, handoffs)
+    invariant holder == holder_after(from, handoffs, handoffs.size) and holder < people.size
+    invariant holder != to and held.first <= goal.last and start.last <= held.last
+    invariant can_take_part(people[holder], terms, held.first)
+    invariant can_take_part(people[holder], terms, held.last)
+    invariant if handoffs.last() is some(latest) { latest.year == held.first }
+    invariant no_rival_is_ahead(people, terms, from, handoffs.size, held.last)
+
+    (heir, years) = longest_lasting(people, terms, held.last) else {
+      prove every rival: List<Handoff> {
+        if is_chain(people, terms, from, rival) { not ends_with(from, rival, to) }
+      } by {
+        handoff.never_crosses_a_gap(people, terms, from, rival, held.last, rival.size - 1)
+      }
+
+      return Chain { handoffs, arrives: false }
+    }
+
+    year = meeting_year(held, years)
+    handoffs.push(Handoff { teller: holder, listener: heir, year })
+    holder = heir
+    held = Span { first: year, last: years.last }
+  }
+
+  handoffs.push(Handoff { teller: holder, listener: to, year: meeting_year(held, goal) })
+  Chain { handoffs, arrives: true }
+}
+
+// No chain that has made `count` handoffs, or fewer, can make its next one after `year`.
+spec fn no_rival_is_ahead(
+  people: [Person],
+  terms: Terms,
+  from: Size,
+  count: Int,
+  year: Int,
+) -> Bool {
+  every rival: List<Handoff> {
+    if is_chain(people, terms, from, rival) {
+      every i in 0..rival.size { i > count or rival[i].year <= year }
+    }
+  }
+}
+
+// Of those who are old enough by `year` and live past it, the one who lives latest.
+fn longest_lasting(people: [Person], terms: Terms, year: Int) -> (Size, Span)? {
+  claim nobody_carries_past(people, terms, year, result?.1.last else year)
+  claim if result is some((index, years)) {
+    index < people.size
+      and people[index].story_years(terms) == years
+      and years.first <= year < years.last
+  }
+
+  var best: (Size, Span)? = none
+  for index, person in people {
+    invariant nobody_carries_past(people[..index], terms, year, best?.1.last else year)
+    invariant if best is some((at, years)) {
+      at < people.size
+        and people[at].story_years(terms) == years
+        and years.first <= year < years.last
+    }
+
+    years = person.story_years(terms) else continue
+    if years.first <= year and years.last > (best?.1.last else year) { best = (index, years) }
+  }
+
+  best
+}
+
+// Any shared year would do. The middle one is likelier than a deathbed or a fifth birthday.
+fn meeting_year(told: Span, heard: Span) -> Int {
+  shared = told.shared_with(heard) else panic("a story is only offered to a contemporary")
+  shared.middle()
+}
