@@ -47,6 +47,21 @@ pub fn Person.story_years(self, terms: Terms) -> Span? {
   Span.between(life.first + terms.remembering_age, life.last)
 }
 
+// The years in which a story could pass between the two.
+pub fn Person.years_shared_with(self, other: Person, terms: Terms) -> Span? {
+  claim every year: Int {
+    (result is some(years) and years.has(year))
+      == (can_take_part(self, terms, year) and can_take_part(other, terms, year))
+  }
+
+  (try @story_years(terms)).shared_with(try other.story_years(terms))
+}
+
+// The age that they turn in that year.
+pub fn Person.age_in(self, year: Int) -> Int {
+  year - (@born else panic("only someone whose birth is known has an age"))
+}
+
 pub fn Person.dates(self) -> Text {
   born = @born.map(year => "{year}") else "?"
   match @fate {
