@@ -1,0 +1,46 @@
+// Ways to open the page and to read its drawing back, which the page tests share.
+import json
+import test_tabs { BrowserTab, css, open_tab }
+import ./family { Family }
+import ./person { Person }
+
+pub const ada = Person { name: "Ada", born: 1850, fate: :died(1930) }
+pub const ben = Person { name: "Ben", born: 1910, fate: :died(1999) }
+pub const cleo = Person { name: "Cleo", born: 1985, fate: :died(2020) }
+pub const silas = Person { name: "Silas", born: 1900, fate: :unknown }
+
+pub fn open_with(people: [Person]) -> BrowserTab {
+  tab = open_tab("/")
+  tab.store(:local, "family", json.encode(Family(people)))
+  tab.reload()
+  tab
+}
+
+// The numbers in an attribute such as a path or a transform.
+pub fn numbers(tab: BrowserTab, selector: Str, attribute: Str) -> List<F64> {
+  text = tab.attribute(css(selector), attribute) else panic("the attribute is missing")
+  var spaced = ""
+  for char in text.chars {
+    spaced.push_char(if char is '0'..='9' | '.' | '-' { char } else { ' ' })
+  }
+
+  spaced.split(' ').list().filter_map(word => word.to_float())
+}
+
+// What someone would read off the axis above `x`, going by its first two labels.
+pub fn axis_reading(tab: BrowserTab, x: F64) -> Int {
+  labels = tab.texts(css(".axis text")).filter_map(label => label.to_float())
+  first = numbers(tab, ".axis text:nth-of-type(1)", "x")[0]
+  second = numbers(tab, ".axis text:nth-of-type(2)", "x")[0]
+  reading = labels[0] + (x - first) / (second - first) * (labels[1] - labels[0])
+  (reading + 0.01).floor().to_int() else panic("the axis has no length")
+}
+
+// The axis's readings at the first and the last of a train's windows of one kind.
+pub fn window_range(tab: BrowserTab, track: Int, kind: Str) -> (Int, Int) {
+  train = ".train[data-track='{track}']"
+  tail = numbers(tab, train, "transform")[0]
+  scale = numbers(tab, "{train} .carriages", "transform")[0]
+  path = numbers(tab, "{train} .windows{kind}", "d")
+  (axis_reading(tab, tail + path[0] * scale), axis_reading(tab, tail + path[path.size - 3] * scale))
+}

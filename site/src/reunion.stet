@@ -1,0 +1,26 @@
+// The family that's on the page, which is kept in this browser.
+import locale
+import storage
+import ./person { Terms, Year }
+import ./samples
+
+live saved = storage.slot("family", samples.invented)
+
+pub var this_year = current_year()
+pub live family = @saved.value
+pub live terms = Terms { remembering_age: @family.remembering_age, this_year: @this_year }
+pub live riders = @family.riders(@this_year)
+pub live undated = @family.undated(@this_year)
+
+// A reunion may well run past midnight on New Year's Eve.
+task follow_the_calendar {
+  loop {
+    await sleep(10m)
+    @this_year = current_year()
+  }
+}
+
+fn current_year() -> Year {
+  today = locale.local_date(Clock.now()) else panic("a browser knows its own time zone")
+  Year(today.year)
+}

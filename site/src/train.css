@@ -1,0 +1,29 @@
+.livery-0 { --livery: #a8474f }
+.livery-1 { --livery: #2f7d72 }
+.livery-2 { --livery: #4a67b3 }
+.livery-3 { --livery: #96623a }
+.livery-4 { --livery: #7d55a3 }
+
+.body { fill: var(--livery) }
+.cab { fill: var(--night) }
+.coupling { stroke: #59618c; stroke-width: 2 }
+.driver { fill: var(--night); stroke: #8f97c2; stroke-width: 1.2 }
+.wheels { stroke: #737ba8; stroke-width: 5; stroke-linecap: round; vector-effect: non-scaling-stroke }
+
+.windows { fill: none; stroke-width: 0.48 }
+.unlit { stroke: var(--unlit) }
+.lit { stroke: var(--lit) }
+
+.headlight { fill: var(--gold); opacity: 0.45; mask: linear-gradient(to right, #000, transparent) }
+.steam { fill: #dfe3ff; opacity: 0.4 }
+
+@media (prefers-reduced-motion: no-preference) {
+  .steam { animation: drift 2.4s linear infinite; transform-box: fill-box; transform-origin: center }
+  .puff-1 { animation-delay: -0.8s }
+  .puff-2 { animation-delay: -1.6s }
+}
+
+@keyframes drift {
+  from { opacity: 0.7; transform: scale(0.5) }
+  to { opacity: 0; transform: translate(-16px, -9px) scale(1.6) }
+}

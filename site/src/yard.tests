@@ -1,0 +1,27 @@
+import test_tabs { css, open_tab, wait }
+import time
+import ./helpers { ada, ben, cleo, open_with, silas, window_range }
+import ./person { Person }
+
+with test_tabs
+
+test "each life has a train under its own years, in order of birth" {
+  tab = open_with([cleo, ada, silas, ben])
+  expect tab.texts(css(".nameplate b")) == ["Ada", "Ben", "Cleo"]
+  expect tab.texts(css(".nameplate small")) == ["1850–1930", "1910–1999", "1985–2020"]
+  expect window_range(tab, 0, ".unlit") == (1850, 1930)
+  expect window_range(tab, 1, ".unlit") == (1910, 1999)
+  expect window_range(tab, 1, ".lit") == (1915, 1999)
+}
+
+test "people with unknown dates are listed, and have no train" {
+  tab = open_tab("/")
+  expect tab.texts(css(".platform li")) == ["Great-uncle Silas 1862–?", "Aunt Bea ?–1940"]
+  expect tab.count(css(".train")) == 10
+}
+
+test "a living person's train runs to this year, under steam" {
+  tab = open_with([ben, Person { ..cleo, fate: :living }])
+  expect window_range(tab, 1, ".unlit") == (1985, Int(time.date(Clock.now()).year))
+  expect tab.count(css(".headlight")) == 1
+}
