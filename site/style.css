@@ -34,10 +34,11 @@ main {
   max-width: 1400px;
   margin-inline: auto;
   padding: 20px 16px 48px;
+  background: none;
 }
 
 h1 { font-size: clamp(1.6rem, 3vw, 2.2rem); font-weight: 600 }
-h2 { font-size: 1.4rem; font-weight: 600 }
+h2 { font: 600 1.5rem var(--font-heading) }
 
 .masthead { display: flex; flex-wrap: wrap; gap: 12px; align-items: center; justify-content: space-between }
 .railway { overflow: clip; border-radius: 14px; background: var(--yard); box-shadow: 0 0 0 1px var(--border) }

@@ -1,4 +1,6 @@
 import ./platform { Platform }
+import ./reunion
+import ./ticket { Ticket }
 import ./yard { Yard }
 
 view Page() {
@@ -9,6 +11,7 @@ view Page() {
         <p>"Every life is a train. How few hands could carry a story from one to another?"</p>
       </hgroup>
     </header>
+    if reunion.trip is some(trip) { <Ticket trip={trip}/> }
     <section class="railway" aria-label="The railway"><Yard/></section>
     <Platform/>
   </main>

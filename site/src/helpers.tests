@@ -1,8 +1,9 @@
 // Ways to open the page and to read its drawing back, which the page tests share.
 import json
-import test_tabs { BrowserTab, css, open_tab }
+import test_tabs { BrowserTab, css, open_tab, role }
+import time
 import ./family { Family }
-import ./person { Person }
+import ./person { Person, Year }
 
 pub const ada = Person { name: "Ada", born: 1850, fate: :died(1930) }
 pub const ben = Person { name: "Ben", born: 1910, fate: :died(1999) }
@@ -14,6 +15,13 @@ pub fn open_with(people: [Person]) -> BrowserTab {
   tab.store(:local, "family", json.encode(Family(people)))
   tab.reload()
   tab
+}
+
+pub fn this_year() -> Year { Year(time.date(Clock.now()).year) }
+
+pub fn choose(tab: BrowserTab, picker: Str, person: Person) {
+  tab.click(picker)
+  tab.click(role(:option, "{person.name} {person.dates()}"))
 }
 
 // The numbers in an attribute such as a path or a transform.

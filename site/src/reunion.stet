@@ -1,7 +1,8 @@
 // The family that's on the page, which is kept in this browser.
 import locale
 import storage
-import ./person { Terms, Year }
+import ./journey
+import ./person { Person, RememberingAge, Terms, Year }
 import ./samples
 
 live saved = storage.slot("family", samples.invented)
@@ -11,6 +12,13 @@ pub live family = @saved.value
 pub live terms = Terms { remembering_age: @family.remembering_age, this_year: @this_year }
 pub live riders = @family.riders(@this_year)
 pub live undated = @family.undated(@this_year)
+pub live trip = journey.through(@family, @this_year)
+
+pub fn choose_ancestor(person: Person) { @saved.change(it => it.chosen_ancestor = person) }
+
+pub fn choose_child(person: Person) { @saved.change(it => it.chosen_child = person) }
+
+pub fn set_remembering_age(age: RememberingAge) { @saved.change(it => it.remembering_age = age) }
 
 // A reunion may well run past midnight on New Year's Eve.
 task follow_the_calendar {

@@ -1,6 +1,5 @@
 import test_tabs { css, open_tab, wait }
-import time
-import ./helpers { ada, ben, cleo, open_with, silas, window_range }
+import ./helpers { ada, ben, cleo, open_with, silas, this_year, window_range }
 import ./person { Person }
 
 with test_tabs
@@ -22,6 +21,6 @@ test "people with unknown dates are listed, and have no train" {
 
 test "a living person's train runs to this year, under steam" {
   tab = open_with([ben, Person { ..cleo, fate: :living }])
-  expect window_range(tab, 1, ".unlit") == (1985, Int(time.date(Clock.now()).year))
+  expect window_range(tab, 1, ".unlit") == (1985, this_year())
   expect tab.count(css(".headlight")) == 1
 }

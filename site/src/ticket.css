@@ -1,0 +1,54 @@
+.ticket {
+  --faded-ink: #6b5a3e;
+
+  display: grid;
+  grid-template-columns: minmax(0, 8fr) minmax(0, 5fr);
+  border-radius: 14px;
+  background: #f7eeda;
+  color: #2a2114;
+}
+
+.choices { display: flex; flex-wrap: wrap; gap: 10px 16px; align-items: center; padding: 14px 20px }
+.picker, .age { display: grid; flex: 3 1 11rem; grid-template-columns: minmax(0, 1fr); gap: 4px }
+.age { flex: 1 1 10.5rem }
+.arrow { padding-top: 20px; color: var(--faded-ink) }
+
+.field-name {
+  color: var(--faded-ink);
+  font-size: 11px;
+  font-weight: 700;
+  letter-spacing: 0.08em;
+  text-transform: uppercase;
+}
+
+.picker > :global(button) { width: 100%; height: 40px; border-color: #b9a67e; background-color: #fffaf0 }
+.picker b { overflow: hidden; font: 600 1.15rem var(--font-heading); text-overflow: ellipsis; white-space: nowrap }
+.picker b + small { margin-right: auto; color: var(--faded-ink); white-space: nowrap }
+
+.age-slider { display: flex; gap: 6px; align-items: center; height: 40px }
+.age-slider b { min-width: 2ch; font: 600 1.5rem var(--font-heading) }
+.age-slider input { width: 100%; min-width: 0; accent-color: #9c3b3f }
+
+.stub { position: relative; align-content: center; padding: 12px 24px; border-left: 2px dashed #c9b88f }
+.stub h2 { color: #1f6157; font-size: 1.7rem; line-height: 1.2 }
+.stub p { overflow-wrap: anywhere }
+.stuck h2 { color: #9c3b3f }
+
+/* These are the notches where the stub would be torn off. */
+.stub::before, .stub::after {
+  content: "";
+  position: absolute;
+  left: -10px;
+  width: 18px;
+  height: 9px;
+  background: var(--yard);
+}
+
+.stub::before { top: 0; border-radius: 0 0 9px 9px }
+.stub::after { bottom: 0; border-radius: 9px 9px 0 0 }
+
+@media (width < 900px) {
+  .ticket { grid-template-columns: minmax(0, 1fr) }
+  .stub { padding-inline: 20px; border-top: 2px dashed #c9b88f; border-left: 0 }
+  .stub::before, .stub::after { display: none }
+}

@@ -1,0 +1,55 @@
+// Where the ancestor, the child and the age are chosen, with the answer on its stub.
+import icons { Icon }
+import widgets/menus
+import ./journey { Journey }
+import ./person { Person, oldest_remembering_age }
+import ./reunion
+import ./wording
+
+pub view Ticket(trip: Journey) {
+  live age = reunion.terms.remembering_age
+
+  <section class="ticket light" aria-label="The story's ticket">
+    <div class="choices">
+      <Picker
+        label="From the ancestor"
+        chosen={trip.ancestor}
+        on.pick={reunion.choose_ancestor(value)}
+      />
+      <span class="arrow wide-only"><Icon name={icons.move_right}/></span>
+      <Picker label="To the child" chosen={trip.child} on.pick={reunion.choose_child(value)}/>
+      <label class="age">
+        <span class="field-name">"Remembers from age"</span>
+        <span class="age-slider">
+          <b>"{@age}"</b>
+          <input
+            type="range"
+            aria-label="Remembers from age"
+            min="0"
+            max={oldest_remembering_age}
+            value={@age}
+            on.input={reunion.set_remembering_age(value)}
+          />
+        </span>
+      </label>
+    </div>
+    <div class="stub" class.stuck={trip.outcome is not :arrived} role="status">
+      <h2>{wording.headline(trip)}</h2>
+      <p>{wording.explanation(trip, @age)}</p>
+    </div>
+  </section>
+}
+
+view Picker(label: Str, chosen: Person, on.pick: Person) {
+  <div class="picker">
+    <span class="field-name">{label}</span>
+    <menus.Select aria-label={label}>
+      view label() { <b>{chosen.name}</b><small>{chosen.dates()}</small> }
+      for index, rider in reunion.riders key index {
+        <menus.Option selected={rider.person == chosen} on.click={on.pick(rider.person)}>
+          "{rider.person.name} " <small class="muted">{rider.person.dates()}</small>
+        </menus.Option>
+      }
+    </menus.Select>
+  </div>
+}

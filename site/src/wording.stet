@@ -1,0 +1,50 @@
+// What the page says about a journey.
+import ./journey { Journey }
+import ./person { Person }
+
+pub fn headline(trip: Journey) -> Text {
+  match trip.outcome {
+    :arrived => trip.meetings.size.with_noun("handshake", "handshakes")
+    :same_person => "No handshake needed"
+    :too_young(_) => "Too young for stories"
+    :backward => "No trains run backward"
+    :gap(gap) => "The story is lost in {gap.lost_in}"
+  }
+}
+
+pub fn explanation(trip: Journey, remembering_age: Int) -> Text {
+  match trip.outcome {
+    :arrived => route(trip)
+    :same_person => "{trip.ancestor.name} already has the story. Choose two different people."
+    :too_young(person) => why_too_young(person, remembering_age)
+    :backward => "{trip.child.name} died before {trip.ancestor.name} was old enough to tell it."
+    :gap(gap) => "{gap.keeper.name} died that year, and nobody after was old enough until "
+      + "{gap.resumes_in}. Look for a relative who was born by {gap.lost_in - remembering_age} "
+      + "and lived past {gap.lost_in}."
+  }
+}
+
+fn route(trip: Journey) -> Text {
+  between = trip.meetings[1..].map(meeting => meeting.teller.name)
+  if between.is_empty() {
+    return "{trip.ancestor.name} could have told {trip.child.name} in person."
+  }
+
+  year = trip.meetings[0].year
+  years_apart = trip.ancestor.age_in(year) - trip.child.age_in(year)
+  "A story from {trip.ancestor.name} could have reached {trip.child.name}, born "
+    + "{years_apart.with_noun("year", "years")} later, through {listed(between)}."
+}
+
+fn why_too_young(person: Person, remembering_age: Int) -> Text {
+  if person.fate is :living and person.born is some(born) {
+    "{person.name} won't turn {remembering_age} until {born + remembering_age}."
+  } else {
+    "{person.name} died before the age of {remembering_age}."
+  }
+}
+
+fn listed(names: [Text]) -> Text {
+  if names.size < 2 { return names.join("") }
+  "{names[..names.size - 1].join(", ")} and {names[names.size - 1]}"
+}
