@@ -8,7 +8,7 @@
   --yard: #141a3a;
   --dim: #a4abd3;
   --gold: #ffd166;
-  --lit: #b9b4b8;
+  --lit: #b3afbd;
   --unlit: #11142b;
 
   --background: var(--night);
@@ -24,6 +24,12 @@
   --font-heading: "Iowan Old Style", "Palatino Linotype", Palatino, Georgia, "Liberation Serif", serif;
   --radius: 10px;
 }
+
+.tone-0 { --tone: var(--gold) }
+.tone-1 { --tone: #7cf0c5 }
+.tone-2 { --tone: #ffa0c0 }
+.tone-3 { --tone: #86d5ff }
+.tone-4 { --tone: #d6f57a }
 
 body { background: linear-gradient(#232a5e, var(--night) 34rem) no-repeat var(--night) }
 

@@ -1,3 +1,4 @@
+import ./legend { Legend }
 import ./platform { Platform }
 import ./reunion
 import ./ticket { Ticket }
@@ -12,7 +13,7 @@ view Page() {
       </hgroup>
     </header>
     if reunion.trip is some(trip) { <Ticket trip={trip}/> }
-    <section class="railway" aria-label="The railway"><Yard/></section>
+    <section class="railway" aria-label="The railway"><Yard/><Legend/></section>
     <Platform/>
   </main>
 }

@@ -51,6 +51,8 @@ pub fn Layout.x(self, born: Int, year: Int) -> F64 {
   left_margin + tail + F64(year - born) * @scale()
 }
 
+pub fn Layout.window_x(self, born: Int, year: Int) -> F64 { @x(born, year) + @scale() / 2.0 }
+
 pub fn window_y(track: Int) -> F64 { F64(track) * track_height + window_level }
 
 pub fn Layout.year_ticks(self) -> List<Tick> { ticks(@years, @year_scale) }

@@ -57,10 +57,12 @@ pub fn Person.years_shared_with(self, other: Person, terms: Terms) -> Span? {
   (try @story_years(terms)).shared_with(try other.story_years(terms))
 }
 
-// The age that they turn in that year.
-pub fn Person.age_in(self, year: Int) -> Int {
-  year - (@born else panic("only someone whose birth is known has an age"))
+pub fn Person.birth_year(self) -> Int {
+  @born else panic("this is only asked of someone who has a train")
 }
+
+// The age that they turn in that year.
+pub fn Person.age_in(self, year: Int) -> Int { year - @birth_year() }
 
 pub fn Person.dates(self) -> Text {
   born = @born.map(year => "{year}") else "?"

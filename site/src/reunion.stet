@@ -13,6 +13,11 @@ pub live terms = Terms { remembering_age: @family.remembering_age, this_year: @t
 pub live riders = @family.riders(@this_year)
 pub live undated = @family.undated(@this_year)
 pub live trip = journey.through(@family, @this_year)
+pub live meetings = @trip?.meetings else []
+
+pub fn track_of(person: Person) -> Int {
+  @riders.find_where(rider => rider.person == person) else panic("a chain has only riders in it")
+}
 
 pub fn choose_ancestor(person: Person) { @saved.change(it => it.chosen_ancestor = person) }
 

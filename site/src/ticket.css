@@ -1,11 +1,17 @@
 .ticket {
   --faded-ink: #6b5a3e;
+  --foreground: #2a2114;
+  --muted-foreground: var(--faded-ink);
+  --popover: #fffaf0;
+  --accent: #f0e1bd;
+  --border: #d8c8a2;
+  --input: #96825a;
 
   display: grid;
   grid-template-columns: minmax(0, 8fr) minmax(0, 5fr);
   border-radius: 14px;
   background: #f7eeda;
-  color: #2a2114;
+  color: var(--foreground);
 }
 
 .choices { display: flex; flex-wrap: wrap; gap: 10px 16px; align-items: center; padding: 14px 20px }
@@ -21,17 +27,17 @@
   text-transform: uppercase;
 }
 
-.picker > :global(button) { width: 100%; height: 40px; border-color: #b9a67e; background-color: #fffaf0 }
+.picker > :global(button) { width: 100%; height: 40px; background-color: var(--popover) }
 .picker b { overflow: hidden; font: 600 1.15rem var(--font-heading); text-overflow: ellipsis; white-space: nowrap }
 .picker b + small { margin-right: auto; color: var(--faded-ink); white-space: nowrap }
 
 .age-slider { display: flex; gap: 6px; align-items: center; height: 40px }
 .age-slider b { min-width: 2ch; font: 600 1.5rem var(--font-heading) }
-.age-slider input { width: 100%; min-width: 0; accent-color: #9c3b3f }
+.age-slider input { width: 100%; min-width: 0 }
 
 .stub { position: relative; align-content: center; padding: 12px 24px; border-left: 2px dashed #c9b88f }
 .stub h2 { color: #1f6157; font-size: 1.7rem; line-height: 1.2 }
-.stub p { overflow-wrap: anywhere }
+.stub p { margin-top: 2px; overflow-wrap: anywhere }
 .stuck h2 { color: #9c3b3f }
 
 /* These are the notches where the stub would be torn off. */

@@ -13,6 +13,11 @@
 .windows { fill: none; stroke-width: 0.48 }
 .unlit { stroke: var(--unlit) }
 .lit { stroke: var(--lit) }
+.glowing { stroke: color-mix(in srgb, var(--tone) 70%, white); stroke-width: 0.62 }
+.halo { fill: var(--tone); opacity: 0.5; filter: blur(5px) }
+
+/* While some trains glow, the others fade into the night. */
+:global(svg:has(.halo)) .bystander { opacity: 0.45 }
 
 .headlight { fill: var(--gold); opacity: 0.45; mask: linear-gradient(to right, #000, transparent) }
 .steam { fill: #dfe3ff; opacity: 0.4 }

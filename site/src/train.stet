@@ -1,18 +1,20 @@
 // One life, drawn as a train with a window for each year and a carriage for each decade.
 import ./family { Rider }
+import ./glow { Glow }
 import ./layout { Layout, window_y }
 import ./person { Terms }
 import ./span { Span }
 
 const livery_count = 5
 
-pub view Train(rider: Rider, track: Int, layout: Layout, terms: Terms) {
+pub view Train(rider: Rider, track: Int, layout: Layout, terms: Terms, glows: [Glow]) {
   live born = rider.life.first
   live length = rider.life.year_count()
   live carriages = List.filled_by(@length.ceil_div(10), n => (n * 10, min(10, @length - n * 10)))
 
   <g
     class="train livery-{track % livery_count}"
+    class.bystander={glows.is_empty()}
     data-track={track}
     transform="translate({layout.x(@born, @born)} {window_y(track)})"
   >
@@ -35,7 +37,19 @@ pub view Train(rider: Rider, track: Int, layout: Layout, terms: Terms) {
       if rider.person.story_years(terms) is some(years) {
         <path class="windows lit" d={windows(years, @born)}/>
       }
+      for index, glow in glows key index {
+        <path class="windows glowing tone-{glow.tone}" d={windows(glow.years, @born)}/>
+      }
     </g>
+    for index, glow in glows key index {
+      <rect
+        class="halo tone-{glow.tone}"
+        x={F64(glow.years.first - @born) * layout.scale()}
+        y="-7"
+        width={F64(glow.years.year_count()) * layout.scale()}
+        height="13"
+      />
+    }
     <g transform="translate({F64(@length) * layout.scale() + 2.0} 0)">
       <Engine is_steaming={rider.person.fate is :living}/>
     </g>

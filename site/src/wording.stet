@@ -30,8 +30,7 @@ fn route(trip: Journey) -> Text {
     return "{trip.ancestor.name} could have told {trip.child.name} in person."
   }
 
-  year = trip.meetings[0].year
-  years_apart = trip.ancestor.age_in(year) - trip.child.age_in(year)
+  years_apart = trip.child.birth_year() - trip.ancestor.birth_year()
   "A story from {trip.ancestor.name} could have reached {trip.child.name}, born "
     + "{years_apart.with_noun("year", "years")} later, through {listed(between)}."
 }

@@ -1,0 +1,28 @@
+// Which of a train's windows glow, and in what color.
+import ./journey { Meeting }
+import ./person { Person, Terms }
+import ./span { Span }
+
+// style.css has a class for each tone.
+const tone_count = 5
+
+pub data Glow { years: Span, tone: Int }
+
+// Each handshake has its own tone, by which its two ends can be matched once the trains slide.
+pub fn tone_of(meeting_index: Int) -> Int { meeting_index % tone_count }
+
+pub fn along_chain(person: Person, meetings: [Meeting]) -> List<Glow> {
+  var glows = List<Glow>()
+  for index, meeting in meetings {
+    if person == meeting.teller or person == meeting.listener {
+      glows.push(Glow { years: meeting.shared, tone: tone_of(index) })
+    }
+  }
+
+  glows
+}
+
+pub fn beside(person: Person, other: Person, terms: Terms) -> List<Glow> {
+  years = person.years_shared_with(other, terms) else return []
+  [Glow { years, tone: 0 }]
+}

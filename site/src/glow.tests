@@ -1,0 +1,49 @@
+import test_tabs { BrowserTab, css }
+import ./helpers { ada, axis_reading, ben, choose, cleo, numbers, open_with, window_range }
+
+with test_tabs
+
+const dot = Person { name: "Dot", born: 1920, fate: :died(1960) }
+
+fn pick_train(tab: BrowserTab, name: Str) { tab.click(css(".nameplate b", text: name)) }
+
+test "each handshake's shared years glow on both trains, and on no other" {
+  tab = open_with([ada, ben, dot, cleo])
+  expect window_range(tab, 0, ".tone-0") == (1915, 1930)
+  expect window_range(tab, 1, ".tone-0") == (1915, 1930)
+  expect window_range(tab, 1, ".tone-1") == (1990, 1999)
+  expect window_range(tab, 3, ".tone-1") == (1990, 1999)
+  expect tab.count(css(".windows.glowing")) == 4
+}
+
+test "a beam joins the two trains over their shared years" {
+  tab = open_with([cleo, dot, ben, ada])
+  corners = numbers(tab, ".beam.tone-1", "points")
+  expect [0, 2, 4, 6].map(at => axis_reading(tab, corners[at])) == [1990, 2000, 2000, 1990]
+  expect corners[1] == numbers(tab, "[data-track='1']", "transform")[1]
+  expect corners[5] == numbers(tab, "[data-track='3']", "transform")[1]
+}
+
+test "a gap is marked over the years that nobody bridges" {
+  tab = open_with([ada, cleo])
+  (left, width) = (numbers(tab, ".silence", "x")[0], numbers(tab, ".silence", "width")[0])
+  expect (axis_reading(tab, left), axis_reading(tab, left + width)) == (1930, 1990)
+}
+
+test "picking a train lights the years that it shares with everyone, until it's picked again" {
+  tab = open_with([ada, ben, dot, cleo])
+  pick_train(tab, "Dot")
+  expect window_range(tab, 0, ".glowing") == (1925, 1930)
+  expect window_range(tab, 1, ".glowing") == (1925, 1960)
+  expect tab.texts(css(".nameplate em")) == ["6 shared years", "36 shared years"]
+  expect tab.count(css(".beam")) == 0
+  pick_train(tab, "Dot")
+  expect tab.count(css(".beam")) == 2 and tab.count(css(".nameplate em")) == 0
+}
+
+test "a new chain takes over from a picked train" {
+  tab = open_with([ada, ben, dot, cleo])
+  pick_train(tab, "Dot")
+  choose(tab, "To the child", ben)
+  expect tab.count(css(".beam")) == 1
+}
