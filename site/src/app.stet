@@ -1,5 +1,7 @@
 import ./legend { Legend }
 import ./platform { Platform }
+import ./playback
+import ./player { Player }
 import ./reunion
 import ./ticket { Ticket }
 import ./yard { Yard }
@@ -13,7 +15,13 @@ view Page() {
       </hgroup>
     </header>
     if reunion.trip is some(trip) { <Ticket trip={trip}/> }
-    <section class="railway" aria-label="The railway"><Yard/><Legend/></section>
+    <section class="railway" aria-label="The railway">
+      <div class="controls">
+        if playback.leg is some(leg) { <Player leg={leg}/> }
+      </div>
+      <Yard/>
+      <Legend/>
+    </section>
     <Platform/>
   </main>
 }

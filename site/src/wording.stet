@@ -1,6 +1,7 @@
 // What the page says about a journey.
 import ./journey { Journey }
 import ./person { Person }
+import ./route { Leg }
 
 pub fn headline(trip: Journey) -> Text {
   match trip.outcome {
@@ -14,7 +15,7 @@ pub fn headline(trip: Journey) -> Text {
 
 pub fn explanation(trip: Journey, remembering_age: Int) -> Text {
   match trip.outcome {
-    :arrived => route(trip)
+    :arrived => who_carried_it(trip)
     :same_person => "{trip.ancestor.name} already has the story. Choose two different people."
     :too_young(person) => why_too_young(person, remembering_age)
     :backward => "{trip.child.name} died before {trip.ancestor.name} was old enough to tell it."
@@ -24,7 +25,19 @@ pub fn explanation(trip: Journey, remembering_age: Int) -> Text {
   }
 }
 
-fn route(trip: Journey) -> Text {
+pub fn commentary(leg: Leg, has_ended: Bool) -> Text {
+  (teller, listener, year) = (leg.from.holder, leg.to.holder, leg.year())
+  match (leg.is_handoff(), has_ended) {
+    (true, true) => "The story reaches {listener.name}, aged {listener.age_in(year)}."
+    (true, false) => "{with_age(teller, year)}, tells {with_age(listener, year)}."
+    (false, true) => "The story ends with {teller.name}."
+    (false, false) => "{with_age(teller, year)}, carries the story."
+  }
+}
+
+fn with_age(person: Person, year: Int) -> Text { "{person.name}, {person.age_in(year)}" }
+
+fn who_carried_it(trip: Journey) -> Text {
   between = trip.meetings[1..].map(meeting => meeting.teller.name)
   if between.is_empty() {
     return "{trip.ancestor.name} could have told {trip.child.name} in person."

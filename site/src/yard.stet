@@ -3,12 +3,31 @@ import ./beams { Beam, Silence }
 import ./glow
 import ./layout { Tick, track_height, window_y }
 import ./nameplate { Nameplate }
+import ./parcel { TravelingParcel }
+import ./playback
 import ./reunion
 import ./scene
 import ./train { Train }
 
 pub view Yard() {
-  <div id="yard" tabindex="0" role="group" aria-label="The trains">
+  // Someone who scrolls the yard while the parcel is moving isn't pulled back to it.
+  var is_looking_around = false
+
+  task follow_the_parcel {
+    restart on playback.progress, playback.is_playing
+
+    if not @is_looking_around { scroll_to_parcel() }
+    if not playback.is_playing { @is_looking_around = false }
+  }
+
+  <div
+    id="yard"
+    tabindex="0"
+    role="group"
+    aria-label="The trains"
+    on.wheel={@is_looking_around = playback.is_playing}
+    on.pointerdown={@is_looking_around = playback.is_playing}
+  >
     <div class="extent" style.width="{scene.layout.width()}px">
       <svg class="axis" width={scene.layout.width()} height="28" aria-hidden="true">
         <Axis ticks={scene.layout.year_ticks()}/>
@@ -23,6 +42,13 @@ pub view Yard() {
       </div>
     </div>
   </div>
+}
+
+fn scroll_to_parcel() {
+  (x, y) = parcel.position(playback.leg else return)
+  left = x - scene.frame_width / 2.0
+  top = y - F64(Window.size().1) / 3.0
+  Window.scroll("yard", left.round().to_int() else 0, top.round().to_int() else 0)
 }
 
 view Drawing() {
@@ -48,6 +74,7 @@ view Drawing() {
         glows={scene.glows[track]}
       />
     }
+    if scene.spotlit is none and playback.leg is some(leg) { <TravelingParcel leg={leg}/> }
   </svg>
 }
 

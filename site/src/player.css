@@ -1,0 +1,6 @@
+.player { display: flex; flex: 1 1 30rem; flex-wrap: wrap; gap: 6px 16px; align-items: center; min-width: 0 }
+button { width: 8.2rem }
+.year { width: 4ch; color: var(--gold); font: 600 2rem/1 var(--font-heading); font-variant-numeric: lining-nums tabular-nums }
+.commentary { flex: 1 1 16rem; min-width: 0; max-width: 30rem }
+p { margin: 0; overflow: hidden; text-overflow: ellipsis; white-space: nowrap }
+input { display: block; width: 100% }

@@ -1,0 +1,47 @@
+// The controls for the parcel, and a line on what it's doing.
+import icons { Icon }
+import ./playback
+import ./route { Leg }
+import ./scene
+import ./wording
+
+const notches_per_leg = 20
+
+pub view Player(leg: Leg) {
+  live last_notch = playback.leg_count * notches_per_leg
+  live notch = (playback.progress * F64(notches_per_leg)).round().to_int_clamped(0, @last_notch)
+
+  <div class="player">
+    <button
+      class="primary"
+      on.click={
+        scene.clear_spotlight()
+        playback.play_or_pause()
+      }
+    >
+      if playback.is_playing {
+        <Icon name={icons.pause}/>"Pause"
+      } else if playback.has_ended {
+        <Icon name={icons.rotate_ccw}/>"Send again"
+      } else {
+        <Icon name={icons.play}/>"Carry on"
+      }
+    </button>
+    <b class="year">"{leg.year()}"</b>
+    <div class="commentary">
+      <p>{wording.commentary(leg, playback.has_ended)}</p>
+      <input
+        type="range"
+        aria-label="The parcel's progress"
+        aria-valuetext="{leg.year()}"
+        min="0"
+        max={@last_notch}
+        value={@notch}
+        on.input={
+          scene.clear_spotlight()
+          playback.pause_at(F64(value) / F64(notches_per_leg))
+        }
+      />
+    </div>
+  </div>
+}
