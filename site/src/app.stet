@@ -1,8 +1,10 @@
 import ./legend { Legend }
+import ./lineup { AgeControl, SlideControl }
 import ./platform { Platform }
 import ./playback
 import ./player { Player }
 import ./reunion
+import ./scene
 import ./ticket { Ticket }
 import ./yard { Yard }
 
@@ -18,7 +20,9 @@ view Page() {
     <section class="railway" aria-label="The railway">
       <div class="controls">
         if playback.leg is some(leg) { <Player leg={leg}/> }
+        <SlideControl/>
       </div>
+      if scene.is_lined_up { <AgeControl/> }
       <Yard/>
       <Legend/>
     </section>

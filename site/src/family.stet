@@ -22,6 +22,11 @@ pub Family is Json
 // Someone whose dates are known.
 pub data Rider { person: Person, life: Span }
 
+pub fn Rider.year_at_age(self, age: Int) -> Int? {
+  year = @life.first + age
+  if @life.has(year) { year } else { none }
+}
+
 pub fn Family.new(people: [Person] = []) -> Family {
   var family = Family {}
   for person in people { family.add(person) }

@@ -53,6 +53,9 @@ pub fn Layout.x(self, born: Int, year: Int) -> F64 {
 
 pub fn Layout.window_x(self, born: Int, year: Int) -> F64 { @x(born, year) + @scale() / 2.0 }
 
+// The middle of the windows for an age, once the trains are lined up.
+pub fn Layout.age_x(self, age: Int) -> F64 { left_margin + (F64(age) + 0.5) * @age_scale }
+
 pub fn window_y(track: Int) -> F64 { F64(track) * track_height + window_level }
 
 pub fn Layout.year_ticks(self) -> List<Tick> { ticks(@years, @year_scale) }

@@ -7,17 +7,21 @@ import ./scene
 
 pub view TravelingParcel(leg: Leg) {
   (x, y) = position(leg)
-  passed = playback.progress.floor().to_int_clamped(0, playback.leg_count)
-  trail = playback.stops[..passed + 1].map(window_of) + [(x, y)]
 
   // It swells as it crosses between two windows.
   size = if leg.is_handoff() { 1.0 + 2.4 * leg.amount * (1.0 - leg.amount) } else { 1.0 }
 
-  <polyline class="trail" points={trail.map(point => "{point.0},{point.1}").join(" ")}/>
   <g id="parcel" transform="translate({x} {y}) scale({size})">
     <circle class="aura" r="15"/>
     <Parcel/>
   </g>
+}
+
+pub view Trail(leg: Leg) {
+  passed = playback.progress.floor().to_int_clamped(0, playback.leg_count)
+  points = playback.stops[..passed + 1].map(window_of) + [position(leg)]
+
+  <polyline class="trail" points={points.map(((x, y)) => "{x},{y}").join(" ")}/>
 }
 
 pub view Parcel() {

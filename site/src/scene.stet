@@ -1,6 +1,7 @@
 // How the trains are being looked at. None of this is saved.
 import ./glow { Glow }
-import ./layout { Layout }
+import ./layout { Layout, blend }
+import ./motion
 import ./person { Person }
 import ./reunion
 
@@ -9,11 +10,19 @@ const phone_width = 700
 const widest_page = 1400
 const page_margins = 64
 
+const glide_seconds = 1.3
+
 var clicked: Person? = none
+var chosen_age = 30
 
 pub var frame_width = measure_frame()
+pub var slide = 0.0
+
 pub live spotlit = reunion.riders.first_where(rider => rider.person == @clicked)?.person
-pub live layout = Layout(reunion.riders.map(rider => rider.life), @frame_width, 0.0)
+pub live layout = Layout(reunion.riders.map(rider => rider.life), @frame_width, @slide)
+pub live is_lined_up = @slide == 1.0
+pub live oldest_age = reunion.riders.map(rider => rider.life.last - rider.life.first).max() else 0
+pub live compared_age = min(@chosen_age, @oldest_age)
 
 // The glows of each track's train.
 pub live glows: List<List<Glow>> = reunion.riders.map(rider => match @spotlit {
@@ -26,6 +35,29 @@ pub fn toggle_spotlight(person: Person) {
 }
 
 pub fn clear_spotlight() { @clicked = none }
+
+pub fn compare_at(age: Int) { @chosen_age = age }
+
+pub fn slide_to(amount: F64) {
+  glide_to.stop()
+  @slide = amount
+}
+
+pub action glide_to(goal: F64) {
+  restart if running
+
+  start = @slide
+  var done = if motion.is_unwanted() { 1.0 } else { 0.0 }
+  var last_frame = await Window.next_frame()
+  while done < 1.0 {
+    @slide = blend(start, goal, motion.ease(done))
+    now = await Window.next_frame()
+    done += motion.seconds_between(last_frame, now) / glide_seconds
+    last_frame = now
+  }
+
+  @slide = goal
+}
 
 // Whoever changes the chain wants to see it.
 task show_each_new_chain {

@@ -1,13 +1,19 @@
 // The trains side by side on their tracks, under an axis.
 import ./beams { Beam, Silence }
 import ./glow
-import ./layout { Tick, track_height, window_y }
+import ./layout { track_height, window_y }
+import ./lineup { AgeMarker }
 import ./nameplate { Nameplate }
-import ./parcel { TravelingParcel }
+import ./parcel { Trail, TravelingParcel }
 import ./playback
 import ./reunion
 import ./scene
 import ./train { Train }
+
+live ticks = if scene.slide < 0.5 { scene.layout.year_ticks() } else { scene.layout.age_ticks() }
+
+// Partway through a slide neither axis is true, so each fades out as the trains leave it.
+live axis_opacity = max(1.0 - 8.0 * min(scene.slide, 1.0 - scene.slide), 0.0)
 
 pub view Yard() {
   // Someone who scrolls the yard while the parcel is moving isn't pulled back to it.
@@ -30,7 +36,7 @@ pub view Yard() {
   >
     <div class="extent" style.width="{scene.layout.width()}px">
       <svg class="axis" width={scene.layout.width()} height="28" aria-hidden="true">
-        <Axis ticks={scene.layout.year_ticks()}/>
+        <Axis/>
       </svg>
       <div class="tracks">
         <Drawing/>
@@ -55,15 +61,16 @@ view Drawing() {
   live height = F64(reunion.riders.size) * track_height + 10.0
 
   <svg width={scene.layout.width()} height={@height} role="img" aria-label="A train for each life">
-    <Gridlines ticks={scene.layout.year_ticks()} height={@height}/>
+    <Gridlines height={@height}/>
     for track in 0..reunion.riders.size { <Rail y={window_y(track) + 12.0}/> }
     if scene.spotlit is none {
-      if reunion.trip?.outcome is some(:gap(gap)) {
+      if reunion.trip?.outcome is some(:gap(gap)) and scene.slide == 0.0 {
         <Silence gap={gap} layout={scene.layout} height={@height}/>
       }
       for index, meeting in reunion.meetings key index {
         <Beam meeting={meeting} tone={glow.tone_of(index)} layout={scene.layout}/>
       }
+      if playback.leg is some(leg) { <Trail leg={leg}/> }
     }
     for track, rider in reunion.riders key track {
       <Train
@@ -74,16 +81,23 @@ view Drawing() {
         glows={scene.glows[track]}
       />
     }
+    if scene.is_lined_up { <AgeMarker height={@height}/> }
     if scene.spotlit is none and playback.leg is some(leg) { <TravelingParcel leg={leg}/> }
   </svg>
 }
 
-view Axis(ticks: [Tick]) {
-  for tick in ticks { <text x={tick.x} y="18">"{tick.number}"</text> }
+view Axis() {
+  for tick in @ticks {
+    <text x={tick.x} y="18" opacity={@axis_opacity}>"{tick.number}"</text>
+  }
 }
 
-view Gridlines(ticks: [Tick], height: F64) {
-  <path class="gridlines" d={ticks.map(tick => "M{tick.x} 0V{height}").join("")}/>
+view Gridlines(height: F64) {
+  <path
+    class="gridlines"
+    opacity={@axis_opacity}
+    d={@ticks.map(tick => "M{tick.x} 0V{height}").join("")}
+  />
 }
 
 view Rail(y: F64) {
