@@ -25,6 +25,12 @@
   --radius: 10px;
 }
 
+.livery-0 { --livery: #a8474f }
+.livery-1 { --livery: #2f7d72 }
+.livery-2 { --livery: #4a67b3 }
+.livery-3 { --livery: #96623a }
+.livery-4 { --livery: #7d55a3 }
+
 .tone-0 { --tone: var(--gold) }
 .tone-1 { --tone: #7cf0c5 }
 .tone-2 { --tone: #ffa0c0 }

@@ -1,3 +1,4 @@
+import ./itinerary { Itinerary }
 import ./legend { Legend }
 import ./lineup { AgeControl, SlideControl }
 import ./platform { Platform }
@@ -26,6 +27,7 @@ view Page() {
       <Yard/>
       <Legend/>
     </section>
+    <Itinerary/>
     <Platform/>
   </main>
 }

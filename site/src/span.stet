@@ -22,7 +22,3 @@ pub fn Span.middle(self) -> Int {
 
   @first + (@last - @first) / 2
 }
-
-pub fn Span.label(self) -> Text {
-  if @first == @last { "{@first}" } else { "{@first}–{@last}" }
-}

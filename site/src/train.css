@@ -1,9 +1,3 @@
-.livery-0 { --livery: #a8474f }
-.livery-1 { --livery: #2f7d72 }
-.livery-2 { --livery: #4a67b3 }
-.livery-3 { --livery: #96623a }
-.livery-4 { --livery: #7d55a3 }
-
 .body { fill: var(--livery) }
 .cab { fill: var(--night) }
 .coupling { stroke: #59618c; stroke-width: 2 }

@@ -5,7 +5,10 @@ import ./layout { Layout, window_y }
 import ./person { Terms }
 import ./span { Span }
 
+// style.css has a class for each livery.
 const livery_count = 5
+
+pub fn livery_of(track: Int) -> Int { track % livery_count }
 
 pub view Train(rider: Rider, track: Int, layout: Layout, terms: Terms, glows: [Glow]) {
   live born = rider.life.first
@@ -13,7 +16,7 @@ pub view Train(rider: Rider, track: Int, layout: Layout, terms: Terms, glows: [G
   live carriages = List.filled_by(@length.ceil_div(10), n => (n * 10, min(10, @length - n * 10)))
 
   <g
-    class="train livery-{track % livery_count}"
+    class="train livery-{livery_of(track)}"
     class.bystander={glows.is_empty()}
     data-track={track}
     transform="translate({layout.x(@born, @born)} {window_y(track)})"

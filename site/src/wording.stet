@@ -2,6 +2,7 @@
 import ./journey { Journey }
 import ./person { Person }
 import ./route { Leg }
+import ./span { Span }
 
 pub fn headline(trip: Journey) -> Text {
   match trip.outcome {
@@ -29,10 +30,19 @@ pub fn commentary(leg: Leg, has_ended: Bool) -> Text {
   (teller, listener, year) = (leg.from.holder, leg.to.holder, leg.year())
   match (leg.is_handoff(), has_ended) {
     (true, true) => "The story reaches {listener.name}, aged {listener.age_in(year)}."
-    (true, false) => "{with_age(teller, year)}, tells {with_age(listener, year)}."
+    (true, false) => telling(teller, listener, year)
     (false, true) => "The story ends with {teller.name}."
     (false, false) => "{with_age(teller, year)}, carries the story."
   }
+}
+
+pub fn telling(teller: Person, listener: Person, year: Int) -> Text {
+  "{with_age(teller, year)}, tells {with_age(listener, year)}."
+}
+
+pub fn leeway(shared: Span) -> Text {
+  if shared.year_count() == 1 { return "A close call: no other year would do." }
+  "Any of {shared.year_count()} years would do, from {shared.first} to {shared.last}."
 }
 
 fn with_age(person: Person, year: Int) -> Text { "{person.name}, {person.age_in(year)}" }

@@ -1,0 +1,25 @@
+ol {
+  display: grid;
+  grid-template-columns: repeat(auto-fill, minmax(min(17rem, 100%), 1fr));
+  gap: 16px;
+  margin: 0;
+  padding: 0;
+  list-style: none;
+}
+
+.handshake {
+  margin: 0;
+  overflow: hidden;
+  border-radius: 14px;
+  background: var(--yard);
+  box-shadow: 0 0 0 1px var(--border);
+  transition: box-shadow 0.3s;
+}
+
+.crossing { box-shadow: 0 0 0 1px var(--tone), 0 0 22px -4px var(--tone) }
+.words { padding: 10px 16px 14px; overflow-wrap: anywhere }
+header { display: flex; align-items: center; justify-content: space-between }
+h3 { margin: 0; color: var(--tone); font: 600 1.6rem var(--font-heading) }
+button { margin-right: -8px; color: var(--dim) }
+p { margin: 2px 0 }
+small { color: var(--dim) }
