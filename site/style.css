@@ -53,17 +53,3 @@ h1 { font-size: clamp(1.6rem, 3vw, 2.2rem); font-weight: 600 }
 h2 { font: 600 1.5rem var(--font-heading) }
 
 .masthead { display: flex; flex-wrap: wrap; gap: 12px; align-items: center; justify-content: space-between }
-.railway { overflow: clip; border-radius: 14px; background: var(--yard); box-shadow: 0 0 0 1px var(--border) }
-
-.controls {
-  display: flex;
-  flex-wrap: wrap;
-  gap: 12px 32px;
-  align-items: center;
-  padding: 10px 20px;
-  border-bottom: 1px solid var(--border);
-}
-
-@media (width < 700px) {
-  .railway { margin-inline: -16px; border-radius: 0 }
-}

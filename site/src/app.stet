@@ -1,13 +1,11 @@
+import icons { Icon }
+import widgets/toasts
+import ./forms { AddForm, CorrectionDialog }
 import ./itinerary { Itinerary }
-import ./legend { Legend }
-import ./lineup { AgeControl, SlideControl }
 import ./platform { Platform }
-import ./playback
-import ./player { Player }
+import ./railway { Railway }
 import ./reunion
-import ./scene
 import ./ticket { Ticket }
-import ./yard { Yard }
 
 view Page() {
   <main class="dark">
@@ -16,18 +14,18 @@ view Page() {
         <h1>"Handshakes Back Through Time"</h1>
         <p>"Every life is a train. How few hands could carry a story from one to another?"</p>
       </hgroup>
-    </header>
-    if reunion.trip is some(trip) { <Ticket trip={trip}/> }
-    <section class="railway" aria-label="The railway">
-      <div class="controls">
-        if playback.leg is some(leg) { <Player leg={leg}/> }
-        <SlideControl/>
+      <div class="row">
+        <button on.click={forms.start_adding()}>
+          <Icon name={icons.user_plus}/>"Add relatives"
+        </button>
       </div>
-      if scene.is_lined_up { <AgeControl/> }
-      <Yard/>
-      <Legend/>
-    </section>
+    </header>
+    <AddForm/>
+    if reunion.trip is some(trip) { <Ticket trip={trip}/> }
+    <Railway/>
     <Itinerary/>
     <Platform/>
+    <CorrectionDialog/>
+    <toasts.ToastList/>
   </main>
 }

@@ -24,6 +24,15 @@ pub fn choose(tab: BrowserTab, picker: Str, person: Person) {
   tab.click(role(:option, "{person.name} {person.dates()}"))
 }
 
+pub fn add_relative(tab: BrowserTab, name: Str, born: Str, died: Str) {
+  tab.type("Name", name)
+  tab.type("Born", born)
+  tab.type("Died", died)
+  tab.press("enter")
+}
+
+pub fn train_names(tab: BrowserTab) -> List<Text> { tab.texts(css(".nameplate b")) }
+
 // The numbers in an attribute such as a path or a transform.
 pub fn numbers(tab: BrowserTab, selector: Str, attribute: Str) -> List<F64> {
   text = tab.attribute(css(selector), attribute) else panic("the attribute is missing")

@@ -1,4 +1,6 @@
 // The people who have no train.
+import icons { Icon }
+import ./forms
 import ./reunion
 
 pub view Platform() {
@@ -10,7 +12,18 @@ pub view Platform() {
       </hgroup>
       <ul>
         for index, person in reunion.undated key index {
-          <li>"{person.name} " <small>{person.dates()}</small></li>
+          <li>
+            <Icon name={icons.luggage}/>
+            <b>{person.name}</b>
+            <small>{person.dates()}</small>
+            <button
+              class="small"
+              aria-label="Add dates for {person.name}"
+              on.click={forms.start_correcting(person)}
+            >
+              "Add dates"
+            </button>
+          </li>
         }
       </ul>
     </section>

@@ -19,6 +19,10 @@ pub fn track_of(person: Person) -> Int {
   @riders.find_where(rider => rider.person == person) else panic("a chain has only riders in it")
 }
 
+pub fn add(person: Person) { @saved.change(it => it.add(person)) }
+
+pub fn correct(before: Person, after: Person) { @saved.change(it => it.correct(before, after)) }
+
 pub fn choose_ancestor(person: Person) { @saved.change(it => it.chosen_ancestor = person) }
 
 pub fn choose_child(person: Person) { @saved.change(it => it.chosen_child = person) }

@@ -15,7 +15,8 @@ test "each life has a train under its own years, in order of birth" {
 
 test "people with unknown dates are listed, and have no train" {
   tab = open_tab("/")
-  expect tab.texts(css(".platform li")) == ["Great-uncle Silas 1862–?", "Aunt Bea ?–1940"]
+  expect tab.texts(css(".platform li b")) == ["Great-uncle Silas", "Aunt Bea"]
+  expect tab.texts(css(".platform li small")) == ["1862–?", "?–1940"]
   expect tab.count(css(".train")) == 10
 }
 

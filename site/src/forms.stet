@@ -1,0 +1,125 @@
+// The forms for adding a relative and for correcting one.
+import widgets/dialog
+import widgets/toasts
+import ./entry { Entry, Slip }
+import ./person { Person }
+import ./reunion
+
+var is_adding = false
+var being_corrected: Person? = none
+
+pub fn start_adding() {
+  @is_adding = true
+  Window.focus("new-name")
+}
+
+pub fn start_correcting(person: Person) { @being_corrected = person }
+
+// This stays open between relatives, and above the yard, so that each train can be seen to arrive.
+pub view AddForm() {
+  var entry = Entry {}
+  var slip: Slip? = none
+
+  fn add() {
+    person = read_entry(@entry, none) catch refusal {
+      @slip = refusal
+      return
+    }
+
+    reunion.add(person)
+    toasts.show(whereabouts(person))
+    (@entry, @slip) = (Entry {}, none)
+    start_adding()
+  }
+
+  if @is_adding or reunion.trip is none {
+    <form class="adding" aria-label="Add a relative" on.submit={add()} on.input={@slip = none}>
+      <Fields entry={edit @entry} name_id="new-name"/>
+      <div class="row">
+        <button class="primary">"Add"</button>
+        if reunion.trip is not none {
+          <button type="button" class="ghost" on.click={@is_adding = false}>"Close"</button>
+        }
+      </div>
+      <Advice slip={@slip}/>
+    </form>
+  }
+}
+
+pub view CorrectionDialog() {
+  if @being_corrected is some(person) {
+    <dialog.Dialog aria-label="Edit a relative" on.close={@being_corrected = none}>
+      <h2>"Edit a relative"</h2>
+      <CorrectionForm person={person}/>
+    </dialog.Dialog>
+  }
+}
+
+view CorrectionForm(person: Person) {
+  var entry = Entry.from_person(person)
+  var slip: Slip? = none
+
+  fn save() {
+    corrected = read_entry(@entry, person) catch refusal {
+      @slip = refusal
+      return
+    }
+
+    reunion.correct(person, corrected)
+    @being_corrected = none
+  }
+
+  <form on.submit={save()} on.input={@slip = none}>
+    <Fields entry={edit @entry} name_id="corrected-name"/>
+    <Advice slip={@slip}/>
+    <div class="row">
+      <button class="primary">"Save"</button>
+      <button type="button" class="ghost" on.click={@being_corrected = none}>"Cancel"</button>
+    </div>
+  </form>
+}
+
+view Fields(edit entry: Entry, name_id: HtmlName) {
+  <label class="name">
+    "Name" <input id={name_id} autocomplete="off" value={edit @entry.name}/>
+  </label>
+  <label class="year">
+    "Born" <input inputmode="numeric" placeholder="Year" value={edit @entry.born}/>
+  </label>
+  <label class="year">
+    "Died"
+    <input
+      inputmode="numeric"
+      placeholder="Year"
+      disabled={@entry.is_living}
+      value={edit @entry.died}
+    />
+  </label>
+  <label class="living">
+    <input type="checkbox" checked={edit @entry.is_living}/>"Still living"
+  </label>
+}
+
+view Advice(slip: Slip?) {
+  if slip is some(refusal) {
+    <p class="advice danger" role="alert">{refusal.message()}</p>
+  } else {
+    <p class="advice muted">"Leave a year blank if nobody knows it."</p>
+  }
+}
+
+fn read_entry(entry: Entry, replacing: Person?) -> Person fails Slip {
+  person = entry.to_person(reunion.this_year)
+  if person != replacing and reunion.family.people.has(person) { fail Slip.already_entered }
+  person
+}
+
+fn whereabouts(person: Person) -> Text {
+  if person.born is none {
+    "{person.name} waits on the platform until you give a year of birth."
+  } else if person.fate is :unknown {
+    "{person.name} waits on the platform until you give a year of death or tick “Still living”."
+  } else {
+    "{person.name} is aboard."
+  }
+}

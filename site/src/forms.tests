@@ -1,0 +1,69 @@
+import test_tabs { css, role }
+import ./helpers { ada, add_relative, ben, cleo, open_with, silas, train_names }
+
+with test_tabs
+
+test "a family is entered from nothing, and is still there after a reload" {
+  tab = open_with([])
+  expect tab.is_visible("The tracks are empty")
+  add_relative(tab, "Gran", "1920", "2005")
+  expect tab.is_visible("Add one more relative with known dates, and a story can set out.")
+  expect tab.is_focused("Name") and tab.value("Born") == ""
+  tab.type("Name", "Me")
+  tab.type("Born", "1990")
+  tab.click("Still living")
+  tab.click("Add")
+  expect not tab.is_checked("Still living")
+  tab.reload()
+  expect tab.texts(css(".stub p")) == ["Gran could have told Me in person."]
+}
+
+test "a slip is explained, and what was typed stays to be mended" {
+  tab = open_with([ada])
+  add_relative(tab, "Ben", "1999", "1910")
+  expect tab.texts(css(".advice")) == ["The year of death is before the year of birth."]
+  expect train_names(tab) == ["Ada"]
+  tab.type("Born", "1899")
+  expect tab.texts(css(".advice")) == ["Leave a year blank if nobody knows it."]
+  tab.click("Add")
+  expect train_names(tab) == ["Ada", "Ben"]
+}
+
+test "the same relative can't be added twice, but a namesake can" {
+  tab = open_with([ada])
+  add_relative(tab, "Ada", "1850", "1930")
+  expect tab.has_text(css(".advice"), "already on the list")
+  add_relative(tab, "Ada", "1880", "1930")
+  expect train_names(tab) == ["Ada", "Ada"]
+}
+
+test "a blank year of death puts someone on the platform, and the page says why" {
+  tab = open_with([ada])
+  add_relative(tab, "Me", "1990", "")
+  expect tab.texts(css(".platform li b")) == ["Me"]
+  expect tab.has_text(css(".toast"), "tick “Still living”")
+}
+
+test "a half-filled form survives being closed" {
+  tab = open_with([ada, ben])
+  tab.click("Add relatives")
+  expect tab.is_focused("Name")
+  tab.type("Name", "Cle")
+  tab.click("Close")
+  tab.click("Add relatives")
+  expect tab.value("Name") == "Cle"
+}
+
+test "finding a missing date can bridge a gap, and canceling changes nothing" {
+  tab = open_with([ada, silas, cleo])
+  tab.click("Add dates for Silas")
+  tab.type("Died", "1990")
+  tab.click("Cancel")
+  expect tab.texts(css(".stub h2")) == ["The story is lost in 1930"]
+  tab.click("Add dates for Silas")
+  expect tab.value("Born") == "1900" and tab.value("Died") == ""
+  tab.type("Died", "1990")
+  tab.click("Save")
+  expect tab.texts(css(".stub h2")) == ["2 handshakes"]
+  expect tab.count(css(".platform")) == 0 and tab.count(role(:dialog)) == 0
+}
