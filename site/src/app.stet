@@ -1,7 +1,9 @@
 import icons { Icon }
 import widgets/toasts
+import widgets/tooltips
 import ./forms { AddForm, CorrectionDialog }
 import ./itinerary { Itinerary }
+import ./passengers { Passengers }
 import ./platform { Platform }
 import ./railway { Railway }
 import ./reunion
@@ -25,7 +27,9 @@ view Page() {
     <Railway/>
     <Itinerary/>
     <Platform/>
+    <Passengers/>
     <CorrectionDialog/>
     <toasts.ToastList/>
+    <tooltips.Tooltips/>
   </main>
 }

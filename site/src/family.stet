@@ -49,6 +49,13 @@ pub fn Family.remove(edit self, person: Person) {
   if @chosen_child == person { @chosen_child = none }
 }
 
+// Takes back a removal, and keeps whatever else has changed since `earlier`.
+pub fn Family.restore(edit self, person: Person, earlier: Family) {
+  @add(person)
+  if @chosen_ancestor is none and earlier.chosen_ancestor == person { @chosen_ancestor = person }
+  if @chosen_child is none and earlier.chosen_child == person { @chosen_child = person }
+}
+
 // A corrected relative keeps their part as the ancestor or the child.
 pub fn Family.correct(edit self, before: Person, after: Person) {
   if @chosen_ancestor == before { @chosen_ancestor = after }

@@ -8,9 +8,9 @@ test "a family is entered from nothing, and is still there after a reload" {
   expect tab.is_visible("The tracks are empty")
   add_relative(tab, "Gran", "1920", "2005")
   expect tab.is_visible("Add one more relative with known dates, and a story can set out.")
-  expect tab.is_focused("Name") and tab.value("Born") == ""
-  tab.type("Name", "Me")
-  tab.type("Born", "1990")
+  expect tab.is_focused(role(:field, "Name")) and tab.value(role(:field, "Born")) == ""
+  tab.type(role(:field, "Name"), "Me")
+  tab.type(role(:field, "Born"), "1990")
   tab.click("Still living")
   tab.click("Add")
   expect not tab.is_checked("Still living")
@@ -23,7 +23,7 @@ test "a slip is explained, and what was typed stays to be mended" {
   add_relative(tab, "Ben", "1999", "1910")
   expect tab.texts(css(".advice")) == ["The year of death is before the year of birth."]
   expect train_names(tab) == ["Ada"]
-  tab.type("Born", "1899")
+  tab.type(role(:field, "Born"), "1899")
   expect tab.texts(css(".advice")) == ["Leave a year blank if nobody knows it."]
   tab.click("Add")
   expect train_names(tab) == ["Ada", "Ben"]
@@ -47,22 +47,22 @@ test "a blank year of death puts someone on the platform, and the page says why"
 test "a half-filled form survives being closed" {
   tab = open_with([ada, ben])
   tab.click("Add relatives")
-  expect tab.is_focused("Name")
-  tab.type("Name", "Cle")
+  expect tab.is_focused(role(:field, "Name"))
+  tab.type(role(:field, "Name"), "Cle")
   tab.click("Close")
   tab.click("Add relatives")
-  expect tab.value("Name") == "Cle"
+  expect tab.value(role(:field, "Name")) == "Cle"
 }
 
 test "finding a missing date can bridge a gap, and canceling changes nothing" {
   tab = open_with([ada, silas, cleo])
   tab.click("Add dates for Silas")
-  tab.type("Died", "1990")
+  tab.type(role(:field, "Died"), "1990")
   tab.click("Cancel")
   expect tab.texts(css(".stub h2")) == ["The story is lost in 1930"]
   tab.click("Add dates for Silas")
-  expect tab.value("Born") == "1900" and tab.value("Died") == ""
-  tab.type("Died", "1990")
+  expect tab.value(role(:field, "Born")) == "1900" and tab.value(role(:field, "Died")) == ""
+  tab.type(role(:field, "Died"), "1990")
   tab.click("Save")
   expect tab.texts(css(".stub h2")) == ["2 handshakes"]
   expect tab.count(css(".platform")) == 0 and tab.count(role(:dialog)) == 0

@@ -25,9 +25,9 @@ pub fn choose(tab: BrowserTab, picker: Str, person: Person) {
 }
 
 pub fn add_relative(tab: BrowserTab, name: Str, born: Str, died: Str) {
-  tab.type("Name", name)
-  tab.type("Born", born)
-  tab.type("Died", died)
+  tab.type(role(:field, "Name"), name)
+  tab.type(role(:field, "Born"), born)
+  tab.type(role(:field, "Died"), died)
   tab.press("enter")
 }
 

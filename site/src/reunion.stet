@@ -1,6 +1,7 @@
 // The family that's on the page, which is kept in this browser.
 import locale
 import storage
+import widgets/toasts
 import ./journey
 import ./person { Person, RememberingAge, Terms, Year }
 import ./samples
@@ -22,6 +23,16 @@ pub fn track_of(person: Person) -> Int {
 pub fn add(person: Person) { @saved.change(it => it.add(person)) }
 
 pub fn correct(before: Person, after: Person) { @saved.change(it => it.correct(before, after)) }
+
+pub action remove(person: Person) {
+  overlap if running
+
+  earlier = copy @family
+  @saved.change(it => it.remove(person))
+  if await toasts.show_with_button("{person.name} was removed.", "Undo") {
+    @saved.change(it => it.restore(person, earlier))
+  }
+}
 
 pub fn choose_ancestor(person: Person) { @saved.change(it => it.chosen_ancestor = person) }
 

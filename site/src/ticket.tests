@@ -1,4 +1,4 @@
-import test_tabs { BrowserTab, css, open_tab, role }
+import test_tabs { BrowserTab, css, open_tab }
 import ./helpers { ada, ben, choose, cleo, open_with, silas, this_year }
 import ./person { Person }
 
@@ -29,7 +29,7 @@ test "the choices are kept after a reload" {
 test "someone with unknown dates can't be chosen" {
   tab = open_with([ada, silas, ben])
   tab.click("To the child")
-  expect tab.texts(role(:option)) == ["Ada 1850–1930", "Ben 1910–1999"]
+  expect tab.texts(css(".picker [role=option]")) == ["Ada 1850–1930", "Ben 1910–1999"]
 }
 
 test "a gap says whom to look for" {

@@ -1,6 +1,6 @@
 // What the page says about a journey.
-import ./journey { Journey }
-import ./person { Person }
+import ./journey { Journey, Meeting }
+import ./person { Person, Terms }
 import ./route { Leg }
 import ./span { Span }
 
@@ -43,6 +43,19 @@ pub fn telling(teller: Person, listener: Person, year: Int) -> Text {
 pub fn leeway(shared: Span) -> Text {
   if shared.year_count() == 1 { return "A close call: no other year would do." }
   "Any of {shared.year_count()} years would do, from {shared.first} to {shared.last}."
+}
+
+pub fn part_in_story(person: Person, meetings: [Meeting], terms: Terms) -> Text {
+  if person.life(terms.this_year) is none { return "Left out: dates unknown" }
+  if person.story_years(terms) is none { return "Left out: too young" }
+  heard = meetings.first_where(meeting => meeting.listener == person)
+  told = meetings.first_where(meeting => meeting.teller == person)
+  match (heard?.teller, told?.listener) {
+    (some(teller), some(listener)) => "Hears it from {teller.name}, and tells {listener.name}"
+    (some(teller), none) => "Hears it from {teller.name}"
+    (none, some(listener)) => "Tells {listener.name}"
+    (none, none) => "Rides alongside"
+  }
 }
 
 fn with_age(person: Person, year: Int) -> Text { "{person.name}, {person.age_in(year)}" }

@@ -1,0 +1,59 @@
+import test_tabs { BrowserTab, css, open_tab, role }
+import ./helpers { ada, add_relative, ben, choose, cleo, open_with, silas, this_year, train_names }
+
+with test_tabs
+
+fn column(tab: BrowserTab, number: Int) -> List<Text> {
+  tab.texts(css(".passengers tbody tr > :nth-child({number})"))
+}
+
+test "the list gives everyone's dates and their part in the story" {
+  pip = Person { name: "Pip", born: 1880, fate: :died(1882) }
+  dot = Person { name: "Dot", born: 1950, fate: :living }
+  bea = Person { name: "Bea", born: none, fate: :died(1940) }
+  tab = open_with([bea, cleo, dot, ben, silas, pip, ada])
+  expect column(tab, 1) == ["Ada", "Pip", "Silas", "Ben", "Dot", "Cleo", "Bea"]
+  expect column(tab, 2) == ["1850", "1880", "1900", "1910", "1950", "1985", "unknown"]
+  expect column(tab, 3) == ["1930", "1882", "unknown", "1999", "living", "2020", "1940"]
+  expect column(tab, 4) == ["80", "2", "", "89", "{this_year() - 1950}", "35", ""]
+  expect column(tab, 5) == [
+    "Tells Ben",
+    "Left out: too young",
+    "Left out: dates unknown",
+    "Hears it from Ada, and tells Cleo",
+    "Rides alongside",
+    "Hears it from Ben",
+    "Left out: dates unknown",
+  ]
+}
+
+test "removing a carrier breaks the chain, and Undo mends it without losing later work" {
+  tab = open_with([cleo, ada, ben])
+  tab.click("Remove Ben")
+  expect tab.texts(css(".stub h2")) == ["The story is lost in 1930"]
+  tab.click("Edit Ada")
+  tab.type(role(:field, "Name"), "Adelaide")
+  tab.click("Save")
+  tab.click("Undo")
+  expect train_names(tab) == ["Adelaide", "Ben", "Cleo"]
+}
+
+test "Undo gives a relative back their part as the child" {
+  tab = open_with([ada, ben, cleo])
+  choose(tab, "To the child", ben)
+  tab.click("Remove Ben")
+  tab.click("Undo")
+  expect tab.texts(css(".picker b")) == ["Ada", "Ben"]
+}
+
+test "two tabs that work on one family keep each other's changes" {
+  first = open_with([ada, ben])
+  second = open_tab("/")
+  first.click("Edit Ben")
+  first.type("Name", "Benjamin")
+  second.click("Remove Ada")
+  add_relative(second, "Cleo", "1985", "2020")
+  first.click("Save")
+  expect train_names(first) == ["Benjamin", "Cleo"]
+  expect train_names(second) == ["Benjamin", "Cleo"]
+}
