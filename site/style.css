@@ -17,8 +17,8 @@
   --popover: #1c234b;
   --muted: #1c234b;
   --muted-foreground: var(--dim);
-  --secondary: #252d5c;
-  --accent: #2b3468;
+  --secondary: #313a72;
+  --accent: #3a4483;
   --border: #2b3363;
   --input: #727bb0;
   --font-heading: "Iowan Old Style", "Palatino Linotype", Palatino, Georgia, "Liberation Serif", serif;
@@ -47,9 +47,8 @@ main {
   margin-inline: auto;
   padding: 20px 16px 48px;
   background: none;
+  isolation: isolate;
 }
 
 h1 { font-size: clamp(1.6rem, 3vw, 2.2rem); font-weight: 600 }
 h2 { font: 600 1.5rem var(--font-heading) }
-
-.masthead { display: flex; flex-wrap: wrap; gap: 12px; align-items: center; justify-content: space-between }

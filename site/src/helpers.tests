@@ -31,6 +31,11 @@ pub fn add_relative(tab: BrowserTab, name: Str, born: Str, died: Str) {
   tab.press("enter")
 }
 
+pub fn pick_from_menu(tab: BrowserTab, item: Str) {
+  tab.click("More")
+  tab.click(item)
+}
+
 pub fn train_names(tab: BrowserTab) -> List<Text> { tab.texts(css(".nameplate b")) }
 
 // The numbers in an attribute such as a path or a transform.

@@ -1,7 +1,9 @@
 // The family that's on the page, which is kept in this browser.
 import locale
 import storage
+import widgets/dialog
 import widgets/toasts
+import ./family { Family }
 import ./journey
 import ./person { Person, RememberingAge, Terms, Year }
 import ./samples
@@ -32,6 +34,25 @@ pub action remove(person: Person) {
   if await toasts.show_with_button("{person.name} was removed.", "Undo") {
     @saved.change(it => it.restore(person, earlier))
   }
+}
+
+// Asks first if that would lose anyone's work, and returns whether it went ahead.
+pub fn replace_family(next: Family) -> Bool {
+  loses_someone = @family.people.any(person => not next.people.has(person))
+  if loses_someone and not samples.is_sample(@family) {
+    is_agreed = await dialog.confirm(
+      "Replace this family?",
+      detail: "The {@family.people.size.with_noun("relative", "relatives")} on this page will be forgotten.",
+      accept: "Replace them",
+      decline: "Keep them",
+      is_destructive: true,
+    )
+    if not is_agreed { return false }
+  }
+
+  remove.stop()
+  @saved.set(next)
+  true
 }
 
 pub fn choose_ancestor(person: Person) { @saved.change(it => it.chosen_ancestor = person) }

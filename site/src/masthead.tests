@@ -1,0 +1,35 @@
+import test_tabs { css, open_tab, role }
+import ./helpers { ada, ben, cleo, open_with, pick_from_menu, train_names }
+
+with test_tabs
+
+test "the example makes way for one's own family without a question" {
+  tab = open_tab("/")
+  tab.click("Start your own")
+  expect tab.is_visible("The tracks are empty") and tab.is_focused(role(:field, "Name"))
+  expect not tab.is_visible("Start your own")
+}
+
+test "one's own family is only replaced after a yes" {
+  tab = open_with([ada, ben])
+  pick_from_menu(tab, "Start a new family")
+  tab.click("Keep them")
+  expect train_names(tab) == ["Ada", "Ben"]
+  pick_from_menu(tab, "Example: Galileo to Vera Rubin")
+  tab.click("Replace them")
+  expect tab.texts(css(".stub > *")) == [
+    "6 handshakes",
+    "A story from Galileo Galilei could have reached Vera Rubin, born 364 years later, through "
+      + "Giovanni Cassini, Émilie du Châtelet, Charles Messier, Mary Somerville and "
+      + "Annie Jump Cannon.",
+  ]
+}
+
+test "an Undo doesn't carry someone over into the next family" {
+  tab = open_with([ada, ben, cleo])
+  tab.click("Remove Ben")
+  expect tab.is_visible("Undo")
+  pick_from_menu(tab, "Start a new family")
+  tab.click("Replace them")
+  expect not tab.is_visible("Undo")
+}
