@@ -3,6 +3,7 @@ import widgets/toasts
 import widgets/tooltips
 import ./forms { AddForm, CorrectionDialog }
 import ./itinerary { Itinerary }
+import ./list_dialog { ListDialog }
 import ./masthead { Masthead }
 import ./passengers { Passengers }
 import ./platform { Platform }
@@ -20,6 +21,7 @@ view Page() {
     <Platform/>
     <Passengers/>
     <CorrectionDialog/>
+    <ListDialog/>
     <dialog.ConfirmDialog/>
     <toasts.ToastList/>
     <tooltips.Tooltips/>

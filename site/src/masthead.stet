@@ -1,9 +1,12 @@
 // The title, and what can be done with the family as a whole.
+import browser
 import icons { Icon }
 import widgets/menus
 import ./family { Family }
 import ./forms
+import ./list_dialog
 import ./reunion
+import ./roster
 import ./samples
 
 pub view Masthead() {
@@ -21,6 +24,9 @@ pub view Masthead() {
       <button on.click={forms.start_adding()}><Icon name={icons.user_plus}/>"Add relatives"</button>
       <menus.Menu aria-label="More">
         view label() { "More"<Icon name={icons.chevron_down}/> }
+        <menus.MenuItem on.click={list_dialog.open()}>"Add a list"</menus.MenuItem>
+        <menus.MenuItem on.click={download()}>"Download the list"</menus.MenuItem>
+        <hr/>
         <menus.MenuItem on.click={start_afresh()}>"Start a new family"</menus.MenuItem>
         <menus.MenuItem on.click={show(samples.invented)}>
           "Example: an invented family"
@@ -31,6 +37,11 @@ pub view Masthead() {
       </menus.Menu>
     </div>
   </header>
+}
+
+// Without the byte-order mark, Excel garbles accented names.
+fn download() {
+  Files.download(File(["\u{feff}{roster.write(reunion.family.people)}"], "family.csv"))
 }
 
 action start_afresh() {

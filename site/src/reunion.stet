@@ -24,6 +24,16 @@ pub fn track_of(person: Person) -> Int {
 
 pub fn add(person: Person) { @saved.change(it => it.add(person)) }
 
+// Returns how many of them were new.
+pub fn add_all(people: [Person]) -> Int {
+  @saved.change(it => {
+    count_before = it.people.size
+    for person in people { it.add(person) }
+
+    it.people.size - count_before
+  })
+}
+
 pub fn correct(before: Person, after: Person) { @saved.change(it => it.correct(before, after)) }
 
 pub action remove(person: Person) {
@@ -42,7 +52,7 @@ pub fn replace_family(next: Family) -> Bool {
   if loses_someone and not samples.is_sample(@family) {
     is_agreed = await dialog.confirm(
       "Replace this family?",
-      detail: "The {@family.people.size.with_noun("relative", "relatives")} on this page will be forgotten.",
+      detail: "The {@family.people.size.with_noun("relative", "relatives")} on this page will be forgotten. To keep a copy, download the list first.",
       accept: "Replace them",
       decline: "Keep them",
       is_destructive: true,

@@ -1,0 +1,70 @@
+// Adding many relatives at once, from a pasted list or a file.
+import uploads
+import widgets/dialog
+import widgets/toasts
+import ./reunion
+import ./roster
+
+// The text is kept here, so that a stray click outside the dialog doesn't lose it.
+var text = ""
+var problem: Text? = none
+var is_open = false
+
+pub fn open() { @is_open = true }
+
+pub view ListDialog() {
+  if @is_open {
+    <dialog.Dialog aria-label="Add a list" on.close={@is_open = false}>
+      <h2>"Add a list"</h2>
+      <form on.submit={add_everyone()}>
+        <label>
+          "One relative to a line"
+          <textarea
+            id="list"
+            placeholder="Ada Marsh, 1850, 1930\nSilas Marsh, 1862, ?\nMia Reyes, 2016, living"
+            value={edit @text}
+            on.input={@problem = none}
+          ></textarea>
+          <small>
+            "Write the name, the year of birth, and the year of death or “living”. Three columns from a spreadsheet work too."
+          </small>
+        </label>
+        if @problem is some(message) { <p class="danger" role="alert">{message}</p> }
+        <footer>
+          <uploads.FileButton
+            accept=".csv,.tsv,.txt"
+            multiple={false}
+            on.files={for file in value { load(file) }}
+          >
+            "Open a file"
+          </uploads.FileButton>
+          <button type="button" class="ghost" on.click={@is_open = false}>"Cancel"</button>
+          <button class="primary" disabled={@text.is_blank()}>"Add everyone"</button>
+        </footer>
+      </form>
+    </dialog.Dialog>
+  }
+}
+
+action load(file: File) {
+  queue if running
+
+  if await Files.read_text(file) is some(contents) {
+    @text = if @text.is_blank() { contents } else { "{contents.trim()}\n{@text}" }
+    @problem = none
+  } else {
+    @problem = "That file isn't plain text. Save it as “CSV UTF-8”, and try again."
+  }
+}
+
+fn add_everyone() {
+  people = roster.read(@text, reunion.this_year) catch bad_row {
+    @problem = bad_row.message
+    return
+  }
+
+  added = reunion.add_all(people)
+  repeats = if added < people.size { " The rest were already on the list." } else { "" }
+  toasts.show("Added {added.with_noun("relative", "relatives")}.{repeats}")
+  (@text, @problem, @is_open) = ("", none, false)
+}

@@ -1,0 +1,33 @@
+const ada = Person { name: "Ada", born: 1850, fate: :died(1930) }
+const mia = Person { name: "Mia", born: 2016, fate: :living }
+
+test "a list is read as it's typed, or as it's copied from a spreadsheet" {
+  expect read("Ada, 1850, 1930\n\nMia, 2016, Living\n", 2027) == [ada, mia]
+  expect read("Name\tBorn\tDied\r\nAda\t1850\t1930\r\n\t\t\r\nMia\t2016\tliving", 2027)
+    == [ada, mia]
+  expect read(`Silas "Si" Marsh`, 2027)
+    == [Person { name: `Silas "Si" Marsh`, born: none, fate: :unknown }]
+}
+
+test "a bad row is quoted" {
+  expect read("Ada, 1850, 1930\nBen, 2030, living", 2027) fails BadRow {
+    message: "In “Ben, 2030, living”: 2030 hasn't come yet.",
+  }
+
+  expect read("Ada, 1850, 1870, 1930", 2027) fails BadRow { .. }
+}
+
+test "what's written reads back, whatever is in a name" {
+  name = each("Smith, Jr.", `"Pip" O'Neil`, "=Zoë", "a;b;c;d", "'t Hooft", "李")
+  people = [
+    Person { name, born: none, fate: :died(1940) },
+    ada,
+    mia,
+    Person { name, born: 1900, fate: :unknown },
+  ]
+  expect read(write(people), 2027) == people
+}
+
+test "no text makes the reader panic" (text: Text) {
+  _ = read(text, 2027) catch _ { [] }
+}
