@@ -8,6 +8,7 @@ import ./list_dialog
 import ./reunion
 import ./roster
 import ./samples
+import ./sharing
 
 pub view Masthead() {
   <header class="masthead">
@@ -26,6 +27,7 @@ pub view Masthead() {
         view label() { "More"<Icon name={icons.chevron_down}/> }
         <menus.MenuItem on.click={list_dialog.open()}>"Add a list"</menus.MenuItem>
         <menus.MenuItem on.click={download()}>"Download the list"</menus.MenuItem>
+        <menus.MenuItem on.click={sharing.copy_link()}>"Copy a link to this family"</menus.MenuItem>
         <hr/>
         <menus.MenuItem on.click={start_afresh()}>"Start a new family"</menus.MenuItem>
         <menus.MenuItem on.click={show(samples.invented)}>

@@ -1,0 +1,44 @@
+// A link that holds the whole family. It's all after the #, which a browser sends to no server.
+import browser
+import codec
+import json
+import router
+import widgets/toasts
+import ./family { Family }
+import ./reunion
+
+const marker = "family="
+
+pub action copy_link() {
+  skip if running
+
+  packed = codec.base64_url(json.encode(reunion.family))
+  if await Clipboard.write("{window.origin}{router.url.cut('#').0}#{marker}{packed}") {
+    toasts.show("Link copied. Anyone who has it can see these names and years.")
+  } else {
+    toasts.show("This browser wouldn't copy the link. Download the list instead.", kind: :error)
+  }
+}
+
+// The link is taken out of the address afterward, so that a reload doesn't undo later changes.
+task open_shared_family {
+  restart on router.fragment()
+
+  packed = copy (router.fragment().strip_prefix(marker) else return)
+
+  // A link that's pasted into an open tab arrives as Back does, which would decline the question.
+  // So let that event finish first.
+  await sleep(0s)
+  if unpack(packed) is some(shared) {
+    _ = await reunion.replace_family(shared)
+  } else {
+    toasts.show("That link is damaged or cut short. Ask for it again.", kind: :error)
+  }
+
+  router.replace("#")
+}
+
+fn unpack(packed: Str) -> Family? {
+  bytes = try codec.from_base64(packed)
+  json.try_decode<Family>(try bytes.utf8())
+}
