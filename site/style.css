@@ -52,3 +52,7 @@ main {
 
 h1 { font-size: clamp(1.6rem, 3vw, 2.2rem); font-weight: 600 }
 h2 { font: 600 1.5rem var(--font-heading) }
+
+@media (width < 700px) {
+  main { gap: 12px; padding-top: 12px }
+}

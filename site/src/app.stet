@@ -19,7 +19,7 @@ view Page() {
     <Railway/>
     <Itinerary/>
     <Platform/>
-    <Passengers/>
+    if not reunion.family.people.is_empty() { <Passengers/> }
     <CorrectionDialog/>
     <ListDialog/>
     <dialog.ConfirmDialog/>

@@ -36,7 +36,7 @@ test "picking a train lights the years that it shares with everyone, until it's 
   expect window_range(tab, 0, ".glowing") == (1925, 1930)
   expect window_range(tab, 1, ".glowing") == (1925, 1960)
   expect tab.texts(css(".nameplate em")) == ["6 shared years", "36 shared years"]
-  expect tab.count(css(".beam")) == 0
+  expect tab.count(css(".beam")) == 0 and tab.is_visible("Carry on")
   pick_train(tab, "Dot")
   expect tab.count(css(".beam")) == 2 and tab.count(css(".nameplate em")) == 0
 }

@@ -8,8 +8,8 @@ pub const window_level = 27.0
 
 const left_margin = 24.0
 const engine_room = 64.0
-const narrowest_year = 4.0
-const narrowest_age = 2.5
+const narrowest_year = 2.5
+const scrolling_year = 4.0
 const least_tick_gap = 46.0
 
 pub data Tick { key number: Int, x: F64 }
@@ -17,7 +17,6 @@ pub data Tick { key number: Int, x: F64 }
 // `slide` is 0 when the trains stand at their calendar years, and 1 when they all start together.
 pub type Layout { years: Span, ages: Span, year_scale: F64, age_scale: F64, slide: F64 }
 
-// Each axis fills the frame, unless that would make the windows too narrow to see.
 pub fn Layout.new(lives: [Span], frame_width: F64, slide: F64) -> Layout {
   latest = lives.map(life => life.last).max() else 0
   earliest = min(lives.map(life => life.first).min() else 0, latest - 80)
@@ -28,10 +27,16 @@ pub fn Layout.new(lives: [Span], frame_width: F64, slide: F64) -> Layout {
   Layout {
     years,
     ages,
-    year_scale: max(room / F64(years.year_count()), narrowest_year),
-    age_scale: max(room / F64(ages.year_count()), narrowest_age),
+    year_scale: scale_for(years, room),
+    age_scale: scale_for(ages, room),
     slide,
   }
+}
+
+// An axis fills the frame, unless that would make the windows too narrow to see. Then it scrolls.
+fn scale_for(axis: Span, room: F64) -> F64 {
+  fitted = room / F64(axis.year_count())
+  if fitted >= narrowest_year { fitted } else { scrolling_year }
 }
 
 pub fn blend(from: F64, to: F64, amount: F64) -> F64 { from + (to - from) * amount }

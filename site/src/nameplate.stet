@@ -3,6 +3,7 @@
 import ./family { Rider }
 import ./layout { Layout, track_height }
 import ./person { Person }
+import ./playback
 import ./reunion
 import ./scene
 
@@ -13,7 +14,7 @@ pub view Nameplate(rider: Rider, layout: Layout) {
       class="plain nameplate"
       style.min-width="{F64(rider.life.year_count()) * layout.scale()}px"
       aria-pressed={scene.spotlit == rider.person}
-      on.click={scene.toggle_spotlight(rider.person)}
+      on.click={pick(rider.person)}
     >
       <span>
         <b>{rider.person.name}</b>
@@ -26,6 +27,12 @@ pub view Nameplate(rider: Rider, layout: Layout) {
       </span>
     </button>
   </div>
+}
+
+// The parcel is hidden while a train is picked, so it waits where it is.
+fn pick(person: Person) {
+  playback.pause_at(playback.progress)
+  scene.toggle_spotlight(person)
 }
 
 fn years_with_spotlit(person: Person) -> Int? {

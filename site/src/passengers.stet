@@ -26,7 +26,7 @@ pub view Passengers() {
 
   <section class="passengers" tabindex="-1">
     <h2>"Passenger list"</h2>
-    <DataTable table={@table} label="Passengers" empty="Nobody is aboard yet.">
+    <DataTable table={@table} label="Passengers">
       view cell(row, field) {
         if @people.get(row.place) is some(person) {
           <Cell row={row} person={person} field={field}/>

@@ -4,6 +4,7 @@
   --muted-foreground: var(--faded-ink);
   --popover: #fffaf0;
   --accent: #f0e1bd;
+  --secondary: #f0e1bd;
   --border: #d8c8a2;
   --input: #96825a;
 
@@ -15,7 +16,7 @@
 }
 
 .choices { display: flex; flex-wrap: wrap; gap: 10px 16px; align-items: center; padding: 14px 20px }
-.picker, .age { display: grid; flex: 3 1 11rem; grid-template-columns: minmax(0, 1fr); gap: 4px }
+.picker, .age { display: grid; flex: 3 1 9rem; grid-template-columns: minmax(0, 1fr); gap: 4px }
 .age { flex: 1 1 10.5rem }
 .arrow { padding-top: 20px; color: var(--faded-ink) }
 
@@ -57,4 +58,15 @@
   .ticket { grid-template-columns: minmax(0, 1fr) }
   .stub { padding-inline: 20px; border-top: 2px dashed #c9b88f; border-left: 0 }
   .stub::before, .stub::after { display: none }
+}
+
+/* A phone gets a shorter ticket, so that there are trains on its first screen. */
+@media (width < 500px) {
+  .choices { gap: 4px 8px; padding: 12px 14px 4px }
+  .picker { flex-basis: 8rem }
+  .picker b { margin-right: auto; font-size: 1.05rem }
+  .picker b + small { display: none }
+  .age { flex-basis: 100%; grid-template-columns: auto minmax(0, 1fr); gap: 10px; align-items: center }
+  .stub { padding: 8px 14px 12px }
+  .stub h2 { font-size: 1.4rem }
 }
