@@ -3,14 +3,18 @@
 @palette { color: #e8a92e; gray: warm }
 
 /* It's always night on this railway, so that the windows can glow. */
-:root, .dark {
+:root {
   --night: #0d1128;
   --yard: #141a3a;
   --dim: #a4abd3;
   --gold: #ffd166;
   --lit: #b3afbd;
   --unlit: #11142b;
+  --font-heading: "Iowan Old Style", "Palatino Linotype", Palatino, Georgia, "Liberation Serif", serif;
+  --radius: 10px;
+}
 
+.dark {
   --background: var(--night);
   --foreground: #f3efe6;
   --card: var(--yard);
@@ -20,9 +24,7 @@
   --secondary: #313a72;
   --accent: #3a4483;
   --border: #2b3363;
-  --input: #727bb0;
-  --font-heading: "Iowan Old Style", "Palatino Linotype", Palatino, Georgia, "Liberation Serif", serif;
-  --radius: 10px;
+  --input: #858ec2;
 }
 
 .livery-0 { --livery: #a8474f }
