@@ -28,6 +28,8 @@ fn plan(people: [Person], terms: Terms, from: Size, to: Size) -> Journey {
       and can_take_part(meeting.listener, terms, meeting.year)
   }
 
+  claim every meeting in result.meetings { people.has(meeting.listener) }
+
   // Nobody tells a story that they haven't yet heard.
   claim if result.meetings.first() is some(first) { first.teller == people[from] }
   claim every i in 1..result.meetings.size {
