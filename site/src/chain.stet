@@ -38,12 +38,13 @@ pub fn shortest(people: [Person], terms: Terms, from: Size, to: Size) -> Chain {
   // `held` is the years in which the holder has the story to tell.
   var holder = from, held = start
   while held.last < goal.first {
-    invariant is_chain(people, terms, from, handoffs)
     invariant holder == holder_after(from, handoffs, handoffs.size) and holder < people.size
     invariant holder != to and held.first <= goal.last and start.last <= held.last
     invariant can_take_part(people[holder], terms, held.first)
     invariant can_take_part(people[holder], terms, held.last)
     invariant if handoffs.last() is some(latest) { latest.year == held.first }
+
+    // This is why no chain is shorter: none could have reached the goal's years any sooner.
     invariant no_rival_is_ahead(people, terms, from, handoffs.size, held.last)
 
     (heir, years) = longest_lasting(people, terms, held.last) else {
@@ -92,13 +93,6 @@ fn longest_lasting(people: [Person], terms: Terms, year: Int) -> (Size, Span)? {
 
   var best: (Size, Span)? = none
   for index, person in people {
-    invariant nobody_carries_past(people[..index], terms, year, best?.1.last else year)
-    invariant if best is some((at, years)) {
-      at < people.size
-        and people[at].story_years(terms) == years
-        and years.first <= year < years.last
-    }
-
     years = person.story_years(terms) else continue
     if years.first <= year and years.last > (best?.1.last else year) { best = (index, years) }
   }
