@@ -47,3 +47,11 @@ test "a new chain takes over from a picked train" {
   choose(tab, "To the child", ben)
   expect tab.count(css(".beam")) == 1
 }
+
+test "a halo covers just the windows that glow" {
+  tab = open_with([ada, ben])
+  halo = "[data-track='0'] .halo"
+  left = numbers(tab, "[data-track='0']", "transform")[0] + numbers(tab, halo, "x")[0]
+  expect axis_reading(tab, left) == 1915
+  expect axis_reading(tab, left + numbers(tab, halo, "width")[0]) == 1931
+}

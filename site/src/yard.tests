@@ -25,3 +25,9 @@ test "a living person's train runs to this year, under steam" {
   expect window_range(tab, 1, ".unlit") == (1985, this_year())
   expect tab.count(css(".headlight")) == 1
 }
+
+test "the remembering age decides which windows are lit" {
+  tab = open_with([ada, ben])
+  tab.type("Remembers from age", "12")
+  expect window_range(tab, 1, ".lit") == (1922, 1999)
+}
