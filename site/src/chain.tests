@@ -55,7 +55,8 @@ fn fewest_year_by_year(people: [Person], rules: Terms, from: Size) -> List<Int?>
     var present = List<Size>()
     for index, person in people {
       born = person.born else continue
-      is_alive = person.fate is :living or (person.fate is :died(died) and year <= died)
+      is_alive =
+        person.fate is :living or (person.fate is :died(died) and year <= died <= rules.this_year)
       if is_alive and born + rules.remembering_age <= year { present.push(index) }
     }
 

@@ -16,8 +16,8 @@ test "slips are refused" {
   expect Entry { name: " " }.to_person(2027) fails Slip.no_name
   expect enter("c. 1850", "") fails Slip.not_a_year("c. 1850")
   expect enter("0", "") fails Slip.not_a_year("0")
-  expect enter("1950", "2028") fails Slip.in_the_future(2028)
-  expect enter("1950", "1949") fails Slip.died_before_birth
-  expect enter("1800", "1926") fails Slip.too_old(126)
-  expect enter("1850", "", is_living: true) fails Slip.too_old(177)
+  expect enter("1950", "2028") fails Slip.impossible(:in_the_future(2028))
+  expect enter("1950", "1949") fails Slip.impossible(:died_before_birth)
+  expect enter("1800", "1926") fails Slip.impossible(:too_old(126))
+  expect enter("1850", "", is_living: true) fails Slip.impossible(:too_old(177))
 }

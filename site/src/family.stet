@@ -1,6 +1,6 @@
 // Everything that's entered at a reunion: the relatives, the age, and whose story goes to whom.
 import json { Json }
-import ./person { Person, RememberingAge, Year }
+import ./person { Person, RememberingAge, Year, has_possible_dates, is_dated }
 import ./span { Span }
 
 pub const usual_remembering_age = 5
@@ -19,7 +19,7 @@ pub type Family {
 
 pub Family is Json
 
-// Someone whose dates are known.
+// Someone whose dates are known, and could be right.
 pub data Rider { person: Person, life: Span }
 
 pub fn Rider.year_at_age(self, age: Int) -> Int? {
@@ -76,12 +76,22 @@ pub fn Family.riders(self, this_year: Year) -> List<Rider> {
     .sorted_by(rider => (rider.life.first, rider.life.last))
 }
 
-pub fn Family.undated(self, this_year: Year) -> List<Person> {
-  claim every person in @people {
-    if person.born is none or person.fate is :unknown { result.has(person) }
+pub fn Family.undated(self) -> List<Person> {
+  claim every person: Person {
+    result.has(person) == (@people.has(person) and not is_dated(person))
   }
 
-  @people.filter(person => person.life(this_year) is none)
+  @people.filter(person => person.lacks_a_date())
+}
+
+// Those who have both dates, which can't be right.
+pub fn Family.misdated(self, this_year: Year) -> List<Person> {
+  claim every person: Person {
+    result.has(person)
+      == (@people.has(person) and is_dated(person) and not has_possible_dates(person, this_year))
+  }
+
+  @people.filter(person => not person.lacks_a_date() and person.flaw(this_year) is not none)
 }
 
 // The ancestor and the child. Until they're chosen, they're the first and the last to be born.

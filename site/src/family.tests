@@ -11,7 +11,7 @@ test "namesakes are kept apart, but the same relative is only entered once" {
 test "everyone either rides, in order of birth, or is listed as undated" {
   family = Family([cleo, silas, ada, ben])
   expect family.riders(2027).map(rider => rider.person) == [ada, ben, cleo]
-  expect family.undated(2027) == [silas]
+  expect family.undated() == [silas]
 }
 
 test "the story goes from the first born to the last until others are chosen" {

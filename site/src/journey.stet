@@ -2,7 +2,7 @@
 import ./chain
 import ./family { Family }
 import ./handoff { Handoff, ends_with, is_chain }
-import ./person { Person, Terms, Year, can_take_part }
+import ./person { Person, Terms, Year, can_take_part, is_dated }
 import ./span { Span }
 
 // A handoff between two relatives. `shared` is every year in which both could take part.
@@ -63,8 +63,6 @@ fn plan(people: [Person], terms: Terms, from: Size, to: Size) -> Journey {
 
   Journey { ancestor, child, meetings, outcome }
 }
-
-spec fn is_dated(person: Person) -> Bool { person.born is not none and person.fate is not :unknown }
 
 fn meet(teller: Person, listener: Person, year: Int, terms: Terms) -> Meeting {
   shared = teller.years_shared_with(listener, terms) else panic("both were there in that year")

@@ -4,6 +4,9 @@ import ./span { Span }
 
 pub const oldest_remembering_age = 18
 
+// Nobody is known to have lived past 122, so a longer life is a mistake.
+const longest_life = 125
+
 pub type Year = Int where 1 <= it <= 9999
 pub type RememberingAge = Int where 0 <= it <= oldest_remembering_age
 
@@ -16,26 +19,80 @@ pub Person is Json
 // What decides who can take part in a handoff, besides their own dates.
 pub data Terms { remembering_age: RememberingAge, this_year: Year }
 
+// Why someone's dates can't be right.
+pub type Flaw = in_the_future(Year) | died_before_birth | too_old(Int)
+
+pub spec fn is_dated(person: Person) -> Bool {
+  person.born is not none and person.fate is not :unknown
+}
+
+// Of the years that are given, none is still to come, and they make a life of 0 to 125 years.
+pub spec fn has_possible_dates(person: Person, this_year: Year) -> Bool {
+  match (person.born, person.fate) {
+    (some(born), :died(died)) => died <= this_year and 0 <= died - born <= 125
+    (some(born), :living) => 0 <= this_year - born <= 125
+    (some(born), :unknown) => born <= this_year
+    (none, :died(died)) => died <= this_year
+    (none, _) => true
+  }
+}
+
+pub spec fn has_train(person: Person, this_year: Year) -> Bool {
+  is_dated(person) and has_possible_dates(person, this_year)
+}
+
+pub spec fn is_known_alive(person: Person, this_year: Year, year: Int) -> Bool {
+  born = person.born else return false
+  has_train(person, this_year)
+    and born <= year <= this_year
+    and (if person.fate is :died(died) { year <= died })
+}
+
 // The rule as the brief gives it: in this year, the person is known to be alive and old enough.
 pub spec fn can_take_part(person: Person, terms: Terms, year: Int) -> Bool {
   born = person.born else return false
-  is_alive = match person.fate {
-    :living => true
-    :died(died) => year <= died
-    :unknown => false
-  }
-
-  is_alive and year <= terms.this_year and year - born >= terms.remembering_age
+  is_known_alive(person, terms.this_year, year) and year - born >= terms.remembering_age
 }
 
-// The years that they've lived so far. It's none if a date is unknown, or they aren't born yet.
-pub fn Person.life(self, this_year: Year) -> Span? {
-  born = try @born
+pub fn Person.flaw(self, this_year: Year) -> Flaw? {
+  claim (result is none) == has_possible_dates(self, this_year)
+
+  if @born is some(born) and born > this_year { return :in_the_future(born) }
+  last = try @last_year(this_year)
+  if last > this_year { return :in_the_future(last) }
+  age = last - try @born
+  if age < 0 { return :died_before_birth }
+  if age > longest_life { :too_old(age) } else { none }
+}
+
+pub fn Flaw.message(self) -> Text {
+  match self {
+    :in_the_future(year) => "{year} hasn't come yet."
+    :died_before_birth => "The year of death is before the year of birth."
+    :too_old(age) => "That would make them {age} years old. Check the years."
+  }
+}
+
+pub fn Person.lacks_a_date(self) -> Bool { @born is none or @fate is :unknown }
+
+fn Person.last_year(self, this_year: Year) -> Year? {
   match @fate {
-    :living => Span.between(born, this_year)
-    :died(died) => Span.between(born, min(died, this_year))
+    :living => this_year
+    :died(died) => died
     :unknown => none
   }
+}
+
+// The years that they've lived so far, or none if their dates are unknown or can't be right. The
+// forms refuse a flaw, but a link or a saved family can still hold one.
+pub fn Person.life(self, this_year: Year) -> Span? {
+  claim (result is not none) == has_train(self, this_year)
+  claim every year: Int {
+    (result is some(years) and years.has(year)) == is_known_alive(self, this_year, year)
+  }
+
+  if @flaw(this_year) is not none { return none }
+  Span { first: try @born, last: try @last_year(this_year) }
 }
 
 pub fn Person.story_years(self, terms: Terms) -> Span? {

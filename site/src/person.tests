@@ -12,7 +12,7 @@ test "story years run from the remembering age through the year of death" {
 
 test "story years stop at this year" {
   expect story_years(2000, :living) == Span { first: 2005, last: 2027 }
-  expect story_years(2000, :died(2090)) == Span { first: 2005, last: 2027 }
+  expect story_years(2000, :died(2027)) == Span { first: 2005, last: 2027 }
   expect story_years(2023, :living) is none
   expect story_years(9999, :living) is none
 }
@@ -22,6 +22,15 @@ test "someone with an unknown or impossible date has no story years" {
   expect story_years(none, :living) is none
   expect story_years(1900, :unknown) is none
   expect story_years(1900, :died(1850)) is none
+  expect story_years(2000, :died(2090)) is none
+  expect story_years(1700, :living) is none
+}
+
+test "a life can be 125 years long, and no longer" {
+  expect story_years(1800, :died(1925)) == Span { first: 1805, last: 1925 }
+  expect story_years(1800, :died(1926)) is none
+  expect story_years(1902, :living) == Span { first: 1907, last: 2027 }
+  expect story_years(1901, :living) is none
 }
 
 test "dates show what's unknown" {

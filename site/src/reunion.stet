@@ -14,7 +14,8 @@ pub var this_year = current_year()
 pub live family = @saved.value
 pub live terms = Terms { remembering_age: @family.remembering_age, this_year: @this_year }
 pub live riders = @family.riders(@this_year)
-pub live undated = @family.undated(@this_year)
+pub live undated = @family.undated()
+pub live misdated = @family.misdated(@this_year)
 pub live trip = journey.through(@family, @this_year)
 pub live meetings = @trip?.meetings else []
 

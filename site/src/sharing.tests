@@ -1,8 +1,12 @@
-import test_tabs { BrowserTab, css, open_tab }
-import ./helpers { ada, ben, choose, cleo, open_with, pick_from_menu, train_names }
+import test_tabs { BrowserTab, css, open_tab, role }
+import ./helpers { ada, ben, choose, cleo, open_with, pick_from_menu, silas, train_names }
 import ./person { Person }
 
 with test_tabs
+
+const mia = Person { name: "Mia", born: 2016, fate: :living }
+
+fn link_to(people: [Person]) -> Text { "/#family={codec.base64_url(json.encode(Family(people)))}" }
 
 fn copied_link(tab: BrowserTab) -> Text {
   pick_from_menu(tab, "Copy a link to this family")
@@ -38,4 +42,40 @@ test "a link that was cut short changes nothing" {
   tab.visit(copied_link(tab).first_bytes(60))
   expect tab.is_visible("That link is damaged or cut short. Ask for it again.")
   expect train_names(tab) == ["Ada", "Ben"]
+}
+
+test "a link can't have someone who was born in 1700 tell a story today" {
+  tab = open_tab(link_to([Person { name: "Ada", born: 1700, fate: :living }, mia]))
+  expect tab.count(css(".ticket")) == 0 and train_names(tab) == ["Mia"]
+  expect tab.texts(css(".misdated li b")) == ["Ada"]
+  expect tab.texts(css(".misdated .flaw"))
+    == ["That would make them 327 years old. Check the years."]
+}
+
+test "a link's impossible dates are explained as a form would, and aren't called unknown" {
+  reversed = Person { name: "Rex", born: 1900, fate: :died(1850) }
+  foretold = Person { name: "Fay", born: 1920, fate: :died(2030) }
+  unborn = Person { name: "Una", born: 2040, fate: :living }
+  tab = open_tab(link_to([ada, reversed, silas, foretold, unborn, mia]))
+  expect tab.texts(css(".stub h2")) == ["The story is lost in 1930"]
+  expect tab.texts(css(".undated li b")) == ["Silas"]
+  expect tab.texts(css(".misdated li b")) == ["Rex", "Fay", "Una"]
+  expect tab.texts(css(".misdated .flaw")) == [
+    "The year of death is before the year of birth.",
+    "2030 hasn't come yet.",
+    "2040 hasn't come yet.",
+  ]
+}
+
+test "someone whom a link misdated is kept, and gets a train once the dates are fixed" {
+  tab = open_tab(link_to([Person { ..ada, born: 1950 }, ben]))
+  tab.reload()
+  expect tab.has_text(css(".passengers"), "Left out: dates can't be right")
+  expect tab.texts(css(".platform p"))
+    == ["Their dates can't be right, so they're left out of every chain."]
+  tab.click("Fix dates for Ada")
+  tab.type(role(:field, "Born"), "1850")
+  tab.click("Save")
+  expect tab.texts(css(".stub p")) == ["Ada could have told Ben in person."]
+  expect tab.count(css(".platform")) == 0
 }

@@ -46,7 +46,8 @@ pub fn leeway(shared: Span) -> Text {
 }
 
 pub fn part_in_story(person: Person, meetings: [Meeting], terms: Terms) -> Text {
-  if person.life(terms.this_year) is none { return "Left out: dates unknown" }
+  if person.lacks_a_date() { return "Left out: dates unknown" }
+  if person.flaw(terms.this_year) is not none { return "Left out: dates can't be right" }
   if person.story_years(terms) is none { return "Left out: too young" }
   heard = meetings.first_where(meeting => meeting.listener == person)
   told = meetings.first_where(meeting => meeting.teller == person)
