@@ -1,6 +1,6 @@
 // Everything that's entered at a reunion: the relatives, the age, and whose story goes to whom.
 import json { Json }
-import ./person { Person, RememberingAge, Year, has_possible_dates, is_dated }
+import ./person { Person, RememberingAge, Year, has_possible_dates, has_train, is_dated }
 import ./span { Span }
 
 pub const usual_remembering_age = 5
@@ -28,6 +28,8 @@ pub fn Rider.year_at_age(self, age: Int) -> Int? {
 }
 
 pub fn Family.new(people: [Person] = []) -> Family {
+  claim every person: Person { result.people.has(person) == people.has(person) }
+
   var family = Family {}
   for person in people { family.add(person) }
 
@@ -37,12 +39,17 @@ pub fn Family.new(people: [Person] = []) -> Family {
 pub fn Family.add(edit self, person: Person) {
   claim @people.has(person)
   claim every other in old @people { @people.has(other) }
+  claim every other in @people { other == person or (old @people).has(other) }
+  claim @has_choices_of(old self)
 
   if not @people.has(person) { @people.push(person) }
 }
 
 pub fn Family.remove(edit self, person: Person) {
   claim @people == (old @people).filter(other => other != person)
+  claim @remembering_age == old @remembering_age
+  claim @chosen_ancestor == handed_on(old @chosen_ancestor, person, none)
+  claim @chosen_child == handed_on(old @chosen_child, person, none)
 
   @people.retain(other => other != person)
   if @chosen_ancestor == person { @chosen_ancestor = none }
@@ -51,13 +58,44 @@ pub fn Family.remove(edit self, person: Person) {
 
 // Takes back a removal, and keeps whatever else has changed since `earlier`.
 pub fn Family.restore(edit self, person: Person, earlier: Family) {
+  claim every other: Person {
+    @people.has(other) == (other == person or (old @people).has(other))
+  }
+
+  claim @remembering_age == old @remembering_age
+  claim if old @chosen_ancestor is not none { @chosen_ancestor == old @chosen_ancestor }
+  claim if old @chosen_child is not none { @chosen_child == old @chosen_child }
+
   @add(person)
   if @chosen_ancestor is none and earlier.chosen_ancestor == person { @chosen_ancestor = person }
   if @chosen_child is none and earlier.chosen_child == person { @chosen_child = person }
 }
 
+pub proof fn undo_takes_back_a_removal(family: Family, person: Person) {
+  require family.people.has(person)
+
+  spec undone = removed_and_restored(family, person)
+  claim every other: Person { undone.people.has(other) == family.people.has(other) }
+  claim undone.has_choices_of(family)
+}
+
+spec fn removed_and_restored(family: Family, person: Person) -> Family {
+  var changed = copy family
+  changed.remove(person)
+  changed.restore(person, family)
+  changed
+}
+
 // A corrected relative keeps their part as the ancestor or the child.
 pub fn Family.correct(edit self, before: Person, after: Person) {
+  claim every other: Person {
+    @people.has(other) == (other == after or (other != before and (old @people).has(other)))
+  }
+
+  claim @remembering_age == old @remembering_age
+  claim @chosen_ancestor == handed_on(old @chosen_ancestor, before, after)
+  claim @chosen_child == handed_on(old @chosen_child, before, after)
+
   if @chosen_ancestor == before { @chosen_ancestor = after }
   if @chosen_child == before { @chosen_child = after }
   if not @people.has(after) and @people.find(before) is some(index) {
@@ -69,8 +107,34 @@ pub fn Family.correct(edit self, before: Person, after: Person) {
   @add(after)
 }
 
+spec fn Family.has_choices_of(self, other: Family) -> Bool {
+  @remembering_age == other.remembering_age
+    and @chosen_ancestor == other.chosen_ancestor
+    and @chosen_child == other.chosen_child
+}
+
+// Who has a part on the ticket once `leaver` has made way for `successor`.
+spec fn handed_on(chosen: Person?, leaver: Person, successor: Person?) -> Person? {
+  if chosen == leaver { successor } else { chosen }
+}
+
 // Everyone who gets a train, in order of birth.
 pub fn Family.riders(self, this_year: Year) -> List<Rider> {
+  claim every rider in result {
+    @people.has(rider.person) and rider.person.life(this_year) == rider.life
+  }
+
+  claim every person in @people {
+    if has_train(person, this_year) {
+      any rider in result { rider.person == person }
+    }
+  }
+
+  claim result.size == @people.count(person => has_train(person, this_year))
+  claim every later in 0..result.size {
+    every earlier in 0..later { result[earlier].life.first <= result[later].life.first }
+  }
+
   @people
     .filter_map(person => Rider { person, life: try person.life(this_year) })
     .sorted_by(rider => (rider.life.first, rider.life.last))
@@ -92,6 +156,30 @@ pub fn Family.misdated(self, this_year: Year) -> List<Person> {
   }
 
   @people.filter(person => not person.lacks_a_date() and person.flaw(this_year) is not none)
+}
+
+// Each relative is on a train or in one of the platform's two lists, and nobody is there twice.
+pub proof fn everyone_has_one_place(family: Family, this_year: Year) {
+  spec riders = family.riders(this_year)
+  spec undated = family.undated()
+  spec misdated = family.misdated(this_year)
+  claim every person in family.people {
+    rides = any rider in riders { rider.person == person }
+    rides != (undated.has(person) or misdated.has(person))
+  }
+
+  claim riders.size + undated.size + misdated.size == family.people.size
+
+  places_add_up(family.people, this_year)
+}
+
+proof fn places_add_up(people: [Person], this_year: Year) {
+  claim people.size
+    == people.count(person => has_train(person, this_year))
+      + people.count(person => not is_dated(person))
+      + people.count(person => is_dated(person) and not has_possible_dates(person, this_year))
+
+  if people.size > 0 { places_add_up(people[..people.size - 1], this_year) }
 }
 
 // The ancestor and the child. Until they're chosen, they're the first and the last to be born.
