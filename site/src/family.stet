@@ -182,8 +182,36 @@ proof fn places_add_up(people: [Person], this_year: Year) {
   if people.size > 0 { places_add_up(people[..people.size - 1], this_year) }
 }
 
-// The ancestor and the child. Until they're chosen, they're the first and the last to be born.
+pub spec fn Family.has_rider(self, person: Person, this_year: Year) -> Bool {
+  @people.has(person) and has_train(person, this_year)
+}
+
+// The ancestor is whoever was chosen, while they have a train, and otherwise the first born.
+pub spec fn Family.is_ancestor(self, person: Person, this_year: Year) -> Bool {
+  if @chosen_ancestor is some(chosen) and @has_rider(chosen, this_year) { return person == chosen }
+  @has_rider(person, this_year) and every other in @people {
+    not (has_train(other, this_year) and is_older(other, person))
+  }
+}
+
+// The child is whoever was chosen, while they have a train, and otherwise the last born.
+pub spec fn Family.is_child(self, person: Person, this_year: Year) -> Bool {
+  if @chosen_child is some(chosen) and @has_rider(chosen, this_year) { return person == chosen }
+  @has_rider(person, this_year) and every other in @people {
+    not (has_train(other, this_year) and is_older(person, other))
+  }
+}
+
+spec fn is_older(person: Person, other: Person) -> Bool {
+  person.born is some(born) and other.born is some(other_born) and born < other_born
+}
+
 pub fn Family.ends(self, this_year: Year) -> (Person, Person)? {
+  claim (result is none) == (@people.count(person => has_train(person, this_year)) < 2)
+  claim if result is some((ancestor, child)) {
+    @is_ancestor(ancestor, this_year) and @is_child(child, this_year)
+  }
+
   dated = @riders(this_year).map(rider => rider.person)
   if dated.size < 2 { return none }
   ancestor = dated.first_where(person => person == @chosen_ancestor) else dated[0]

@@ -2,7 +2,8 @@
 import ./chain
 import ./family { Family }
 import ./handoff { Handoff, ends_with, is_chain }
-import ./person { Person, Terms, Year, can_take_part, is_dated }
+import ./person { Person, Terms, Year, can_take_part, has_train, is_dated }
+import ./promises
 import ./span { Span }
 
 // A handoff between two relatives. `shared` is every year in which both could take part.
@@ -15,7 +16,38 @@ pub type Outcome = arrived | same_person | too_young(Person) | backward | gap(Ga
 
 pub data Journey { ancestor: Person, child: Person, meetings: List<Meeting>, outcome: Outcome }
 
+// The journey that the page shows.
 pub fn through(family: Family, this_year: Year) -> Journey? {
+  spec chosen_terms = Terms { remembering_age: family.remembering_age, this_year }
+  claim terminates
+  claim never panics
+  claim (result is none) == (family.people.count(person => has_train(person, this_year)) < 2)
+  claim if result is some(trip) {
+    family.is_ancestor(trip.ancestor, this_year) and family.is_child(trip.child, this_year)
+  }
+
+  claim if result is some(trip) {
+    promises.could_have_happened(trip, family.people, chosen_terms)
+  }
+
+  claim if result is some(trip) { promises.has_fewest_hands(trip, family.people, chosen_terms) }
+
+  // A family is never shown a meeting that rests on a guessed date, or one that's still to come.
+  claim if result is some(trip) {
+    every meeting in trip.meetings {
+      is_dated(meeting.teller) and is_dated(meeting.listener) and meeting.year <= this_year
+    }
+  }
+
+  // Nor one in which anybody is younger than the chosen age, or older than people get.
+  claim if result is some(trip) {
+    every meeting in trip.meetings {
+      every person in [meeting.teller, meeting.listener] {
+        person.born is some(born) and family.remembering_age <= meeting.year - born <= 125
+      }
+    }
+  }
+
   (ancestor, child) = try family.ends(this_year)
   terms = Terms { remembering_age: family.remembering_age, this_year }
   plan(family.people, terms, try family.people.find(ancestor), try family.people.find(child))
@@ -23,26 +55,8 @@ pub fn through(family: Family, this_year: Year) -> Journey? {
 
 fn plan(people: [Person], terms: Terms, from: Size, to: Size) -> Journey {
   require from < people.size and to < people.size
-  claim every meeting in result.meetings {
-    can_take_part(meeting.teller, terms, meeting.year)
-      and can_take_part(meeting.listener, terms, meeting.year)
-  }
-
-  claim every meeting in result.meetings { people.has(meeting.listener) }
-
-  // Nobody tells a story that they haven't yet heard.
-  claim if result.meetings.first() is some(first) { first.teller == people[from] }
-  claim every i in 1..result.meetings.size {
-    (heard, told) = (result.meetings[i - 1], result.meetings[i])
-    heard.listener == told.teller and heard.year <= told.year
-  }
-
-  // A family is never shown a meeting that rests on a guessed date, or one that's still to come.
-  claim every meeting in result.meetings {
-    is_dated(meeting.teller) and is_dated(meeting.listener) and meeting.year <= terms.this_year
-  }
-
-  claim if result.outcome is :arrived { result.meetings.last()?.listener == people[to] }
+  claim result.ancestor == people[from] and result.child == people[to]
+  claim promises.could_have_happened(result, people, terms)
   claim every rival: List<Handoff> {
     if from != to and is_chain(people, terms, from, rival) and ends_with(from, rival, to) {
       result.outcome is :arrived and result.meetings.size <= rival.size
