@@ -1,5 +1,7 @@
 // The search for the chain with the fewest handoffs.
-import ./handoff { Handoff, ends_with, holder_after, is_chain, nobody_carries_past }
+import ./handoff {
+  Handoff, ends_with, holder_after, is_chain, is_never_held_after, nobody_carries_past,
+}
 import ./person { Person, Terms, can_take_part }
 import ./span { Span }
 
@@ -19,6 +21,16 @@ pub fn shortest(people: [Person], terms: Terms, from: Size, to: Size) -> Chain {
     if is_chain(people, terms, from, rival) and ends_with(from, rival, to) {
       result.arrives and result.handoffs.size <= rival.size
     }
+  }
+
+  // A story that sets out and doesn't arrive gets as far as any chain could take it.
+  claim match (people[from].story_years(terms), people[to].story_years(terms)) {
+    (some(tells), some(hears)) if tells.first <= hears.last => result.arrives
+      or (people[holder_after(from, result.handoffs, result.handoffs.size)].story_years(terms)
+          is some(kept)
+        and kept.last < hears.first
+        and is_never_held_after(people, terms, from, kept.last))
+    else => result.handoffs.is_empty()
   }
 
   var handoffs = List<Handoff>()
@@ -41,7 +53,7 @@ pub fn shortest(people: [Person], terms: Terms, from: Size, to: Size) -> Chain {
     invariant holder == holder_after(from, handoffs, handoffs.size) and holder < people.size
     invariant holder != to and held.first <= goal.last and start.last <= held.last
     invariant can_take_part(people[holder], terms, held.first)
-    invariant can_take_part(people[holder], terms, held.last)
+    invariant people[holder].story_years(terms)?.last == held.last
     invariant if handoffs.last() is some(latest) { latest.year == held.first }
 
     // This is why no chain is shorter: none could have reached the goal's years any sooner.
@@ -49,7 +61,9 @@ pub fn shortest(people: [Person], terms: Terms, from: Size, to: Size) -> Chain {
 
     (heir, years) = longest_lasting(people, terms, held.last) else {
       prove every rival: List<Handoff> {
-        if is_chain(people, terms, from, rival) { not ends_with(from, rival, to) }
+        if is_chain(people, terms, from, rival) and rival.last() is some(latest) {
+          latest.year <= held.last
+        }
       } by {
         handoff.never_crosses_a_gap(people, terms, from, rival, held.last, rival.size - 1)
       }

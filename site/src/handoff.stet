@@ -26,6 +26,23 @@ pub spec fn ends_with(from: Size, handoffs: [Handoff], to: Size) -> Bool {
   holder_after(from, handoffs, handoffs.size) == to
 }
 
+// Whatever chain the story takes, whoever it reaches is gone after `last_year`.
+pub spec fn is_never_held_after(
+  people: [Person],
+  terms: Terms,
+  from: Size,
+  last_year: Int,
+) -> Bool {
+  every rival: List<Handoff> {
+    holder = holder_after(from, rival, rival.size)
+    if is_chain(people, terms, from, rival) and holder < people.size {
+      every year: Int {
+        if can_take_part(people[holder], terms, year) { year <= last_year }
+      }
+    }
+  }
+}
+
 // Nobody who can hear a story by `heard_by` is still there to tell it after `limit`.
 pub spec fn nobody_carries_past(people: [Person], terms: Terms, heard_by: Int, limit: Int) -> Bool {
   every person in people {

@@ -31,6 +31,7 @@ pub fn through(family: Family, this_year: Year) -> Journey? {
   }
 
   claim if result is some(trip) { promises.has_fewest_hands(trip, family.people, chosen_terms) }
+  claim if result is some(trip) { promises.has_true_outcome(trip, family.people, chosen_terms) }
 
   // A family is never shown a meeting that rests on a guessed date, or one that's still to come.
   claim if result is some(trip) {
@@ -50,23 +51,22 @@ pub fn through(family: Family, this_year: Year) -> Journey? {
 
   (ancestor, child) = try family.ends(this_year)
   terms = Terms { remembering_age: family.remembering_age, this_year }
-  plan(family.people, terms, try family.people.find(ancestor), try family.people.find(child))
+  plan(family.people, terms, ancestor, child)
 }
 
-fn plan(people: [Person], terms: Terms, from: Size, to: Size) -> Journey {
-  require from < people.size and to < people.size
-  claim result.ancestor == people[from] and result.child == people[to]
+fn plan(people: [Person], terms: Terms, ancestor: Person, child: Person) -> Journey {
+  proved require people.has(ancestor) and has_train(ancestor, terms.this_year)
+  proved require people.has(child) and has_train(child, terms.this_year)
+  claim result.ancestor == ancestor and result.child == child
   claim promises.could_have_happened(result, people, terms)
-  claim every rival: List<Handoff> {
-    if from != to and is_chain(people, terms, from, rival) and ends_with(from, rival, to) {
-      result.outcome is :arrived and result.meetings.size <= rival.size
-    }
-  }
+  claim promises.has_true_outcome(result, people, terms)
+  claim promises.has_fewest_hands(result, people, terms)
 
+  from = people.find(ancestor) else panic("the ancestor is one of the family")
+  to = people.find(child) else panic("the child is one of the family")
   found = chain.shortest(people, terms, from, to)
   meetings =
     found.handoffs.map(step => meet(people[step.teller], people[step.listener], step.year, terms))
-  (ancestor, child) = (people[from], people[to])
   outcome: Outcome = if from == to {
     :same_person
   } else if found.arrives {
@@ -88,7 +88,22 @@ fn why_stuck(people: [Person], terms: Terms, keeper: Person, child: Person) -> O
   goal = child.story_years(terms) else return :too_young(child)
   if goal.last < kept.first { return :backward }
 
-  starts = people.filter_map(person => person.story_years(terms)?.first)
-  resumes_in = starts.filter(year => year > kept.last).min() else goal.first
+  resumes_in = next_to_come_of_age(people, terms, kept.last) else goal.first
   :gap(Gap { keeper, lost_in: kept.last, resumes_in })
+}
+
+// The first year after `after` in which someone reaches the remembering age.
+fn next_to_come_of_age(people: [Person], terms: Terms, after: Int) -> Int? {
+  claim if result is some(year) {
+    year > after and any person in people { person.story_years(terms)?.first == year }
+  }
+
+  claim every person in people {
+    if person.story_years(terms) is some(years) and years.first > after {
+      result is some(year) and year <= years.first
+    }
+  }
+
+  starts = people.filter_map(person => person.story_years(terms)?.first)
+  starts.filter(year => year > after).min()
 }

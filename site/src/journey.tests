@@ -42,3 +42,13 @@ test "there's no journey without two people whose dates are known" {
   expect through(Family(), 2027) is none
   expect through(Family([ada, Person { ..ben, born: none }]), 2027) is none
 }
+
+test "a single year decides between a handshake, a gap and going backward" {
+  in_time = Person { name: "In time", born: 1925, fate: :died(2000) }
+  too_late = Person { name: "Too late", born: 1926, fate: :died(2000) }
+  expect outcome([ada, in_time], ada, in_time) == Outcome.arrived
+  expect outcome([ada, in_time], in_time, ada) == Outcome.arrived
+  expect outcome([ada, too_late], ada, too_late)
+    == Outcome.gap(Gap { keeper: ada, lost_in: 1930, resumes_in: 1931 })
+  expect outcome([ada, too_late], too_late, ada) == Outcome.backward
+}

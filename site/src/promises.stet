@@ -1,6 +1,6 @@
 // What a journey has to be, for all that the page says of it to be true. journey.stet claims these.
-import ./handoff { Handoff, ends_with, is_chain }
-import ./journey { Journey, Meeting }
+import ./handoff { Handoff, ends_with, is_chain, is_never_held_after }
+import ./journey { Gap, Journey, Meeting }
 import ./person { Person, Terms, can_take_part }
 
 pub spec fn could_have_happened(trip: Journey, people: [Person], terms: Terms) -> Bool {
@@ -8,7 +8,6 @@ pub spec fn could_have_happened(trip: Journey, people: [Person], terms: Terms) -
     and (every meeting in trip.meetings {
       people.has(meeting.listener) and could_meet(meeting, terms)
     })
-    and (if trip.outcome is :arrived { trip.meetings.last()?.listener == trip.child })
 }
 
 // The story starts with the ancestor, and nobody tells it before they've heard it.
@@ -40,4 +39,52 @@ pub spec fn has_fewest_hands(trip: Journey, people: [Person], terms: Terms) -> B
       trip.outcome is :arrived and trip.meetings.size <= rival.size
     }
   }
+}
+
+// Each case is what the ticket says in it. Wherever it says that someone died, they did.
+pub spec fn has_true_outcome(trip: Journey, people: [Person], terms: Terms) -> Bool {
+  (ancestor, child) = (trip.ancestor, trip.child)
+  never_sets_out = trip.meetings.is_empty()
+  if ancestor == child { return trip.outcome is :same_person and never_sets_out }
+  match trip.outcome {
+    :arrived => trip.meetings.last()?.listener == child
+    :same_person => false
+    :too_young(person) =>
+      never_sets_out and (person == ancestor or person == child) and is_too_young(person, terms)
+    :backward => never_sets_out
+      and child.fate is :died(died)
+      and ancestor.born is some(born)
+      and died < born + terms.remembering_age
+    :gap(gap) => is_lost_with_keeper(trip, gap, people, terms) and is_silent(gap, people, terms)
+  }
+}
+
+// They died before the remembering age, or they're living and have yet to reach it.
+spec fn is_too_young(person: Person, terms: Terms) -> Bool {
+  born = person.born else return false
+  match person.fate {
+    :died(died) => 0 <= died - born < terms.remembering_age
+    :living => 0 <= terms.this_year - born < terms.remembering_age
+    :unknown => false
+  }
+}
+
+// The keeper has the story when they die, in `lost_in`, which is before the child is old enough. No
+// chain at all from the ancestor could have left it with anyone in a later year.
+spec fn is_lost_with_keeper(trip: Journey, gap: Gap, people: [Person], terms: Terms) -> Bool {
+  from = people.find(trip.ancestor) else return false
+  gap.keeper == (trip.meetings.last()?.listener else trip.ancestor)
+    and can_take_part(gap.keeper, terms, gap.lost_in)
+    and (gap.keeper.fate is :died(died) and died == gap.lost_in)
+    and (trip.child.born is some(born) and gap.lost_in < born + terms.remembering_age)
+    and is_never_held_after(people, terms, from, gap.lost_in)
+}
+
+// `resumes_in` is the first year after `lost_in` in which anybody is alive and old enough.
+spec fn is_silent(gap: Gap, people: [Person], terms: Terms) -> Bool {
+  gap.lost_in < gap.resumes_in
+    and (any person in people { can_take_part(person, terms, gap.resumes_in) })
+    and every person in people {
+      every year in gap.lost_in + 1..gap.resumes_in { not can_take_part(person, terms, year) }
+    }
 }
