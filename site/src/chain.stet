@@ -23,12 +23,16 @@ pub fn shortest(people: [Person], terms: Terms, from: Size, to: Size) -> Chain {
     }
   }
 
+  claim if from == to { result.handoffs.is_empty() }
+  claim needs_each_go_between(people, terms, result.handoffs)
+
   // A story that sets out and doesn't arrive gets as far as any chain could take it.
+  spec keeper = holder_after(from, result.handoffs, result.handoffs.size)
   claim match (people[from].story_years(terms), people[to].story_years(terms)) {
     (some(tells), some(hears)) if tells.first <= hears.last => result.arrives
-      or (people[holder_after(from, result.handoffs, result.handoffs.size)].story_years(terms)
-          is some(kept)
+      or (people[keeper].story_years(terms) is some(kept)
         and kept.last < hears.first
+        and nobody_carries_past(people, terms, kept.last, kept.last)
         and is_never_held_after(people, terms, from, kept.last))
     else => result.handoffs.is_empty()
   }
@@ -55,6 +59,13 @@ pub fn shortest(people: [Person], terms: Terms, from: Size, to: Size) -> Chain {
     invariant can_take_part(people[holder], terms, held.first)
     invariant people[holder].story_years(terms)?.last == held.last
     invariant if handoffs.last() is some(latest) { latest.year == held.first }
+    invariant needs_each_go_between(people, terms, handoffs)
+    invariant if handoffs.last() is some(latest) {
+      latest.teller < people.size
+        and people[latest.teller].story_years(terms) is some(years)
+        and years.last < goal.first
+        and nobody_carries_past(people, terms, years.last, held.last)
+    }
 
     // This is why no chain is shorter: none could have reached the goal's years any sooner.
     invariant no_rival_is_ahead(people, terms, from, handoffs.size, held.last)
@@ -79,6 +90,15 @@ pub fn shortest(people: [Person], terms: Terms, from: Size, to: Size) -> Chain {
 
   handoffs.push(Handoff { teller: holder, listener: to, year: meeting_year(held, goal) })
   Chain { handoffs, arrives: true }
+}
+
+// Each teller is gone before the listener after next is old enough.
+spec fn needs_each_go_between(people: [Person], terms: Terms, handoffs: [Handoff]) -> Bool {
+  every i in 1..handoffs.size {
+    people.get(handoffs[i - 1].teller)?.story_years(terms) is some(earlier)
+      and people.get(handoffs[i].listener)?.story_years(terms) is some(later)
+      and earlier.last < later.first
+  }
 }
 
 // No chain that has made `count` handoffs, or fewer, can make its next one after `year`.

@@ -23,6 +23,9 @@ pub Family is Json
 pub data Rider { person: Person, life: Span }
 
 pub fn Rider.year_at_age(self, age: Int) -> Int? {
+  claim (result is not none) == (0 <= age <= @life.last - @life.first)
+  claim if result is some(reached) { reached - @life.first == age }
+
   year = @life.first + age
   if @life.has(year) { year } else { none }
 }

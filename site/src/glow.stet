@@ -1,6 +1,6 @@
 // Which of a train's windows glow, and in what color.
 import ./journey { Meeting }
-import ./person { Person, Terms }
+import ./person { Person, Terms, can_take_part }
 import ./span { Span }
 
 // style.css has a class for each tone.
@@ -12,6 +12,14 @@ pub data Glow { years: Span, tone: Int }
 pub fn tone_of(meeting_index: Int) -> Int { meeting_index % tone_count }
 
 pub fn along_chain(person: Person, meetings: [Meeting]) -> List<Glow> {
+  // A train glows for each handshake that its person is in, in that one's tone, and for no other.
+  claim every glow: Glow {
+    result.has(glow) == any i in 0..meetings.size {
+      Meeting { teller, listener, shared, .. } = meetings[i]
+      [teller, listener].has(person) and glow.years == shared and glow.tone == tone_of(i)
+    }
+  }
+
   var glows = List<Glow>()
   for index, meeting in meetings {
     if person == meeting.teller or person == meeting.listener {
@@ -23,6 +31,11 @@ pub fn along_chain(person: Person, meetings: [Meeting]) -> List<Glow> {
 }
 
 pub fn beside(person: Person, other: Person, terms: Terms) -> List<Glow> {
+  claim every year: Int {
+    (any glow in result { glow.years.has(year) })
+      == (can_take_part(person, terms, year) and can_take_part(other, terms, year))
+  }
+
   years = person.years_shared_with(other, terms) else return []
   [Glow { years, tone: 0 }]
 }

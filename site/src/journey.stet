@@ -1,7 +1,7 @@
 // The chain between the chosen ancestor and child, or the reason that there isn't one.
 import ./chain
 import ./family { Family }
-import ./handoff { Handoff, ends_with, is_chain }
+import ./handoff { nobody_carries_past }
 import ./person { Person, Terms, Year, can_take_part, has_train, is_dated }
 import ./promises
 import ./span { Span }
@@ -32,6 +32,7 @@ pub fn through(family: Family, this_year: Year) -> Journey? {
 
   claim if result is some(trip) { promises.has_fewest_hands(trip, family.people, chosen_terms) }
   claim if result is some(trip) { promises.has_true_outcome(trip, family.people, chosen_terms) }
+  claim if result is some(trip) { promises.any_shared_year_would_do(trip.meetings) }
 
   // A family is never shown a meeting that rests on a guessed date, or one that's still to come.
   claim if result is some(trip) {
@@ -61,6 +62,7 @@ fn plan(people: [Person], terms: Terms, ancestor: Person, child: Person) -> Jour
   claim promises.could_have_happened(result, people, terms)
   claim promises.has_true_outcome(result, people, terms)
   claim promises.has_fewest_hands(result, people, terms)
+  claim promises.any_shared_year_would_do(result.meetings)
 
   from = people.find(ancestor) else panic("the ancestor is one of the family")
   to = people.find(child) else panic("the child is one of the family")
@@ -84,6 +86,13 @@ fn meet(teller: Person, listener: Person, year: Int, terms: Terms) -> Meeting {
 }
 
 fn why_stuck(people: [Person], terms: Terms, keeper: Person, child: Person) -> Outcome {
+  proved require people.has(child)
+  claim if result is :gap(gap) and child.story_years(terms) is some(hears) {
+    if gap.lost_in < hears.first and nobody_carries_past(people, terms, gap.lost_in, gap.lost_in) {
+      promises.is_silent(gap, people, terms)
+    }
+  }
+
   kept = keeper.story_years(terms) else return :too_young(keeper)
   goal = child.story_years(terms) else return :too_young(child)
   if goal.last < kept.first { return :backward }

@@ -30,6 +30,11 @@ spec fn are_both_there(meeting: Meeting, terms: Terms, year: Int) -> Bool {
   can_take_part(meeting.teller, terms, year) and can_take_part(meeting.listener, terms, year)
 }
 
+// A card offers all of its shared years. Whichever are taken, the story doesn't go backward.
+pub spec fn any_shared_year_would_do(meetings: [Meeting]) -> Bool {
+  every i in 1..meetings.size { meetings[i - 1].shared.last <= meetings[i].shared.first }
+}
+
 // If any chain joins the two people whom the journey names, it arrives, and in no more handoffs.
 pub spec fn has_fewest_hands(trip: Journey, people: [Person], terms: Terms) -> Bool {
   from = people.find(trip.ancestor) else return false
@@ -81,7 +86,7 @@ spec fn is_lost_with_keeper(trip: Journey, gap: Gap, people: [Person], terms: Te
 }
 
 // `resumes_in` is the first year after `lost_in` in which anybody is alive and old enough.
-spec fn is_silent(gap: Gap, people: [Person], terms: Terms) -> Bool {
+pub spec fn is_silent(gap: Gap, people: [Person], terms: Terms) -> Bool {
   gap.lost_in < gap.resumes_in
     and (any person in people { can_take_part(person, terms, gap.resumes_in) })
     and every person in people {
