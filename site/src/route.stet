@@ -1,8 +1,10 @@
 // The parcel's way through the yard. From one stop to the next, it either rides along one train or
 // passes to another within the same year.
+import ./family { Family }
 import ./journey { Journey }
 import ./layout { blend }
-import ./person { Person, Terms }
+import ./person { Person, Terms, Year, can_take_part }
+import ./promises
 
 pub data Stop { holder: Person, year: Int }
 
@@ -11,16 +13,56 @@ pub data Leg { from: Stop, to: Stop, amount: F64 }
 
 // There are no stops if the story can't set out at all.
 pub fn stops(trip: Journey, terms: Terms) -> List<Stop> {
+  spec is_sound = any people: List<Person> {
+    promises.could_have_happened(trip, people, terms)
+      and promises.has_true_outcome(trip, people, terms)
+  }
+
+  claim if is_sound { keeps_the_rules(result, terms) and has_ends_of(result, trip) }
+
   if trip.outcome is not (:arrived | :gap(_)) { return [] }
   start = trip.ancestor.story_years(terms) else return []
   var found: List<Stop> = [Stop { holder: trip.ancestor, year: start.first }]
-  for meeting in trip.meetings {
+  for index, meeting in trip.meetings {
+    invariant found.first() == Stop { holder: trip.ancestor, year: start.first }
+    invariant if is_sound { keeps_the_rules(found, terms) }
+    invariant found.last() == match trip.meetings[..index].last() {
+      some(latest) => some(Stop { holder: latest.listener, year: latest.year })
+      none => found.first()
+    }
+
     found.push(Stop { holder: meeting.teller, year: meeting.year })
     found.push(Stop { holder: meeting.listener, year: meeting.year })
   }
 
   if trip.outcome is :gap(gap) { found.push(Stop { holder: gap.keeper, year: gap.lost_in }) }
   found
+}
+
+// Whoever holds the parcel is alive and old enough. It never goes backward, and changes hands only
+// within a year.
+spec fn keeps_the_rules(way: [Stop], terms: Terms) -> Bool {
+  (every stop in way { can_take_part(stop.holder, terms, stop.year) }) and every at in 1..way.size {
+    (from, to) = (way[at - 1], way[at])
+    if from.holder == to.holder { from.year <= to.year } else { from.year == to.year }
+  }
+}
+
+spec fn has_ends_of(way: [Stop], trip: Journey) -> Bool {
+  sets_out = way.first()?.holder == trip.ancestor
+  match trip.outcome {
+    :arrived => sets_out and way.last()?.holder == trip.child
+    :gap(gap) => sets_out and way.last() == Stop { holder: gap.keeper, year: gap.lost_in }
+    :same_person | :too_young(_) | :backward => way.is_empty()
+  }
+}
+
+pub proof fn parcel_follows_every_journey(family: Family, this_year: Year) {
+  spec terms = Terms { remembering_age: family.remembering_age, this_year }
+  claim if journey.through(family, this_year) is some(trip) {
+    way = stops(trip, terms)
+    keeps_the_rules(way, terms) and has_ends_of(way, trip)
+  }
 }
 
 // `progress` counts legs, so 1.5 is halfway from the second stop to the third.
