@@ -42,6 +42,14 @@ pub fn Entry.to_person(self, this_year: Year) -> Person fails Slip {
   person
 }
 
+// The forms refuse no dates that could be right, and opening one to edit a name changes no year.
+pub proof fn possible_dates_read_back(person: Person, this_year: Year) {
+  require has_possible_dates(person, this_year) and not unicode.trim(person.name).is_empty()
+  claim (some(Entry.from_person(person).to_person(this_year)) catch _ { none }) is some(entered)
+    and entered.born == person.born
+    and entered.fate == person.fate
+}
+
 fn Entry.read_fate(self) -> Fate fails Slip {
   if @is_living { return :living }
   :died(read_year(@died) else return :unknown)

@@ -56,6 +56,14 @@ pub spec fn can_take_part(person: Person, terms: Terms, year: Int) -> Bool {
 
 pub fn Person.flaw(self, this_year: Year) -> Flaw? {
   claim (result is none) == has_possible_dates(self, this_year)
+  claim match result {
+    none => true
+    some(:in_the_future(year)) => year > this_year and (@born == year or @fate == :died(year))
+    some(:died_before_birth) => @born is some(born) and @fate is :died(died) and died < born
+    some(:too_old(years)) => years > 125
+      and @born is some(born)
+      and born + years == if @fate is :died(died) { died } else { this_year }
+  }
 
   if @born is some(born) and born > this_year { return :in_the_future(born) }
   last = try @last_year(this_year)
