@@ -67,3 +67,17 @@ test "finding a missing date can bridge a gap, and canceling changes nothing" {
   expect tab.texts(css(".stub h2")) == ["2 handshakes"]
   expect tab.count(css(".platform")) == 0 and tab.count(role(:dialog)) == 0
 }
+
+test "a correction can't give someone impossible dates, or turn them into another relative" {
+  tab = open_with([ada, Person { ..ada, name: "Twin" }])
+  tab.click("Edit Twin")
+  tab.type(role(:field, "Died"), "1849")
+  tab.click("Save")
+  expect tab.texts(css("dialog .advice")) == ["The year of death is before the year of birth."]
+  tab.type(role(:field, "Died"), "1930")
+  tab.type(role(:field, "Name"), "Ada")
+  tab.click("Save")
+  expect tab.has_text(css("dialog .advice"), "already on the list")
+  tab.click("Cancel")
+  expect train_names(tab) == ["Ada", "Twin"]
+}

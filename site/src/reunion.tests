@@ -1,0 +1,107 @@
+// The proofs stop at the rules' answers. These check what the page asks them, and what it shows.
+import clock { FakeClock }
+import json
+import test_tabs { css, open_blank_tab, wait }
+import time
+import ./helpers { open_with, train_names }
+
+// Dates go in steps of five years, so that lives often touch, tie and just miss each other.
+type Step = Int where 0 <= it <= 7
+type Place = Int where 0 <= it <= 4
+type Age = Int where 4 <= it <= 6
+
+data Life { name: Text, born: Int, died: Int }
+
+fn Life.is_there(self, year: Int, age: Int) -> Bool { @born + age <= year <= @died }
+
+// A slow model, which lives through every year and lets everyone there tell everyone else.
+fn expected_headline(lives: [Life], from: Int, to: Int, age: Int) -> Text {
+  if from == to { return "No handshake needed" }
+  if [lives[from], lives[to]].any(life => life.died - life.born < age) {
+    return "Too young for stories"
+  }
+
+  var hands = Map<Text, Int>(), last_held = 0
+  hands[lives[from].name] = 0
+  for year in 1800..=1900 {
+    present = lives.filter(life => life.is_there(year, age))
+    nearest = present.filter_map(life => hands.get(life.name)).min() else continue
+    last_held = year
+    for life in present {
+      hands[life.name] = min(hands.get(life.name) else lives.size, nearest + 1)
+    }
+  }
+
+  match hands.get(lives[to].name) {
+    some(1) => "1 handshake"
+    some(count) => "{count} handshakes"
+    none if lives[to].died < last_held => "No trains run backward"
+    none => "The story is lost in {last_held}"
+  }
+}
+
+test "the ticket and the cards agree with living through every year" (
+  dates: [(Step, Step); 5],
+  from: Place,
+  places_from_last: Place,
+  age: Age,
+) with test_tabs {
+  set_time_limit(5m)
+
+  // Generated numbers tend to be small, so these are arranged for that to mean a long chain.
+  to = 4 - places_from_last
+  lives = List.filled_by(5, place => {
+    born = 1800 + 5 * (dates[place].0 / 2 + 2 * place)
+    Life { name: "Cousin {place}", born, died: born + 5 * (7 - dates[place].1) }
+  })
+
+  people = lives.map(life => Person {
+    name: life.name,
+    born: Year(life.born),
+    fate: :died(Year(life.died)),
+  })
+
+  var entered = Family(people.reversed())
+  (entered.chosen_ancestor, entered.chosen_child) = (people[from], people[to])
+  entered.remembering_age = age
+  tab = open_blank_tab()
+  tab.store(:local, "family", json.encode(entered))
+  tab.visit("/")
+  expect tab.texts(css(".picker b")) == [lives[from].name, lives[to].name]
+  expect tab.texts(css(".stub h2")) == [expected_headline(lives, from, to, age)]
+
+  for index, telling in tab.texts(css(".handshake p")) {
+    pair = lives.filter(life => telling.contains(life.name))
+    shared =
+      List.filled_by(101, n => 1800 + n).filter(year => pair.all(life => life.is_there(year, age)))
+    (first, last) = (shared[0], shared[shared.size - 1])
+    expect pair.size == 2 and tab.texts(css(".handshake h3"))[index] == "{(first + last) / 2}"
+    expect tab.texts(css(".handshake small"))[index]
+      == if first == last {
+        "A close call: no other year would do."
+      } else {
+        "Any of {shared.size} years would do, from {first} to {last}."
+      }
+  }
+}
+
+fn new_years_eve() -> FakeClock {
+  moment = time.parse("2027-12-31T23:55:00Z") else panic("that's a valid time")
+  FakeClock { ms: moment.ms() }
+}
+
+test "at New Year a child comes of age, and someone still living at 126 leaves their train"
+    with test_tabs, Clock = new_years_eve() {
+  tab = open_with([
+    Person { name: "Elder", born: 1902, fate: :living },
+    Person { name: "Gran", born: 1950, fate: :living },
+    Person { name: "Pip", born: 2023, fate: :living },
+  ])
+  tab.set_frame_rate(1)
+  expect train_names(tab) == ["Elder", "Gran", "Pip"]
+  expect tab.texts(css(".stub p")) == ["Pip won't turn 5 until 2028."]
+  wait(11m)
+  expect tab.texts(css(".stub p")) == ["Gran could have told Pip in person."]
+  expect tab.texts(css(".handshake h3")) == ["2028"]
+  expect tab.texts(css(".misdated li b")) == ["Elder"]
+}
