@@ -3,6 +3,7 @@ import browser
 import codec
 import json
 import router
+import unicode
 import widgets/toasts
 import ./family { Family }
 import ./reunion
@@ -38,7 +39,10 @@ task open_shared_family {
   router.replace("#")
 }
 
+// Impossible dates are let in, to be mended on the platform. A nameless relative can only be
+// damage.
 fn unpack(packed: Str) -> Family? {
   bytes = try codec.from_base64(packed)
-  json.try_decode<Family>(try bytes.utf8())
+  shared = try json.try_decode<Family>(try bytes.utf8())
+  if shared.people.any(person => unicode.trim(person.name).is_empty()) { none } else { shared }
 }

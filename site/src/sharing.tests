@@ -6,7 +6,9 @@ with test_tabs
 
 const mia = Person { name: "Mia", born: 2016, fate: :living }
 
-fn link_to(people: [Person]) -> Text { "/#family={codec.base64_url(json.encode(Family(people)))}" }
+fn link_holding(text: Str) -> Text { "/#family={codec.base64_url(text)}" }
+
+fn link_to(people: [Person]) -> Text { link_holding(json.encode(Family(people))) }
 
 fn copied_link(tab: BrowserTab) -> Text {
   pick_from_menu(tab, "Copy a link to this family")
@@ -78,4 +80,27 @@ test "someone whom a link misdated is kept, and gets a train once the dates are 
   tab.click("Save")
   expect tab.texts(css(".stub p")) == ["Ada could have told Ben in person."]
   expect tab.count(css(".platform")) == 0
+}
+
+test "a link can't put someone on the ticket who has no train" {
+  var shared = Family([ada, ben, Person { ..mia, born: 1700 }])
+  (shared.chosen_ancestor, shared.chosen_child) = (shared.people[2], cleo)
+  tab = open_tab(link_holding(json.encode(shared)))
+  expect tab.texts(css(".picker b")) == ["Ada", "Ben"]
+}
+
+test "a link that no page could have made changes nothing" {
+  (sound, forged) = each(
+    (`"Twin"`, `"Cleo"`),
+    (`"Twin"`, `" "`),
+    (`"born":1985`, `"born":0`),
+    (`"remembering_age":5`, `"remembering_age":19`),
+    (`"remembering_age":5`, `"remembering_age":-1`),
+  )
+
+  text = json.encode(Family([cleo, Person { ..cleo, name: "Twin" }]))
+  tab = open_with([ada, ben])
+  tab.visit(link_holding(text.replace(sound, forged)))
+  expect tab.is_visible("That link is damaged or cut short. Ask for it again.")
+  expect train_names(tab) == ["Ada", "Ben"]
 }
