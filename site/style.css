@@ -14,7 +14,8 @@
   --radius: 10px;
 }
 
-.dark {
+/* The root needs these too, since the window's backdrop and the table's rows are colored from it. */
+:root:has(.dark), .dark {
   --background: var(--night);
   --foreground: #f3efe6;
   --card: var(--yard);
@@ -39,7 +40,7 @@
 .tone-3 { --tone: #86d5ff }
 .tone-4 { --tone: #d6f57a }
 
-body { background: linear-gradient(#232a5e, var(--night) 34rem) no-repeat var(--night) }
+body { min-height: 100dvh; background: linear-gradient(#232a5e, var(--night) 34rem) no-repeat var(--night) }
 
 main {
   display: grid;
