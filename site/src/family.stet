@@ -69,7 +69,11 @@ pub fn Family.restore(edit self, person: Person, earlier: Family) {
   claim if old @chosen_ancestor is not none { @chosen_ancestor == old @chosen_ancestor }
   claim if old @chosen_child is not none { @chosen_child == old @chosen_child }
 
-  @add(person)
+  // They go back to their old place, since the list's order settles ties between chains.
+  if not @people.has(person) {
+    @people.insert(min(earlier.people.find(person) else @people.size, @people.size), person)
+  }
+
   if @chosen_ancestor is none and earlier.chosen_ancestor == person { @chosen_ancestor = person }
   if @chosen_child is none and earlier.chosen_child == person { @chosen_child = person }
 }
@@ -78,8 +82,15 @@ pub proof fn undo_takes_back_a_removal(family: Family, person: Person) {
   require family.people.has(person)
 
   spec undone = removed_and_restored(family, person)
-  claim every other: Person { undone.people.has(other) == family.people.has(other) }
+  claim undone.people == family.people
   claim undone.has_choices_of(family)
+
+  at = family.people.find(person) else return
+  (above, below) = (family.people[..at], family.people[at + 1..])
+  prove family.people == above + [person] + below
+  prove above.filter(other => other != person) == above
+  prove below.filter(other => other != person) == below
+  prove family.people.filter(other => other != person) == above + below
 }
 
 spec fn removed_and_restored(family: Family, person: Person) -> Family {

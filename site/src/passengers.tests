@@ -57,3 +57,12 @@ test "two tabs that work on one family keep each other's changes" {
   expect train_names(first) == ["Benjamin", "Cleo"]
   expect train_names(second) == ["Benjamin", "Cleo"]
 }
+
+test "Undo brings back the same chain, even where another is as short" {
+  tab = open_with([ada, ben, Person { ..ben, name: "Twin" }, cleo])
+  answer = tab.texts(css(".stub p"))
+  expect answer[0].ends_with("through Ben.")
+  tab.click("Remove Ben")
+  tab.click("Undo")
+  expect tab.texts(css(".stub p")) == answer
+}
