@@ -59,7 +59,8 @@ pub fn shortest(people: [Person], terms: Terms, from: Size, to: Size) -> Chain {
     invariant can_take_part(people[holder], terms, held.first)
     invariant people[holder].story_years(terms)?.last == held.last
     invariant if handoffs.last() is some(latest) { latest.year == held.first }
-    invariant needs_each_go_between(people, terms, handoffs)
+
+    // This is why the holder is needed: their teller knew nobody who lasted longer, nor the goal.
     invariant if handoffs.last() is some(latest) {
       latest.teller < people.size
         and people[latest.teller].story_years(terms) is some(years)

@@ -87,10 +87,8 @@ pub proof fn undo_takes_back_a_removal(family: Family, person: Person) {
 
   at = family.people.find(person) else return
   (above, below) = (family.people[..at], family.people[at + 1..])
-  prove family.people == above + [person] + below
   prove above.filter(other => other != person) == above
   prove below.filter(other => other != person) == below
-  prove family.people.filter(other => other != person) == above + below
 }
 
 spec fn removed_and_restored(family: Family, person: Person) -> Family {

@@ -2,7 +2,7 @@
 import ./chain
 import ./family { Family }
 import ./handoff { nobody_carries_past }
-import ./person { Person, Terms, Year, can_take_part, has_train, is_dated }
+import ./person { Person, Terms, Year, has_train, is_dated }
 import ./promises
 import ./span { Span }
 

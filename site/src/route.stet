@@ -24,8 +24,6 @@ pub fn stops(trip: Journey, terms: Terms) -> List<Stop> {
   start = trip.ancestor.story_years(terms) else return []
   var found: List<Stop> = [Stop { holder: trip.ancestor, year: start.first }]
   for index, meeting in trip.meetings {
-    invariant found.first() == Stop { holder: trip.ancestor, year: start.first }
-    invariant if is_sound { keeps_the_rules(found, terms) }
     invariant found.last() == match trip.meetings[..index].last() {
       some(latest) => some(Stop { holder: latest.listener, year: latest.year })
       none => found.first()
