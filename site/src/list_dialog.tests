@@ -1,5 +1,6 @@
-import test_tabs { css }
+import test_tabs { BrowserTab, css }
 import ./helpers { ada, ben, open_with, pick_from_menu, silas, train_names }
+import ./person { Person }
 
 with test_tabs
 
@@ -19,18 +20,39 @@ test "a list with a slip adds nobody, and waits to be mended even if the dialog 
   expect tab.is_visible("Added 2 relatives. The rest were already on the list.")
 }
 
-test "a downloaded list can be opened again" {
-  tab = open_with([ada, ben, silas])
+// This is what the page advises before a family is replaced.
+fn download_and_start_over_from_it(tab: BrowserTab) {
   pick_from_menu(tab, "Download the list")
   file = tab.downloads()[0]
-  expect file.text()
-    .ends_with("Name,Born,Died\r\nAda,1850,1930\r\nBen,1910,1999\r\nSilas,1900,\r\n")
-
   pick_from_menu(tab, "Start a new family")
   tab.click("Replace them")
   pick_from_menu(tab, "Add a list")
   tab.add_file(file.name, "text/csv", file.body)
   tab.type(css("input[type=file]"), file.name)
   tab.click("Add everyone")
+}
+
+test "a downloaded list can be opened again" {
+  tab = open_with([ada, ben, silas])
+  download_and_start_over_from_it(tab)
+  expect tab.downloads()[0]
+    .text()
+    .ends_with("Name,Born,Died\r\nAda,1850,1930\r\nBen,1910,1999\r\nSilas,1900,\r\n")
   expect train_names(tab) == ["Ada", "Ben"] and tab.texts(css(".platform li b")) == ["Silas"]
+}
+
+test "a downloaded list brings back a misdated relative too, after a warning" {
+  tab = open_with([ada, Person { name: "Rex", born: 1900, fate: :died(1850) }, ben])
+  download_and_start_over_from_it(tab)
+  expect tab.texts(css("dialog [role=alert]"))
+    == ["In “Rex, 1900, 1850”: The year of death is before the year of birth."]
+  expect train_names(tab).is_empty()
+  tab.click("Add them anyway")
+  expect train_names(tab) == ["Ada", "Ben"] and tab.texts(css(".misdated li b")) == ["Rex"]
+}
+
+test "a downloaded list brings back a first relative who's called Name" {
+  tab = open_with([Person { ..ada, name: "Name" }, ben])
+  download_and_start_over_from_it(tab)
+  expect train_names(tab) == ["Name", "Ben"]
 }
