@@ -1,3 +1,5 @@
+import unicode
+
 const ada = Person { name: "Ada", born: 1850, fate: :died(1930) }
 const mia = Person { name: "Mia", born: 2016, fate: :living }
 
@@ -25,6 +27,23 @@ test "what's written reads back, whatever is in a name" {
     mia,
     Person { name, born: 1900, fate: :unknown },
   ]
+  expect read(write(people), 2027) == people
+}
+
+// Each of these means something to the reader, or to a spreadsheet.
+const awkward = ["Name", "Born", "living", "1850", ",", ";", "\t", "|", "\"", "'", "=", "\n"]
+
+type AwkwardPlace = Int where 0 <= it < 12
+
+test "any family that's written reads back, whatever its names and dates" (
+  drawn: List<(Person, List<AwkwardPlace>)>,
+) {
+  people = drawn
+    .map(((person, places)) => {
+      name = if places.is_empty() { person.name } else { places.map(at => awkward[at]).join("") }
+      Person { ..person, name: unicode.trim(name) }
+    })
+    .filter(person => not person.name.is_empty())
   expect read(write(people), 2027) == people
 }
 
