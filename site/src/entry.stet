@@ -24,8 +24,17 @@ pub fn Entry.from_person(person: Person) -> Entry {
   }
 }
 
-pub fn Entry.to_person(self, this_year: Year) -> Person fails Slip {
+// The person as they were written down, even if their dates can't be right.
+pub fn Entry.as_written(self) -> Person fails Slip {
   // Nobody is taken to be alive just because their year of death was left blank.
+  claim if succeeds { (result.fate is :living) == @is_living }
+
+  name = unicode.trim(@name)
+  if name.is_empty() { fail Slip.no_name }
+  Person { name, born: read_year(@born), fate: @read_fate() }
+}
+
+pub fn Entry.to_person(self, this_year: Year) -> Person fails Slip {
   claim if succeeds { (result.fate is :living) == @is_living }
 
   // Whoever is entered with both dates gets a train.
@@ -35,9 +44,7 @@ pub fn Entry.to_person(self, this_year: Year) -> Person fails Slip {
 
   claim if succeeds { has_possible_dates(result, this_year) }
 
-  name = unicode.trim(@name)
-  if name.is_empty() { fail Slip.no_name }
-  person = Person { name, born: read_year(@born), fate: @read_fate() }
+  person = @as_written()
   if person.flaw(this_year) is some(flaw) { fail Slip.impossible(flaw) }
   person
 }

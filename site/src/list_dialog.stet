@@ -5,9 +5,12 @@ import widgets/toasts
 import ./reunion
 import ./roster
 
+// Dates that can't be right are likelier a slip, but they mustn't keep out a downloaded family.
+data Problem { message: Text, can_be_waived: Bool = false }
+
 // The text is kept here, so that a stray click outside the dialog doesn't lose it.
 var text = ""
-var problem: Text? = none
+var problem: Problem? = none
 var is_open = false
 
 pub fn open() { @is_open = true }
@@ -29,7 +32,17 @@ pub view ListDialog() {
             "Write the name, the year of birth, and the year of death or “living”. Three columns from a spreadsheet work too."
           </small>
         </label>
-        if @problem is some(message) { <p class="danger" role="alert">{message}</p> }
+        if @problem is some(problem) {
+          <p class="danger" role="alert">{problem.message}</p>
+          if problem.can_be_waived {
+            <p>
+              <button type="button" class="link" on.click={add_everyone(even_misdated: true)}>
+                "Add them anyway"
+              </button>
+              ", and anyone whose dates can't be right will wait on the platform."
+            </p>
+          }
+        }
         <footer>
           <uploads.FileButton
             accept=".csv,.tsv,.txt"
@@ -53,13 +66,20 @@ action load(file: File) {
     @text = if @text.is_blank() { contents } else { "{contents.trim()}\n{@text}" }
     @problem = none
   } else {
-    @problem = "That file isn't plain text. Save it as “CSV UTF-8”, and try again."
+    @problem = Problem {
+      message: "That file isn't plain text. Save it as “CSV UTF-8”, and try again.",
+    }
   }
 }
 
-fn add_everyone() {
-  people = roster.read(@text, reunion.this_year) catch bad_row {
-    @problem = bad_row.message
+fn add_everyone(even_misdated: Bool = false) {
+  people = roster.read(@text) catch bad_row {
+    @problem = Problem { message: bad_row.message }
+    return
+  }
+
+  if not even_misdated and roster.first_misdated(people, reunion.this_year) is some(bad_row) {
+    @problem = Problem { message: bad_row.message, can_be_waived: true }
     return
   }
 

@@ -1,7 +1,7 @@
 // The family as a list for a spreadsheet, with a name and two years in each row.
 import csv
 import ./entry { Entry }
-import ./person { Person, Year }
+import ./person { Person, Year, has_possible_dates }
 
 const still_living = "living"
 
@@ -10,19 +10,18 @@ pub data BadRow { message: Text }
 pub fn write(people: [Person]) -> Text {
   var writer = csv.Writer.for_people(',')
   writer.write_row(["Name", "Born", "Died"])
-  for person in people {
-    entry = Entry.from_person(person)
-    writer.write_row([
-      entry.name,
-      entry.born,
-      if entry.is_living { still_living } else { entry.died },
-    ])
-  }
+  for person in people { writer.write_row(cells_of(person)) }
 
   writer.take_text()
 }
 
-pub fn read(text: Str, this_year: Year) -> List<Person> fails BadRow {
+fn cells_of(person: Person) -> List<Text> {
+  entry = Entry.from_person(person)
+  [entry.name, entry.born, if entry.is_living { still_living } else { entry.died }]
+}
+
+// This takes dates that can't be right, since a family that was downloaded may hold them.
+pub fn read(text: Str) -> List<Person> fails BadRow {
   separator = csv.guess_separator(text)
 
   // A nickname's quotation marks are part of the name, though strict CSV would refuse them.
@@ -31,22 +30,34 @@ pub fn read(text: Str, this_year: Year) -> List<Person> fails BadRow {
     fail BadRow { message: "Line {problem.line} can't be read. Check its quotation marks." }
   }
 
-  var people = List<Person>()
+  var people = List<Person>(), is_first = true
   for row in rows {
     cells = row.map(cell => csv.unescape_formula(cell.trim()))
-    is_heading = people.is_empty() and cells[0].lower_ascii() == "name"
-    if not is_heading and cells.any(cell => not cell.is_empty()) {
-      people.push(read_row(cells, this_year))
-    }
+    if cells.all(cell => cell.is_empty()) { continue }
+    if not (is_first and cells[0].lower_ascii() == "name") { people.push(read_row(cells)) }
+    is_first = false
   }
 
   people
 }
 
-fn read_row(cells: [Text], this_year: Year) -> Person fails BadRow {
-  place = "In “{cells.join(", ")}”:"
+pub fn first_misdated(people: [Person], this_year: Year) -> BadRow? {
+  claim (result is none) == every person in people { has_possible_dates(person, this_year) }
+
+  for person in people {
+    if person.flaw(this_year) is some(flaw) { return bad_row(cells_of(person), flaw.message()) }
+  }
+
+  none
+}
+
+fn bad_row(cells: [Text], reason: Str) -> BadRow {
+  BadRow { message: "In “{cells.join(", ")}”: {reason}" }
+}
+
+fn read_row(cells: [Text]) -> Person fails BadRow {
   if cells[min(cells.size, 3)..].any(cell => not cell.is_empty()) {
-    fail BadRow { message: "{place} There's more here than a name and two years." }
+    fail bad_row(cells, "There's more here than a name and two years.")
   }
 
   died = cells.get(2) else ""
@@ -57,5 +68,5 @@ fn read_row(cells: [Text], this_year: Year) -> Person fails BadRow {
     is_living: died.lower_ascii() == still_living,
   }
 
-  entry.to_person(this_year) catch slip { fail BadRow { message: "{place} {slip.message()}" } }
+  entry.as_written() catch slip { fail bad_row(cells, slip.message()) }
 }

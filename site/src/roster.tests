@@ -4,19 +4,17 @@ const ada = Person { name: "Ada", born: 1850, fate: :died(1930) }
 const mia = Person { name: "Mia", born: 2016, fate: :living }
 
 test "a list is read as it's typed, or as it's copied from a spreadsheet" {
-  expect read("Ada, 1850, 1930\n\nMia, 2016, Living\n", 2027) == [ada, mia]
-  expect read("Name\tBorn\tDied\r\nAda\t1850\t1930\r\n\t\t\r\nMia\t2016\tliving", 2027)
-    == [ada, mia]
-  expect read(`Silas "Si" Marsh`, 2027)
+  expect read("Ada, 1850, 1930\n\nMia, 2016, Living\n") == [ada, mia]
+  expect read("Name\tBorn\tDied\r\nAda\t1850\t1930\r\n\t\t\r\nMia\t2016\tliving") == [ada, mia]
+  expect read(`Silas "Si" Marsh`)
     == [Person { name: `Silas "Si" Marsh`, born: none, fate: :unknown }]
 }
 
 test "a bad row is quoted" {
-  expect read("Ada, 1850, 1930\nBen, 2030, living", 2027) fails BadRow {
-    message: "In “Ben, 2030, living”: 2030 hasn't come yet.",
-  }
+  expect first_misdated(read("Ada, 1850, 1930\nBen, 2030, living"), 2027)
+    == BadRow { message: "In “Ben, 2030, living”: 2030 hasn't come yet." }
 
-  expect read("Ada, 1850, 1870, 1930", 2027) fails BadRow { .. }
+  expect read("Ada, 1850, 1870, 1930") fails BadRow { .. }
 }
 
 test "what's written reads back, whatever is in a name" {
@@ -27,7 +25,7 @@ test "what's written reads back, whatever is in a name" {
     mia,
     Person { name, born: 1900, fate: :unknown },
   ]
-  expect read(write(people), 2027) == people
+  expect read(write(people)) == people
 }
 
 // Each of these means something to the reader, or to a spreadsheet.
@@ -44,9 +42,9 @@ test "any family that's written reads back, whatever its names and dates" (
       Person { ..person, name: unicode.trim(name) }
     })
     .filter(person => not person.name.is_empty())
-  expect read(write(people), 2027) == people
+  expect read(write(people)) == people
 }
 
 test "no text makes the reader panic" (text: Text) {
-  _ = read(text, 2027) catch _ { [] }
+  _ = read(text) catch _ { [] }
 }
