@@ -56,3 +56,18 @@ test "a downloaded list brings back a first relative who's called Name" {
   download_and_start_over_from_it(tab)
   expect train_names(tab) == ["Name", "Ben"]
 }
+
+test "a typed line's years aren't lost when a file with tabs is opened above it" {
+  tab = open_with([ada])
+  pick_from_menu(tab, "Add a list")
+  tab.type(css("#list"), "Cleo, 1985, 2020")
+  tab.add_file("cousins.tsv", "text/plain", "Name\tBorn\tDied\nBen\t1910\t1999\n".bytes)
+  tab.type(css("input[type=file]"), "cousins.tsv")
+  tab.click("Add everyone")
+  expect tab.texts(css(".platform li b")).is_empty() and train_names(tab) == ["Ada"]
+  expect tab.texts(css("dialog [role=alert]")) == [
+    "In “Cleo, 1985, 2020”: A year seems to be part of the name. "
+      + "Give every line three columns, with the same mark between them, such as a comma.",
+  ]
+  expect not tab.is_visible("Add them anyway")
+}

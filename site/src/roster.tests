@@ -17,6 +17,17 @@ test "a bad row is quoted" {
   expect read("Ada, 1850, 1870, 1930") fails BadRow { .. }
 }
 
+test "years that have run into a name are refused" {
+  expect read(each("Ada 1850 1930", "Ada 1850, 1930", "Aunt Bea\nAda\t1850\t1930")) fails BadRow { .. }
+}
+
+test "a heading that names other columns is refused" {
+  expect read("Name, Age\nBea, 84") fails BadRow { .. }
+  expect read("Name, Died, Born\nBea, 1940,") fails BadRow {
+    message: "In “Name, Died, Born”: The columns have to be Name, Born and Died, in that order.",
+  }
+}
+
 test "what's written reads back, whatever is in a name" {
   name = each("Smith, Jr.", `"Pip" O'Neil`, "=Zoë", "a;b;c;d", "'t Hooft", "李")
   people = [
