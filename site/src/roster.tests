@@ -1,4 +1,5 @@
 import unicode
+import ./person { Fate }
 
 const ada = Person { name: "Ada", born: 1850, fate: :died(1930) }
 const mia = Person { name: "Mia", born: 2016, fate: :living }
@@ -18,7 +19,8 @@ test "a bad row is quoted" {
 }
 
 test "years that have run into a name are refused" {
-  expect read(each("Ada 1850 1930", "Ada 1850, 1930", "Aunt Bea\nAda\t1850\t1930")) fails BadRow { .. }
+  text = each("Ada 1850 1930", "Ada 1850, 1930", "Aunt Bea\nAda\t1850\t1930")
+  expect read(text) fails BadRow { .. }
 }
 
 test "a heading that names other columns is refused" {
@@ -54,6 +56,35 @@ test "any family that's written reads back, whatever its names and dates" (
     })
     .filter(person => not person.name.is_empty())
   expect read(write(people)) == people
+}
+
+table Mark  | text: Str {
+  comma     | ", "
+  tab       | "\t"
+  semicolon | ";"
+  bar       | "|"
+  space     | " "
+}
+
+test "however a list is laid out, it's refused or everyone gets their own years" (
+  lines: List<(Mark, Year?, Fate)>,
+  heading_mark: Mark,
+  is_death_first: Bool,
+) {
+  titles = if is_death_first { ["Name", "Died", "Born"] } else { ["Name", "Born", "Died"] }
+  var text = titles.join(heading_mark.text)
+  for (mark, born, fate) in lines {
+    var cells = cells_of(Person { name: "Ada", born, fate })
+    if is_death_first { cells.swap(1, 2) }
+    text.add("\n{cells.join(mark.text)}")
+  }
+
+  people = read(text) catch _ {
+    expect is_death_first or heading_mark is :space or lines.any(line => line.0 != heading_mark)
+    return
+  }
+
+  expect people.map(person => (person.born, person.fate)) == lines.map(line => (line.1, line.2))
 }
 
 test "no text makes the reader panic" (text: Text) {
