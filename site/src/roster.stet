@@ -30,12 +30,12 @@ pub fn read(text: Str) -> List<Person> fails BadRow {
     fail BadRow { message: "Line {problem.line} can't be read. Check its quotation marks." }
   }
 
-  var people = List<Person>(), is_first = true
+  var people = List<Person>()
   for row in rows {
     cells = row.map(cell => csv.unescape_formula(cell.trim()))
-    if cells.all(cell => cell.is_empty()) { continue }
-    if not (is_first and cells[0].lower_ascii() == "name") { people.push(read_row(cells)) }
-    is_first = false
+    if cells.any(cell => not cell.is_empty()) and not is_heading(cells) {
+      people.push(read_row(cells))
+    }
   }
 
   people
@@ -55,9 +55,31 @@ fn bad_row(cells: [Text], reason: Str) -> BadRow {
   BadRow { message: "In “{cells.join(", ")}”: {reason}" }
 }
 
+// One may come partway down, since each file that's opened is put above what's already there.
+fn is_heading(cells: [Text]) -> Bool {
+  titles = cells.map(cell => cell.lower_ascii())
+  (born, died) = (titles.get(1) else "born", titles.get(2) else "died")
+  titles[0] == "name"
+    and (born.contains("born") or born.contains("birth"))
+    and (died.contains("died") or died.contains("death"))
+}
+
+// A list has one separator, so a line that uses another is left in one piece.
+fn has_run_together(cells: [Text]) -> Bool {
+  name = cells[0].lower_ascii()
+  holds_a_year = name.bytes.any(byte => byte.is_digit()) or name.ends_with(still_living)
+  holds_titles = name.contains("born") and name.contains("died")
+  cells.size < 3 and (holds_a_year or holds_titles)
+}
+
 fn read_row(cells: [Text]) -> Person fails BadRow {
   if cells[min(cells.size, 3)..].any(cell => not cell.is_empty()) {
     fail bad_row(cells, "There's more here than a name and two years.")
+  }
+
+  if has_run_together(cells) {
+    fail bad_row(cells, "A year seems to be part of the name. "
+      + "Give every line three columns, with the same mark between them, such as a comma.")
   }
 
   died = cells.get(2) else ""
@@ -68,5 +90,11 @@ fn read_row(cells: [Text]) -> Person fails BadRow {
     is_living: died.lower_ascii() == still_living,
   }
 
-  entry.as_written() catch slip { fail bad_row(cells, slip.message()) }
+  entry.as_written() catch slip {
+    if entry.name.lower_ascii() == "name" {
+      fail bad_row(cells, "The columns have to be Name, Born and Died, in that order.")
+    }
+
+    fail bad_row(cells, slip.message())
+  }
 }

@@ -23,6 +23,13 @@ test "years that have run into a name are refused" {
   expect read(text) fails BadRow { .. }
 }
 
+test "a heading is known by its titles, wherever it is" {
+  joined = "NAME,Year of birth,Death\nAda,1850,1930\nName,Born,Died\nMia,2016,living"
+  expect read(joined) == [ada, mia]
+  expect read("Name, 1850, 1930") == [Person { ..ada, name: "Name" }]
+  expect read("Name, Born\nMax Born, 1882") == [Person { name: "Max Born", born: 1882, fate: :unknown }]
+}
+
 test "a heading that names other columns is refused" {
   expect read("Name, Age\nBea, 84") fails BadRow { .. }
   expect read("Name, Died, Born\nBea, 1940,") fails BadRow {
