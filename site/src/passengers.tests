@@ -58,6 +58,21 @@ test "two tabs that work on one family keep each other's changes" {
   expect train_names(second) == ["Benjamin", "Cleo"]
 }
 
+test "a form that's left open doesn't bring back dates that another tab has corrected" {
+  first = open_with([ada, ben, cleo])
+  second = open_tab("/")
+  first.click("Edit Ben")
+  first.type(role(:field, "Name"), "Benjamin")
+  second.click("Edit Ben")
+  second.type(role(:field, "Died"), "1950")
+  second.click("Save")
+  first.press("enter")
+  expect train_names(second) == ["Ada", "Ben", "Cleo"]
+  expect second.texts(css(".stub h2")) == ["The story is lost in 1950"]
+  expect first.texts(css("dialog [role=alert]")) == ["Another tab has changed or removed Ben."]
+  expect first.value(role(:field, "Name")) == "Benjamin"
+}
+
 test "Undo brings back the same chain, even where another is as short" {
   tab = open_with([ada, ben, Person { ..ben, name: "Twin" }, cleo])
   answer = tab.texts(css(".stub p"))
