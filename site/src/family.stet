@@ -108,6 +108,9 @@ pub fn Family.correct(edit self, before: Person, after: Person) {
   claim @chosen_ancestor == handed_on(old @chosen_ancestor, before, after)
   claim @chosen_child == handed_on(old @chosen_child, before, after)
 
+  // However out of date a correction is, it never makes two relatives of one.
+  claim @people.size <= (old @people).size
+
   if @chosen_ancestor == before { @chosen_ancestor = after }
   if @chosen_child == before { @chosen_child = after }
   if not @people.has(after) and @people.find(before) is some(index) {
