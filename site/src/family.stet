@@ -98,28 +98,33 @@ spec fn removed_and_restored(family: Family, person: Person) -> Family {
   changed
 }
 
-// A corrected relative keeps their part as the ancestor or the child.
-pub fn Family.correct(edit self, before: Person, after: Person) {
-  claim every other: Person {
-    @people.has(other) == (other == after or (other != before and (old @people).has(other)))
+// A corrected relative keeps their part as the ancestor or the child. Returns false if they're no
+// longer there to correct.
+pub fn Family.correct(edit self, before: Person, after: Person) -> Bool {
+  claim result == (old @people).has(before)
+  claim if not result { identical(self, old self) }
+  claim if result {
+    every other: Person {
+      @people.has(other) == (other == after or (other != before and (old @people).has(other)))
+    }
   }
 
   claim @remembering_age == old @remembering_age
-  claim @chosen_ancestor == handed_on(old @chosen_ancestor, before, after)
-  claim @chosen_child == handed_on(old @chosen_child, before, after)
+  claim if result {
+    @chosen_ancestor == handed_on(old @chosen_ancestor, before, after)
+  }
+
+  claim if result { @chosen_child == handed_on(old @chosen_child, before, after) }
 
   // However out of date a correction is, it never makes two relatives of one.
   claim @people.size <= (old @people).size
 
+  index = @people.find(before) else return false
   if @chosen_ancestor == before { @chosen_ancestor = after }
   if @chosen_child == before { @chosen_child = after }
-  if not @people.has(after) and @people.find(before) is some(index) {
-    @people[index] = after
-    return
-  }
+  if not @people.has(after) { @people[index] = after } else if before != after { @remove(before) }
 
-  if before != after { @remove(before) }
-  @add(after)
+  true
 }
 
 spec fn Family.has_choices_of(self, other: Family) -> Bool {

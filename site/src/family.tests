@@ -29,15 +29,15 @@ test "a corrected relative stays chosen while their dates are known" {
   var family = Family([ada, ben, cleo])
   benjamin = Person { ..ben, name: "Benjamin" }
   family.chosen_ancestor = ben
-  family.correct(ben, benjamin)
-  family.correct(benjamin, benjamin)
+  expect family.correct(ben, benjamin)
+  expect family.correct(benjamin, benjamin)
   expect family.people == [ada, benjamin, cleo] and family.ends(2027) == (benjamin, cleo)
-  family.correct(benjamin, Person { ..benjamin, born: none })
+  expect family.correct(benjamin, Person { ..benjamin, born: none })
   expect family.ends(2027) == (ada, cleo)
 }
 
-test "a correction isn't lost if the relative was removed meanwhile" {
+test "a correction is refused if the relative was removed meanwhile" {
   var family = Family([ada])
-  family.correct(ben, cleo)
-  expect family.people == [ada, cleo]
+  expect not family.correct(ben, cleo)
+  expect family.people == [ada]
 }

@@ -59,21 +59,35 @@ view CorrectionForm(person: Person) {
   var entry = Entry.from_person(person)
   var slip: Slip? = none
 
-  fn save() {
-    corrected = read_entry(@entry, person) catch refusal {
-      @slip = refusal
-      return
-    }
+  live is_gone = not reunion.family.people.has(person)
 
-    reunion.correct(person, corrected)
+  fn read_form() -> Person? {
+    some(read_entry(@entry, person)) catch refusal {
+      @slip = refusal
+      none
+    }
+  }
+
+  fn save() {
+    if reunion.correct(person, read_form() else return) { @being_corrected = none }
+  }
+
+  fn add_as_new() {
+    reunion.add(read_form() else return)
     @being_corrected = none
   }
 
   <form on.submit={save()} on.input={@slip = none}>
     <Fields entry={edit @entry} name_id="corrected-name"/>
     <Advice slip={@slip}/>
+    if @is_gone {
+      <p class="advice danger" role="alert">"Another tab has changed or removed {person.name}."</p>
+    }
     <div class="row">
-      <button class="primary">"Save"</button>
+      <button class="primary" disabled={@is_gone}>"Save"</button>
+      if @is_gone {
+        <button type="button" on.click={add_as_new()}>"Add as a new relative"</button>
+      }
       <button type="button" class="ghost" on.click={@being_corrected = none}>"Cancel"</button>
     </div>
   </form>

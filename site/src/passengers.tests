@@ -73,6 +73,17 @@ test "a form that's left open doesn't bring back dates that another tab has corr
   expect first.value(role(:field, "Name")) == "Benjamin"
 }
 
+test "a correction isn't lost if another tab has removed the relative" {
+  first = open_with([ada, ben, cleo])
+  first.click("Edit Ben")
+  first.type(role(:field, "Name"), "Benjamin")
+  expect not first.is_visible("Add as a new relative")
+  open_tab("/").click("Remove Ben")
+  expect first.is_disabled("Save")
+  first.click("Add as a new relative")
+  expect train_names(first) == ["Ada", "Benjamin", "Cleo"] and first.count(role(:dialog)) == 0
+}
+
 test "Undo brings back the same chain, even where another is as short" {
   tab = open_with([ada, ben, Person { ..ben, name: "Twin" }, cleo])
   answer = tab.texts(css(".stub p"))

@@ -35,7 +35,7 @@ pub fn add_all(people: [Person]) -> Int {
   })
 }
 
-pub fn correct(before: Person, after: Person) { @saved.change(it => it.correct(before, after)) }
+pub fn correct(before: Person, after: Person) -> Bool { @saved.change(it => it.correct(before, after)) }
 
 pub action remove(person: Person) {
   overlap if running
