@@ -1,5 +1,5 @@
 import test_tabs { css, open_tab, role }
-import ./helpers { ada, ben, cleo, open_with, pick_from_menu, train_names }
+import ./helpers { ada, add_relative, ben, cleo, open_with, pick_from_menu, train_names }
 
 with test_tabs
 
@@ -32,4 +32,18 @@ test "an Undo doesn't carry someone over into the next family" {
   pick_from_menu(tab, "Start a new family")
   tab.click("Replace them")
   expect not tab.is_visible("Undo")
+}
+
+test "a yes doesn't cover relatives whom another tab added after the question" {
+  first = open_with([ada, ben])
+  pick_from_menu(first, "Start a new family")
+  second = open_tab("/")
+  second.click("Add relatives")
+  add_relative(second, "Cleo", "1985", "2020")
+  expect first.has_text(css("dialog"), "The 2 relatives on this page")
+  first.click("Replace them")
+  expect train_names(second) == ["Ada", "Ben", "Cleo"]
+  expect first.has_text(css("dialog"), "The 3 relatives on this page")
+  first.click("Replace them")
+  expect train_names(second).is_empty()
 }
