@@ -78,8 +78,11 @@ fn read_row(cells: [Text]) -> Person fails BadRow {
   }
 
   if has_run_together(cells) {
-    fail bad_row(cells, "A year seems to be part of the name. "
-      + "Give every line three columns, with the same mark between them, such as a comma.")
+    fail bad_row(
+      cells,
+      "A year seems to be part of the name. "
+        + "Give every line three columns, with the same mark between them, such as a comma.",
+    )
   }
 
   died = cells.get(2) else ""

@@ -27,7 +27,8 @@ test "a heading is known by its titles, wherever it is" {
   joined = "NAME,Year of birth,Death\nAda,1850,1930\nName,Born,Died\nMia,2016,living"
   expect read(joined) == [ada, mia]
   expect read("Name, 1850, 1930") == [Person { ..ada, name: "Name" }]
-  expect read("Name, Born\nMax Born, 1882") == [Person { name: "Max Born", born: 1882, fate: :unknown }]
+  expect read("Name, Born\nMax Born, 1882")
+    == [Person { name: "Max Born", born: 1882, fate: :unknown }]
 }
 
 test "a heading that names other columns is refused" {
