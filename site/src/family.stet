@@ -127,6 +127,18 @@ pub fn Family.correct(edit self, before: Person, after: Person) -> Bool {
   true
 }
 
+// `forgettable` is those whom the user has agreed to lose. Returns whether it went ahead.
+pub fn Family.make_way_for(edit self, next: Family, forgettable: [Person]) -> Bool {
+  claim identical(self, if result { next } else { old self })
+  claim if (old @people) == forgettable { result }
+
+  // Nobody is lost without that agreement.
+  claim every person in old @people { @people.has(person) or forgettable.has(person) }
+
+  self = next
+  true
+}
+
 spec fn Family.has_choices_of(self, other: Family) -> Bool {
   @remembering_age == other.remembering_age
     and @chosen_ancestor == other.chosen_ancestor

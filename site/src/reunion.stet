@@ -35,7 +35,9 @@ pub fn add_all(people: [Person]) -> Int {
   })
 }
 
-pub fn correct(before: Person, after: Person) -> Bool { @saved.change(it => it.correct(before, after)) }
+pub fn correct(before: Person, after: Person) -> Bool {
+  @saved.change(it => it.correct(before, after))
+}
 
 pub action remove(person: Person) {
   overlap if running
@@ -49,6 +51,7 @@ pub action remove(person: Person) {
 
 // Asks first if that would lose anyone's work, and returns whether it went ahead.
 pub fn replace_family(next: Family) -> Bool {
+  asked_about = copy @family.people
   loses_someone = @family.people.any(person => not next.people.has(person))
   if loses_someone and not samples.is_sample(@family) {
     is_agreed = await dialog.confirm(
@@ -62,8 +65,7 @@ pub fn replace_family(next: Family) -> Bool {
   }
 
   remove.stop()
-  @saved.set(next)
-  true
+  @saved.change(it => it.make_way_for(next, asked_about))
 }
 
 pub fn choose_ancestor(person: Person) { @saved.change(it => it.chosen_ancestor = person) }
