@@ -135,6 +135,10 @@ pub fn Family.make_way_for(edit self, next: Family, forgettable: [Person]) -> Bo
   // Nobody is lost without that agreement.
   claim every person in old @people { @people.has(person) or forgettable.has(person) }
 
+  if @people.any(person => not next.people.has(person) and not forgettable.has(person)) {
+    return false
+  }
+
   self = next
   true
 }

@@ -47,3 +47,16 @@ test "a yes doesn't cover relatives whom another tab added after the question" {
   first.click("Replace them")
   expect train_names(second).is_empty()
 }
+
+test "a family that couldn't be saved can still be replaced, after one yes" {
+  tab = open_with([ada, ben, cleo])
+  tab.set_storage_full(true)
+  tab.click("Edit Ben")
+  tab.type(role(:field, "Name"), "Benjamin")
+  tab.click("Save")
+  pick_from_menu(tab, "Example: Galileo to Vera Rubin")
+  tab.click("Replace them")
+  expect train_names(tab)[0] == "Galileo Galilei"
+  pick_from_menu(tab, "Example: an invented family")
+  expect train_names(tab)[0] == "Eliza Marsh"
+}

@@ -49,23 +49,29 @@ pub action remove(person: Person) {
   }
 }
 
-// Asks first if that would lose anyone's work, and returns whether it went ahead.
+// Asks first if that would lose anyone's work, and again if another tab adds to it meanwhile.
+// Returns whether it went ahead.
 pub fn replace_family(next: Family) -> Bool {
-  asked_about = copy @family.people
-  loses_someone = @family.people.any(person => not next.people.has(person))
-  if loses_someone and not samples.is_sample(@family) {
-    is_agreed = await dialog.confirm(
-      "Replace this family?",
-      detail: "The {@family.people.size.with_noun("relative", "relatives")} on this page will be forgotten. To keep a copy, download the list first.",
-      accept: "Replace them",
-      decline: "Keep them",
-      is_destructive: true,
-    )
-    if not is_agreed { return false }
+  loop {
+    asked_about = copy @family
+    if not await may_replace(asked_about, next) { return false }
+    if @saved.change(it => it.make_way_for(next, asked_about.people)) {
+      remove.stop()
+      return true
+    }
   }
+}
 
-  remove.stop()
-  @saved.change(it => it.make_way_for(next, asked_about))
+fn may_replace(current: Family, next: Family) -> Bool {
+  loses_someone = current.people.any(person => not next.people.has(person))
+  if not loses_someone or samples.is_sample(current) { return true }
+  await dialog.confirm(
+    "Replace this family?",
+    detail: "The {current.people.size.with_noun("relative", "relatives")} on this page will be forgotten. To keep a copy, download the list first.",
+    accept: "Replace them",
+    decline: "Keep them",
+    is_destructive: true,
+  )
 }
 
 pub fn choose_ancestor(person: Person) { @saved.change(it => it.chosen_ancestor = person) }
