@@ -92,3 +92,10 @@ test "Undo brings back the same chain, even where another is as short" {
   tab.click("Undo")
   expect tab.texts(css(".stub p")) == answer
 }
+
+test "holding Enter on Remove doesn't take a namesake too" {
+  tab = open_with([ben, Person { ..ben, born: 1940 }, cleo])
+  tab.press_in(css(".passengers tbody tr:first-child button:last-child"), "enter")
+  tab.press("enter")
+  expect column(tab, 2) == ["1940", "1985"]
+}
