@@ -1,5 +1,6 @@
 import test_tabs { BrowserTab, css, open_tab, role }
 import ./helpers { ada, add_relative, ben, choose, cleo, open_with, silas, this_year, train_names }
+import ./person { Year }
 
 with test_tabs
 
@@ -98,4 +99,26 @@ test "holding Enter on Remove doesn't take a namesake too" {
   tab.press_in(css(".passengers tbody tr:first-child button:last-child"), "enter")
   tab.press("enter")
   expect column(tab, 2) == ["1940", "1985"]
+}
+
+type RowNumber = Int where 1 <= it <= 4
+
+test "a Remove button removes its own relative and nobody else, however often it's pressed" (
+  cousins: [(Bool, Bool); 4],
+  row: RowNumber,
+) {
+  set_time_limit(5m)
+  people = List.filled_by(4, place => {
+    (is_ben, is_later) = cousins[place]
+    born = Year(place + if is_later { 1950 } else { 1900 })
+    Person { name: if is_ben { "Ben" } else { "Ada" }, born, fate: :unknown }
+  })
+
+  tab = open_with(people)
+  var others = column(tab, 2)
+  _ = others.remove(row - 1)
+  tab.focus(css(".passengers tbody tr:nth-child({row}) button:last-child"))
+  for _ in 0..3 { tab.press("enter") }
+
+  expect column(tab, 2) == others
 }
