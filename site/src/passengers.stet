@@ -21,8 +21,11 @@ pub view Passengers() {
     data_table.column("part", "Part in the story", cell_class: "wrap", searchable: false),
     data_table.actions_column("Actions", width: 96),
   ]
+
+  // A removal moves people up a place. With the count in its key, no row passes from one to
+  // another.
   live table =
-    data_table.table(@rows, row => "{row.place} {row.name}", @columns, default_sort: "born")
+    data_table.table(@rows, row => "{row.place} of {@people.size}", @columns, default_sort: "born")
 
   <section class="passengers" tabindex="-1">
     <h2>"Passenger list"</h2>
