@@ -71,3 +71,17 @@ test "a typed line's years aren't lost when a file with tabs is opened above it"
   ]
   expect not tab.is_visible("Add them anyway")
 }
+
+test "a half-typed list outlasts a reload, until it's added" {
+  tab = open_with([ada])
+  pick_from_menu(tab, "Add a list")
+  tab.type(css("#list"), "Ben, 1910, 1999\nCleo, 1985, 2020")
+  tab.reload()
+  pick_from_menu(tab, "Add a list")
+  expect tab.value(css("#list")) == "Ben, 1910, 1999\nCleo, 1985, 2020"
+  tab.click("Add everyone")
+  tab.reload()
+  expect train_names(tab) == ["Ada", "Ben", "Cleo"]
+  pick_from_menu(tab, "Add a list")
+  expect tab.value(css("#list")) == ""
+}
