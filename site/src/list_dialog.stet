@@ -1,4 +1,5 @@
 // Adding many relatives at once, from a pasted list or a file.
+import storage
 import uploads
 import widgets/dialog
 import widgets/toasts
@@ -8,12 +9,19 @@ import ./roster
 // Dates that can't be right are likelier a slip, but they mustn't keep out a downloaded family.
 data Problem { message: Text, can_be_waived: Bool = false }
 
-// The text is kept here, so that a stray click outside the dialog doesn't lose it.
-var text = ""
+// The tab keeps the text, so that neither a reload nor a stray click outside the dialog loses it.
+live draft = storage.slot<Text>("list", "", area: :tab)
+live text = @draft.value
+
 var problem: Problem? = none
 var is_open = false
 
 pub fn open() { @is_open = true }
+
+fn set_text(typed: Str) {
+  @draft.set(typed)
+  @problem = none
+}
 
 pub view ListDialog() {
   if @is_open {
@@ -25,8 +33,8 @@ pub view ListDialog() {
           <textarea
             id="list"
             placeholder="Ada Marsh, 1850, 1930\nSilas Marsh, 1862, ?\nMia Reyes, 2016, living"
-            value={edit @text}
-            on.input={@problem = none}
+            value={@text}
+            on.input={set_text(value)}
           ></textarea>
           <small>
             "Write the name, the year of birth, and the year of death or “living”. Three columns from a spreadsheet work too."
@@ -63,8 +71,7 @@ action load(file: File) {
   queue if running
 
   if await Files.read_text(file) is some(contents) {
-    @text = if @text.is_blank() { contents } else { "{contents.trim()}\n{@text}" }
-    @problem = none
+    set_text(if @text.is_blank() { contents } else { "{contents.trim()}\n{@text}" })
   } else {
     @problem = Problem {
       message: "That file isn't plain text. Save it as “CSV UTF-8”, and try again.",
@@ -86,5 +93,6 @@ fn add_everyone(even_misdated: Bool = false) {
   added = reunion.add_all(people)
   repeats = if added < people.size { " The rest were already on the list." } else { "" }
   toasts.show("Added {added.with_noun("relative", "relatives")}.{repeats}")
-  (@text, @problem, @is_open) = ("", none, false)
+  set_text("")
+  @is_open = false
 }

@@ -85,3 +85,12 @@ test "a half-typed list outlasts a reload, until it's added" {
   pick_from_menu(tab, "Add a list")
   expect tab.value(css("#list")) == ""
 }
+
+test "a list can be typed and added though the browser will store nothing" {
+  tab = open_with([ada])
+  tab.set_storage_full(true)
+  pick_from_menu(tab, "Add a list")
+  tab.type(css("#list"), "Ben, 1910, 1999")
+  tab.click("Add everyone")
+  expect train_names(tab) == ["Ada", "Ben"]
+}
