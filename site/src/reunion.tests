@@ -105,3 +105,13 @@ test "at New Year a child comes of age, and someone still living at 126 leaves t
   expect tab.texts(css(".handshake h3")) == ["2028"]
   expect tab.texts(css(".misdated li b")) == ["Elder"]
 }
+
+test "a saved family that can't be read isn't quietly swapped for the example" with test_tabs {
+  tab = open_with([])
+  expect tab.count(css(".toast")) == 0
+  tab.store(:local, "family", `{"people":[{"name":"Ada","born":18`)
+  tab.reload()
+  expect tab.is_visible(
+    "The family that's saved in this browser can't be read, so this is the example."
+  )
+}
