@@ -80,6 +80,16 @@ pub fn choose_child(person: Person) { @saved.change(it => it.chosen_child = pers
 
 pub fn set_remembering_age(age: RememberingAge) { @saved.change(it => it.remembering_age = age) }
 
+task report_an_unreadable_family {
+  run while @saved.is_unreadable
+
+  toasts.show(
+    "The family that's saved in this browser can't be read, so this is the example.",
+    kind: :error,
+    duration: 0s,
+  )
+}
+
 // A reunion may well run past midnight on New Year's Eve.
 task follow_the_calendar {
   loop {
