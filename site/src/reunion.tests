@@ -106,6 +106,19 @@ test "at New Year a child comes of age, and someone still living at 126 leaves t
   expect tab.texts(css(".misdated li b")) == ["Elder"]
 }
 
+test "the year is the one where the reunion is" with test_tabs, Clock = new_years_eve() {
+  (zone, headline) = each(("Asia/Tokyo", "1 handshake"), ("America/Lima", "Too young for stories"))
+  gran = Person { name: "Gran", born: 1950, fate: :living }
+  tab = open_blank_tab()
+  tab.set_time_zone(zone)
+  tab.store(:local, "family", json.encode(Family([
+    gran,
+    Person { ..gran, name: "Pip", born: 2023 },
+  ])))
+  tab.visit("/")
+  expect tab.texts(css(".stub h2")) == [headline]
+}
+
 test "a saved family that can't be read isn't quietly swapped for the example" with test_tabs {
   tab = open_with([])
   expect tab.count(css(".toast")) == 0
