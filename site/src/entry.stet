@@ -28,14 +28,25 @@ pub fn Entry.from_person(person: Person) -> Entry {
 pub fn Entry.as_written(self) -> Person fails Slip {
   // Nobody is taken to be alive just because their year of death was left blank.
   claim if succeeds { (result.fate is :living) == @is_living }
+  claim if succeeds { result.name == unicode.trim(@name) }
+
+  // A year that can't be read is refused, so nobody is left out of the chains by a slip of the pen.
+  claim if succeeds { (result.born is none) == says_unknown(@born) }
+  claim if succeeds and not @is_living { (result.fate is :unknown) == says_unknown(@died) }
 
   name = unicode.trim(@name)
   if name.is_empty() { fail Slip.no_name }
   Person { name, born: read_year(@born), fate: @read_fate() }
 }
 
+spec fn says_unknown(typed: Str) -> Bool {
+  unicode.trim(typed).lower_ascii() is "" | "?" | "unknown"
+}
+
 pub fn Entry.to_person(self, this_year: Year) -> Person fails Slip {
-  claim if succeeds { (result.fate is :living) == @is_living }
+  claim if succeeds {
+    (some(@as_written()) catch _ { none }) == result
+  }
 
   // Whoever is entered with both dates gets a train.
   claim if succeeds and result.born is not none and result.fate is not :unknown {

@@ -69,6 +69,12 @@ pub fn Family.restore(edit self, person: Person, earlier: Family) {
   claim if old @chosen_ancestor is not none { @chosen_ancestor == old @chosen_ancestor }
   claim if old @chosen_child is not none { @chosen_child == old @chosen_child }
 
+  // Nobody gets a part on the ticket that they didn't have.
+  claim @chosen_ancestor == old @chosen_ancestor
+    or (@chosen_ancestor == person and earlier.chosen_ancestor == person)
+  claim @chosen_child == old @chosen_child
+    or (@chosen_child == person and earlier.chosen_child == person)
+
   // They go back to their old place, since the list's order settles ties between chains.
   if not @people.has(person) {
     @people.insert(min(earlier.people.find(person) else @people.size, @people.size), person)
@@ -167,13 +173,14 @@ pub fn Family.riders(self, this_year: Year) -> List<Rider> {
   }
 
   claim result.size == @people.count(person => has_train(person, this_year))
+  claim result.all_distinct(rider => rider.person)
   claim every later in 0..result.size {
     every earlier in 0..later { result[earlier].life.first <= result[later].life.first }
   }
 
-  @people
-    .filter_map(person => Rider { person, life: try person.life(this_year) })
-    .sorted_by(rider => (rider.life.first, rider.life.last))
+  boarded = @people.filter_map(person => Rider { person, life: try person.life(this_year) })
+  prove boarded.all_distinct(rider => rider.person)
+  boarded.sorted_by(rider => (rider.life.first, rider.life.last))
 }
 
 pub fn Family.undated(self) -> List<Person> {
@@ -246,6 +253,13 @@ pub fn Family.ends(self, this_year: Year) -> (Person, Person)? {
   claim (result is none) == (@people.count(person => has_train(person, this_year)) < 2)
   claim if result is some((ancestor, child)) {
     @is_ancestor(ancestor, this_year) and @is_child(child, this_year)
+  }
+
+  // Until someone's chosen, the story is between two people, even if all were born in one year.
+  claim if result is some((ancestor, child))
+      and @chosen_ancestor is none
+      and @chosen_child is none {
+    ancestor != child
   }
 
   dated = @riders(this_year).map(rider => rider.person)

@@ -11,6 +11,12 @@ pub data Glow { years: Span, tone: Int }
 // Each handshake has its own tone, by which its two ends can be matched once the trains slide.
 pub fn tone_of(meeting_index: Int) -> Int { meeting_index % tone_count }
 
+// A go-between's two glows can be told apart.
+pub proof fn neighbors_differ_in_tone(meeting_index: Size) {
+  claim tone_of(meeting_index) != tone_of(meeting_index + 1)
+  claim 0 <= tone_of(meeting_index) < tone_count
+}
+
 pub fn along_chain(person: Person, meetings: [Meeting]) -> List<Glow> {
   // A train glows for each handshake that its person is in, in that one's tone, and for no other.
   claim every glow: Glow {
