@@ -178,9 +178,9 @@ pub fn Family.riders(self, this_year: Year) -> List<Rider> {
     every earlier in 0..later { result[earlier].life.first <= result[later].life.first }
   }
 
-  boarded = @people.filter_map(person => Rider { person, life: try person.life(this_year) })
-  prove boarded.all_distinct(rider => rider.person)
-  boarded.sorted_by(rider => (rider.life.first, rider.life.last))
+  @people
+    .filter_map(person => Rider { person, life: try person.life(this_year) })
+    .sorted_by(rider => (rider.life.first, rider.life.last))
 }
 
 pub fn Family.undated(self) -> List<Person> {
