@@ -31,9 +31,21 @@ pub fn add_relative(tab: BrowserTab, name: Str, born: Str, died: Str) {
   tab.press("enter")
 }
 
+pub fn edit_relative(tab: BrowserTab, name: Str, field: Str, typed: Str) {
+  tab.click("Edit {name}")
+  tab.type(role(:field, field), typed)
+  tab.click("Save")
+}
+
 pub fn pick_from_menu(tab: BrowserTab, item: Str) {
   tab.click("More")
   tab.click(item)
+}
+
+pub fn copied_link(tab: BrowserTab) -> Text {
+  pick_from_menu(tab, "Copy a link to this family")
+  link = tab.copied() else panic("nothing was copied")
+  "/#{link.cut('#').1 else ""}"
 }
 
 pub fn train_names(tab: BrowserTab) -> List<Text> { tab.texts(css(".nameplate b")) }

@@ -1,5 +1,7 @@
 import test_tabs { BrowserTab, css, open_tab, role }
-import ./helpers { ada, ben, choose, cleo, open_with, pick_from_menu, silas, train_names }
+import ./helpers {
+  ada, ben, choose, cleo, copied_link, open_with, pick_from_menu, silas, train_names,
+}
 import ./person { Person }
 
 with test_tabs
@@ -9,12 +11,6 @@ const mia = Person { name: "Mia", born: 2016, fate: :living }
 fn link_holding(text: Str) -> Text { "/#family={codec.base64_url(text)}" }
 
 fn link_to(people: [Person]) -> Text { link_holding(json.encode(Family(people))) }
-
-fn copied_link(tab: BrowserTab) -> Text {
-  pick_from_menu(tab, "Copy a link to this family")
-  link = tab.copied() else panic("nothing was copied")
-  "/#{link.cut('#').1 else ""}"
-}
 
 test "a link shows a cousin the same family and chain, which they can then change" {
   tab = open_with([ada, ben, Person { ..cleo, name: "Zoë?>" }])

@@ -1,10 +1,16 @@
 import test_tabs { BrowserTab, css, open_tab }
-import ./helpers { ada, ben, choose, cleo, open_with, silas, this_year }
+import ./helpers { ada, ben, choose, cleo, copied_link, edit_relative, open_with, silas, this_year }
 import ./person { Person }
 
 with test_tabs
 
+const dot = Person { name: "Dot", born: 2010, fate: :living }
+
 fn stub(tab: BrowserTab) -> List<Text> { tab.texts(css(".stub > *")) }
+
+fn ends(tab: BrowserTab) -> List<Text> { tab.texts(css(".picker b")) }
+
+fn notices(tab: BrowserTab) -> List<Text> { tab.texts(css(".stub .notice")) }
 
 test "the first screen has a chain, which a younger remembering age shortens" {
   tab = open_tab("/")
@@ -56,4 +62,46 @@ test "a child who's too young is told when they won't be" {
 test "a child who died too young never heard it" {
   tab = open_with([ben, Person { name: "Pip", born: 1950, fate: :died(1954) }])
   expect stub(tab) == ["Too young for stories", "Pip died before the age of 5."]
+}
+
+test "a chosen child who loses their train is named, until the dates are mended" {
+  tab = open_with([ada, ben, cleo, dot])
+  choose(tab, "To the child", cleo)
+  edit_relative(tab, "Cleo", "Died", "")
+  said = stub(tab)
+  expect ends(tab) == ["Ada", "Dot"] and said[0] == "The story is lost in 1999"
+  expect notices(tab)
+    == ["Cleo was chosen as the child, but their dates are unknown, so Dot stands in."]
+
+  tab.reload()
+  cousin = open_tab(copied_link(tab), browser: "cousin")
+  expect ends(tab) == ["Ada", "Dot"] and stub(tab) == said
+  expect ends(cousin) == ["Ada", "Dot"] and stub(cousin) == said
+
+  edit_relative(tab, "Cleo", "Died", "2020")
+  expect ends(tab) == ["Ada", "Cleo"] and stub(tab)[0] == "2 handshakes" and notices(tab).is_empty()
+}
+
+test "choosing the stand-in ends the notice, and they keep the part" {
+  tab = open_with([ada, ben, cleo, dot])
+  choose(tab, "From the ancestor", ada)
+  edit_relative(tab, "Ada", "Died", "")
+  expect stub(tab) == [
+    "2 handshakes",
+    "A story from Ben could have reached Dot, born 100 years later, through Cleo.",
+    "Ada was chosen as the ancestor, but their dates are unknown, so Ben stands in.",
+  ]
+
+  choose(tab, "From the ancestor", ben)
+  expect notices(tab).is_empty()
+  edit_relative(tab, "Ada", "Died", "1930")
+  expect ends(tab) == ["Ben", "Dot"]
+}
+
+test "removing the chosen relative just drops the choice" {
+  tab = open_with([ada, ben, cleo, dot])
+  choose(tab, "To the child", cleo)
+  edit_relative(tab, "Cleo", "Died", each("2020", ""))
+  tab.click("Remove Cleo")
+  expect ends(tab) == ["Ada", "Dot"] and notices(tab).is_empty()
 }
