@@ -1,5 +1,8 @@
 import test_tabs { BrowserTab, css, open_tab }
-import ./helpers { ada, ben, choose, cleo, copied_link, edit_relative, open_with, silas, this_year }
+import ./family { Family }
+import ./helpers {
+  ada, ben, choose, cleo, copied_link, edit_relative, open_family, open_with, silas, this_year,
+}
 import ./person { Person }
 
 with test_tabs
@@ -104,4 +107,53 @@ test "removing the chosen relative just drops the choice" {
   edit_relative(tab, "Cleo", "Died", each("2020", ""))
   tab.click("Remove Cleo")
   expect ends(tab) == ["Ada", "Dot"] and notices(tab).is_empty()
+}
+
+// All that can have become of a choice. A link can name someone who isn't in its family.
+table Choice | reason: Str {
+  unmade     | ""
+  aboard     | ""
+  no_birth   | "their dates are unknown"
+  no_death   | "their dates are unknown"
+  reversed   | "their dates can't be right"
+  foretold   | "their dates can't be right"
+  too_old    | "their dates can't be right"
+  stranger   | "they aren't on the passenger list"
+}
+
+fn Choice.make(self, name: Str, edit saved: Family) -> Person? {
+  person = Person { name, born: 1900, fate: :died(1980) }
+  chosen = match self {
+    :unmade => return none
+    :stranger => return person
+    :aboard => person
+    :no_birth => Person { ..person, born: none }
+    :no_death => Person { ..person, fate: :unknown }
+    :reversed => Person { ..person, fate: :died(1899) }
+    :foretold => Person { ..person, born: 2000, fate: :died(2028) }
+    :too_old => Person { ..person, fate: :living }
+  }
+
+  saved.add(chosen)
+  chosen
+}
+
+test "whatever has become of the two who were chosen, each is on the ticket or it says why not" {
+  set_time_limit(120s)
+  (from, to) = (each(Choice.all), each(Choice.all))
+  var saved = Family([ada, cleo])
+  saved.chosen_ancestor = from.make("Una", edit saved)
+  saved.chosen_child = to.make("Vic", edit saved)
+  tab = open_family(saved)
+
+  var expected = List<Text>()
+  for index, (choice, name, part) in [(from, "Una", "ancestor"), (to, "Vic", "child")] {
+    shown = ends(tab)[index]
+    expect (shown == name) == (choice is :aboard)
+    if choice is not (:unmade | :aboard) {
+      expected.push("{name} was chosen as the {part}, but {choice.reason}, so {shown} stands in.")
+    }
+  }
+
+  expect notices(tab) == expected
 }
