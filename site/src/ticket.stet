@@ -2,12 +2,14 @@
 import icons { Icon }
 import widgets/menus
 import ./journey { Journey }
+import ./notice
 import ./person { Person, oldest_remembering_age }
 import ./reunion
 import ./wording
 
 pub view Ticket(trip: Journey) {
   live age = reunion.terms.remembering_age
+  live stand_ins = notice.for_ticket(reunion.family, reunion.this_year)
 
   <section class="ticket light" aria-label="The story's ticket">
     <div class="choices">
@@ -36,6 +38,7 @@ pub view Ticket(trip: Journey) {
     <div class="stub" class.stuck={trip.outcome is not :arrived} role="status">
       <h2>{wording.headline(trip)}</h2>
       <p>{wording.explanation(trip, @age)}</p>
+      for sentence in wording.about_stand_ins(@stand_ins) { <p class="notice">{sentence}</p> }
     </div>
   </section>
 }

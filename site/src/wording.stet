@@ -1,5 +1,6 @@
 // What the page says about a journey.
 import ./journey { Journey, Meeting }
+import ./notice { Notice, Replacement }
 import ./person { Person, Terms }
 import ./route { Leg }
 import ./span { Span }
@@ -24,6 +25,13 @@ pub fn explanation(trip: Journey, remembering_age: Int) -> Text {
       + "{gap.resumes_in}. Look for a relative who was born by {gap.lost_in - remembering_age} "
       + "and lived past {gap.lost_in}."
   }
+}
+
+pub fn about_stand_ins(said: Notice) -> List<Text> {
+  var sentences = List<Text>()
+  if said.ancestor is some(replaced) { sentences.push(who_stands_in(replaced, "ancestor")) }
+  if said.child is some(replaced) { sentences.push(who_stands_in(replaced, "child")) }
+  sentences
 }
 
 pub fn commentary(leg: Leg, has_ended: Bool) -> Text {
@@ -70,6 +78,17 @@ fn who_carried_it(trip: Journey) -> Text {
   years_apart = trip.child.birth_year() - trip.ancestor.birth_year()
   "A story from {trip.ancestor.name} could have reached {trip.child.name}, born "
     + "{years_apart.with_noun("year", "years")} later, through {listed(between)}."
+}
+
+fn who_stands_in(replaced: Replacement, part: Str) -> Text {
+  reason = match replaced.reason {
+    :undated => "their dates are unknown"
+    :misdated => "their dates can't be right"
+    :not_listed => "they aren't on the passenger list"
+  }
+
+  "{replaced.chosen.name} was chosen as the {part}, but {reason}, "
+    + "so {replaced.stand_in.name} stands in."
 }
 
 fn why_too_young(person: Person, remembering_age: Int) -> Text {
