@@ -8,6 +8,8 @@ import ./person { Person }
 with test_tabs
 
 const dot = Person { name: "Dot", born: 2010, fate: :living }
+const baby = Person { name: "Baby", born: 2025, fate: :living }
+const pip = Person { name: "Pip", born: 1848, fate: :died(1850) }
 
 fn stub(tab: BrowserTab) -> List<Text> { tab.texts(css(".stub > *")) }
 
@@ -156,4 +158,42 @@ test "whatever has become of the two who were chosen, each is on the ticket or i
   }
 
   expect notices(tab) == expected
+}
+
+test "those who are too young don't stand in, though they can be chosen" {
+  tab = open_with([ada, ben, cleo, dot, pip, baby])
+  expect ends(tab) == ["Ada", "Dot"] and stub(tab)[0] == "3 handshakes"
+  expect notices(tab) == ["Pip and Baby are too young to stand in."]
+  tab.type("Remembers from age", "0")
+  expect ends(tab) == ["Pip", "Baby"] and stub(tab)[0] == "5 handshakes" and notices(tab).is_empty()
+  tab.type("Remembers from age", "5")
+  choose(tab, "To the child", baby)
+  expect stub(tab)
+    == ["Too young for stories", "Baby won't turn 5 until 2030.", "Pip is too young to stand in."]
+}
+
+test "a stand-in isn't the person at the other end of the ticket" {
+  tab = open_with([ada, ben, cleo, dot, baby])
+  choose(tab, "From the ancestor", dot)
+  expect ends(tab) == ["Dot", "Cleo"] and stub(tab)[0] == "1 handshake"
+  expect tab.texts(css(".handshake small")) == ["Any of 6 years would do, from 2015 to 2020."]
+  expect notices(tab) == ["Baby is too young to stand in."]
+}
+
+test "while fewer than two are old enough, the first and the last born stand in" {
+  tab = open_with([dot, baby])
+  expect ends(tab) == ["Dot", "Baby"]
+  expect stub(tab) == ["Too young for stories", "Baby won't turn 5 until 2030."]
+  choose(tab, "To the child", dot)
+  expect ends(tab) == ["Dot", "Dot"] and notices(tab).is_empty()
+}
+
+test "the ticket can say both who was replaced and who was passed over" {
+  tab = open_with([ada, ben, cleo, dot, baby])
+  choose(tab, "To the child", cleo)
+  edit_relative(tab, "Cleo", "Born", "")
+  expect notices(tab) == [
+    "Cleo was chosen as the child, but their dates are unknown, so Dot stands in.",
+    "Baby is too young to stand in.",
+  ]
 }
