@@ -1,6 +1,6 @@
 // Everything that's entered at a reunion: the relatives, the age, and whose story goes to whom.
 import json { Json }
-import ./person { Person, RememberingAge, Year, has_possible_dates, has_train, is_dated }
+import ./person { Person, RememberingAge, Year, has_possible_dates, has_train, is_dated, is_of_age }
 import ./span { Span }
 
 pub const usual_remembering_age = 5
@@ -227,6 +227,16 @@ proof fn places_add_up(people: [Person], this_year: Year) {
 
 pub spec fn Family.has_rider(self, person: Person, this_year: Year) -> Bool {
   @people.has(person) and has_train(person, this_year)
+}
+
+pub spec fn Family.has_two_of_age(self, this_year: Year) -> Bool {
+  any one in @people {
+    any other in @people {
+      one != other
+        and is_of_age(one, @remembering_age, this_year)
+        and is_of_age(other, @remembering_age, this_year)
+    }
+  }
 }
 
 // The ancestor is whoever was chosen, while they have a train, and otherwise the first born.

@@ -50,6 +50,16 @@ pub fn through(family: Family, this_year: Year) -> Journey? {
     }
   }
 
+  // While two relatives could take part, only the family's own choice can stop a story from setting
+  // out because someone is too young, or is at both ends.
+  claim if result is some(trip) and family.has_two_of_age(this_year) {
+    match trip.outcome {
+      :too_young(person) => family.chosen_ancestor == person or family.chosen_child == person
+      :same_person => family.chosen_ancestor == trip.child and family.chosen_child == trip.child
+      else => true
+    }
+  }
+
   (ancestor, child) = try family.ends(this_year)
   terms = Terms { remembering_age: family.remembering_age, this_year }
   plan(family.people, terms, ancestor, child)

@@ -54,6 +54,11 @@ pub spec fn can_take_part(person: Person, terms: Terms, year: Int) -> Bool {
   is_known_alive(person, terms.this_year, year) and year - born >= terms.remembering_age
 }
 
+// They have a train, and had reached the remembering age by this year or by their death.
+pub spec fn is_of_age(person: Person, remembering_age: Int, this_year: Year) -> Bool {
+  person.born is some(born) and is_known_alive(person, this_year, born + remembering_age)
+}
+
 pub fn Person.flaw(self, this_year: Year) -> Flaw? {
   claim (result is none) == has_possible_dates(self, this_year)
   claim match result {
