@@ -1,6 +1,8 @@
 // Everything that's entered at a reunion: the relatives, the age, and whose story goes to whom.
 import json { Json }
-import ./person { Person, RememberingAge, Year, has_possible_dates, has_train, is_dated, is_of_age }
+import ./person {
+  Person, RememberingAge, Terms, Year, has_possible_dates, has_train, is_dated, is_of_age,
+}
 import ./span { Span }
 
 pub const usual_remembering_age = 5
@@ -239,23 +241,33 @@ pub spec fn Family.has_two_of_age(self, this_year: Year) -> Bool {
   }
 }
 
-// The ancestor is whoever was chosen, while they have a train, and otherwise the first born.
+// While two are of age, a stand-in is one of them, and not the one who's chosen for the other end.
+spec fn Family.may_stand_in(self, person: Person, other_end: Person?, this_year: Year) -> Bool {
+  @has_rider(person, this_year)
+    and if @has_two_of_age(this_year) {
+      is_of_age(person, @remembering_age, this_year) and person != other_end
+    }
+}
+
+// The ancestor is whoever was chosen, while they have a train, and otherwise the first born of
+// those who may stand in.
 pub spec fn Family.is_ancestor(self, person: Person, this_year: Year) -> Bool {
   if @chosen_ancestor is some(chosen) and @has_rider(chosen, this_year) { return person == chosen }
-  @has_rider(person, this_year) and every other in @people {
-    not (has_train(other, this_year) and is_older(other, person))
+  @may_stand_in(person, @chosen_child, this_year) and every other in @people {
+    not (@may_stand_in(other, @chosen_child, this_year) and is_older(other, person))
   }
 }
 
-// The child is whoever was chosen, while they have a train, and otherwise the last born.
+// The child is whoever was chosen, while they have a train, and otherwise the last born of those
+// who may stand in.
 pub spec fn Family.is_child(self, person: Person, this_year: Year) -> Bool {
   if @chosen_child is some(chosen) and @has_rider(chosen, this_year) { return person == chosen }
-  @has_rider(person, this_year) and every other in @people {
-    not (has_train(other, this_year) and is_older(person, other))
+  @may_stand_in(person, @chosen_ancestor, this_year) and every other in @people {
+    not (@may_stand_in(other, @chosen_ancestor, this_year) and is_older(person, other))
   }
 }
 
-spec fn is_older(person: Person, other: Person) -> Bool {
+pub spec fn is_older(person: Person, other: Person) -> Bool {
   person.born is some(born) and other.born is some(other_born) and born < other_born
 }
 
@@ -272,9 +284,62 @@ pub fn Family.ends(self, this_year: Year) -> (Person, Person)? {
     ancestor != child
   }
 
-  dated = @riders(this_year).map(rider => rider.person)
+  // While two are of age, nobody is at both ends unless they were chosen for both.
+  claim if result is some((ancestor, child)) and ancestor == child and @has_two_of_age(this_year) {
+    @chosen_ancestor == ancestor and @chosen_child == child
+  }
+
+  dated = @by_birth(this_year)
   if dated.size < 2 { return none }
-  ancestor = dated.first_where(person => person == @chosen_ancestor) else dated[0]
-  child = dated.first_where(person => person == @chosen_child) else dated[dated.size - 1]
-  (ancestor, child)
+  ancestor = dated.first_where(person => person == @chosen_ancestor)
+    else @stand_ins(@chosen_child, this_year).first()
+  child = dated.first_where(person => person == @chosen_child)
+    else @stand_ins(@chosen_ancestor, this_year).last()
+  (try ancestor, try child)
+}
+
+pub fn Family.by_birth(self, this_year: Year) -> List<Person> {
+  claim every person: Person { result.has(person) == @has_rider(person, this_year) }
+  claim result.size == @people.count(person => has_train(person, this_year))
+  claim is_in_line(result)
+
+  @riders(this_year).map(rider => rider.person)
+}
+
+fn Family.stand_ins(self, other_end: Person?, this_year: Year) -> List<Person> {
+  claim every person: Person {
+    result.has(person) == @may_stand_in(person, other_end, this_year)
+  }
+
+  claim is_in_line(result)
+
+  of_age = @of_age(this_year)
+  if of_age.size < 2 { return @by_birth(this_year) }
+  of_age.filter(person => person != other_end)
+}
+
+fn Family.of_age(self, this_year: Year) -> List<Person> {
+  claim every person: Person {
+    result.has(person) == (@people.has(person) and is_of_age(person, @remembering_age, this_year))
+  }
+
+  claim is_in_line(result)
+  claim (result.size >= 2) == @has_two_of_age(this_year)
+
+  terms = Terms { remembering_age: @remembering_age, this_year }
+  found = @by_birth(this_year).filter(person => person.story_years(terms) is not none)
+  prove if found.size >= 2 {
+    @people.has(found[0]) and @people.has(found[1]) and found[0] != found[1]
+  }
+
+  found
+}
+
+// They're in order of birth, and nobody is there twice.
+spec fn is_in_line(line: [Person]) -> Bool {
+  every later in 0..line.size {
+    every earlier in 0..later {
+      line[earlier] != line[later] and not is_older(line[later], line[earlier])
+    }
+  }
 }

@@ -99,7 +99,8 @@ test "at New Year a child comes of age, and someone still living at 126 leaves t
   ])
   tab.set_frame_rate(1)
   expect train_names(tab) == ["Elder", "Gran", "Pip"]
-  expect tab.texts(css(".stub p")) == ["Pip won't turn 5 until 2028."]
+  expect tab.texts(css(".stub p"))
+    == ["Elder could have told Gran in person.", "Pip is too young to stand in."]
   wait(11m)
   expect tab.texts(css(".stub p")) == ["Gran could have told Pip in person."]
   expect tab.texts(css(".handshake h3")) == ["2028"]

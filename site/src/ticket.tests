@@ -54,6 +54,7 @@ test "a gap says whom to look for" {
 test "choosing one person twice, or two the wrong way round, is explained" {
   tab = open_with([ada, ben, cleo])
   choose(tab, "From the ancestor", cleo)
+  choose(tab, "To the child", cleo)
   expect stub(tab)[1] == "Cleo already has the story. Choose two different people."
   choose(tab, "To the child", ada)
   expect stub(tab) == ["No trains run backward", "Ada died before Cleo was old enough to tell it."]

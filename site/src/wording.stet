@@ -31,6 +31,13 @@ pub fn about_stand_ins(said: Notice) -> List<Text> {
   var sentences = List<Text>()
   if said.ancestor is some(replaced) { sentences.push(who_stands_in(replaced, "ancestor")) }
   if said.child is some(replaced) { sentences.push(who_stands_in(replaced, "child")) }
+
+  names = [said.too_young_for_ancestor, said.too_young_for_child].filter_map(person => person?.name)
+  if not names.is_empty() {
+    verb = if names.size == 1 { "is" } else { "are" }
+    sentences.push("{listed(names)} {verb} too young to stand in.")
+  }
+
   sentences
 }
 
