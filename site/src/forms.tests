@@ -1,5 +1,5 @@
 import test_tabs { css, role }
-import ./helpers { ada, add_relative, ben, cleo, open_with, silas, train_names }
+import ./helpers { ada, add_relative, ben, cleo, edit_relative, open_with, silas, train_names }
 
 with test_tabs
 
@@ -80,4 +80,57 @@ test "a correction can't give someone impossible dates, or turn them into anothe
   expect tab.has_text(css("dialog .advice"), "already on the list")
   tab.click("Cancel")
   expect train_names(tab) == ["Ada", "Twin"]
+}
+
+test "a short year is held back until it's written in full" {
+  tab = open_with([ada, ben, cleo, Person { name: "Dot", born: 2010, fate: :living }])
+  tab.click("Add relatives")
+  add_relative(tab, "Gran", "21", "99")
+  expect train_names(tab) == ["Ada", "Ben", "Cleo", "Dot"]
+  expect tab.texts(css("form [role=alert]")) == [
+    "The years 21 and 99 are in the first century. If you meant later ones, write them in full.",
+  ]
+
+  // A second Enter isn't a yes.
+  tab.press("enter")
+  expect ["Name", "Born", "Died"].map(field => tab.value(role(:field, field)))
+    == ["Gran", "21", "99"]
+  expect train_names(tab) == ["Ada", "Ben", "Cleo", "Dot"]
+
+  add_relative(tab, "Gran", "1921", "1999")
+  add_relative(tab, "Ptolemy", "100", "170")
+  expect train_names(tab) == ["Ptolemy", "Ada", "Ben", "Gran", "Cleo", "Dot"]
+  expect tab.count(css("form [role=alert]")) == 0
+}
+
+test "a short year can be added as written, and that yes covers nothing else" {
+  tab = open_with([])
+  add_relative(tab, "Gaius", "1", "70")
+  tab.click("Add as written")
+  add_relative(tab, "Twin", "1", "70")
+  expect tab.texts(css(".nameplate")) == ["Gaius 1–70"] and tab.is_visible("Add as written")
+  tab.type(role(:field, "Died"), "71")
+  expect not tab.is_visible("Add as written")
+}
+
+test "editing asks only about a year that has changed" {
+  tab = open_with([Person { name: "Gaius", born: 1, fate: :died(70) }, ada])
+  edit_relative(tab, "Gaius", "Name", "Caius")
+  expect train_names(tab) == ["Caius", "Ada"]
+  edit_relative(tab, "Caius", "Died", "71")
+  expect tab.texts(css("dialog [role=alert]"))
+    == ["The year 71 is in the first century. If you meant a later one, write it in full."]
+  expect tab.texts(css(".nameplate small"))[0] == "1–70" and tab.value(role(:field, "Died")) == "71"
+  tab.click("Save as written")
+  expect tab.texts(css(".nameplate small"))[0] == "1–71" and tab.count(role(:dialog)) == 0
+}
+
+test "a short year that makes the dates impossible is named, and a form can't go ahead with it" {
+  tab = open_with([])
+  add_relative(tab, "Gran", "1921", "99")
+  expect tab.texts(css("form [role=alert]")) == [
+    "The year of death is before the year of birth. "
+      + "The year 99 is in the first century. If you meant a later one, write it in full.",
+  ]
+  expect not tab.is_visible("Add as written")
 }

@@ -94,3 +94,41 @@ test "a list can be typed and added though the browser will store nothing" {
   tab.click("Add everyone")
   expect train_names(tab) == ["Ada", "Ben"]
 }
+
+test "a list's short years are held back, and so are its download's, but both can go ahead" {
+  warnings = [
+    "In “Gaius, 1, 70”: The years 1 and 70 are in the first century. "
+      + "If you meant later ones, write them in full.",
+    "In “Julia, 40, 110”: The year 40 is in the first century. "
+      + "If you meant a later one, write it in full.",
+  ]
+
+  tab = open_with([])
+  pick_from_menu(tab, "Add a list")
+  tab.type(css("#list"), "Gaius, 1, 70\nJulia, 40, 110")
+  tab.click("Add everyone")
+  expect train_names(tab).is_empty() and tab.texts(css("dialog [role=alert] p")) == warnings
+  expect tab.value(css("#list")) == "Gaius, 1, 70\nJulia, 40, 110"
+  tab.click("Add them anyway")
+  expect train_names(tab) == ["Gaius", "Julia"] and tab.texts(css(".stub h2")) == ["1 handshake"]
+  expect tab.texts(css(".handshake small")) == ["Any of 26 years would do, from 45 to 70."]
+
+  download_and_start_over_from_it(tab)
+  expect train_names(tab).is_empty() and tab.texts(css("dialog [role=alert] p")) == warnings
+  tab.click("Add them anyway")
+  expect tab.texts(css(".nameplate")) == ["Gaius 1–70", "Julia 40–110"]
+}
+
+test "a warning about impossible dates doesn't hide one about a short year" {
+  tab = open_with([
+    Person { name: "Gaius", born: 1, fate: :unknown },
+    Person { name: "Rex", born: 1900, fate: :died(1850) },
+  ])
+  download_and_start_over_from_it(tab)
+  expect tab.texts(css("dialog [role=alert] p")) == [
+    "In “Rex, 1900, 1850”: The year of death is before the year of birth.",
+    "In “Gaius, 1, ”: The year 1 is in the first century. If you meant a later one, write it in full.",
+  ]
+  tab.click("Add them anyway")
+  expect tab.texts(css(".platform li small")) == ["1–?", "1900–1850"]
+}

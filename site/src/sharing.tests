@@ -100,3 +100,10 @@ test "a link that no page could have made changes nothing" {
   expect tab.is_visible("That link is damaged or cut short. Ask for it again.")
   expect train_names(tab) == ["Ada", "Ben"]
 }
+
+test "a link's short years open without a question, and so do a saved family's" {
+  tab = open_tab(link_to([Person { name: "Gaius", born: 1, fate: :died(70) }]))
+  expect tab.texts(css(".nameplate")) == ["Gaius 1–70"]
+  tab.reload()
+  expect tab.texts(css(".nameplate")) == ["Gaius 1–70"]
+}
