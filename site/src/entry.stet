@@ -34,6 +34,10 @@ pub fn Entry.as_written(self) -> Person fails Slip {
   claim if succeeds { (result.born is none) == says_unknown(@born) }
   claim if succeeds and not @is_living { (result.fate is :unknown) == says_unknown(@died) }
 
+  // A year is the number that was typed. No century is ever guessed.
+  claim if succeeds and result.born is some(year) { says_year(@born, year) }
+  claim if succeeds and result.fate is :died(year) { says_year(@died, year) }
+
   name = unicode.trim(@name)
   if name.is_empty() { fail Slip.no_name }
   Person { name, born: read_year(@born), fate: @read_fate() }
@@ -41,6 +45,12 @@ pub fn Entry.as_written(self) -> Person fails Slip {
 
 spec fn says_unknown(typed: Str) -> Bool {
   unicode.trim(typed).lower_ascii() is "" | "?" | "unknown"
+}
+
+spec fn says_year(typed: Str, year: Int) -> Bool { unicode.trim(typed).parse_digits(10) == year }
+
+pub spec fn has_full_years(person: Person) -> Bool {
+  (if person.born is some(born) { born >= 100 }) and (if person.fate is :died(died) { died >= 100 })
 }
 
 pub fn Entry.to_person(self, this_year: Year) -> Person fails Slip {
@@ -54,6 +64,7 @@ pub fn Entry.to_person(self, this_year: Year) -> Person fails Slip {
   }
 
   claim if succeeds { has_possible_dates(result, this_year) }
+  claim if succeeds { has_full_years(result) }
 
   person = @as_written()
   if person.flaw(this_year) is some(flaw) { fail Slip.impossible(flaw) }

@@ -1,6 +1,6 @@
 // The family as a list for a spreadsheet, with a name and two years in each row.
 import csv
-import ./entry { Entry }
+import ./entry { Entry, has_full_years }
 import ./person { Person, Year, has_possible_dates }
 
 const still_living = "living"
@@ -42,7 +42,9 @@ pub fn read(text: Str) -> List<Person> fails BadRow {
 }
 
 pub fn first_misdated(people: [Person], this_year: Year) -> BadRow? {
-  claim (result is none) == every person in people { has_possible_dates(person, this_year) }
+  claim (result is none) == every person in people {
+    has_possible_dates(person, this_year) and has_full_years(person)
+  }
 
   for person in people {
     if person.flaw(this_year) is some(flaw) { return bad_row(cells_of(person), flaw.message()) }
