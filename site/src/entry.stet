@@ -2,16 +2,37 @@
 import unicode
 import ./person { Fate, Flaw, Person, Year, has_possible_dates }
 
+const first_full_year = 100
+
 pub data Entry { name: Text = "", born: Text = "", died: Text = "", is_living: Bool = false }
 
-pub type Slip = no_name | not_a_year(Text) | impossible(Flaw) | already_entered
+// A short year often makes the dates impossible too, and then both are explained.
+pub type Slip =
+  | no_name
+  | not_a_year(Text)
+  | short_years(List<Year>, Flaw?)
+  | impossible(Flaw)
+  | already_entered
 
 pub fn Slip.message(self) -> Text {
   match self {
     :no_name => "Give this relative a name."
     :not_a_year(text) => "“{text}” isn't a year. Write one such as 1921, or leave it blank."
+    :short_years(years, none) => ask_in_full(years)
+    :short_years(years, some(flaw)) => "{flaw.message()} {ask_in_full(years)}"
     :impossible(flaw) => flaw.message()
     :already_entered => "Someone with this name and these dates is already on the list."
+  }
+}
+
+pub fn Slip.can_be_waived(self) -> Bool { self is :short_years(_, none) }
+
+pub fn ask_in_full(years: [Year]) -> Text {
+  named = years.map(year => "{year}").join(" and ")
+  if years.size == 1 {
+    "The year {named} is in the first century. If you meant a later one, write it in full."
+  } else {
+    "The years {named} are in the first century. If you meant later ones, write them in full."
   }
 }
 
@@ -53,7 +74,33 @@ pub spec fn has_full_years(person: Person) -> Bool {
   (if person.born is some(born) { born >= 100 }) and (if person.fate is :died(died) { died >= 100 })
 }
 
-pub fn Entry.to_person(self, this_year: Year) -> Person fails Slip {
+// The years that may have lost their century, apart from any that's the same as it was `before`.
+pub fn short_years(person: Person, before: Person? = none) -> List<Year> {
+  claim every year: Year { result.has(year) == is_in_doubt(year, person, before) }
+  claim if before is none { result.is_empty() == has_full_years(person) }
+
+  var years = List<Year>()
+  if person.born is some(born) and before?.born != born { years.push(born) }
+  if person.fate is :died(died) and before?.fate != person.fate and not years.has(died) {
+    years.push(died)
+  }
+
+  years.filter(year => year < first_full_year)
+}
+
+spec fn is_in_doubt(year: Year, person: Person, before: Person?) -> Bool {
+  is_new_birth = person.born == year and before?.born != year
+  is_new_death = person.fate == :died(year) and before?.fate != Fate.died(year)
+  year < 100 and (is_new_birth or is_new_death)
+}
+
+// `before` is the relative who's being edited, and `even_short` is the user's word to go ahead.
+pub fn Entry.to_person(
+  self,
+  this_year: Year,
+  before: Person? = none,
+  even_short: Bool = false,
+) -> Person fails Slip {
   claim if succeeds {
     (some(@as_written()) catch _ { none }) == result
   }
@@ -64,17 +111,35 @@ pub fn Entry.to_person(self, this_year: Year) -> Person fails Slip {
   }
 
   claim if succeeds { has_possible_dates(result, this_year) }
-  claim if succeeds { has_full_years(result) }
+  claim if succeeds and not even_short {
+    every year: Year { not is_in_doubt(year, result, before) }
+  }
+
+  claim if succeeds and not even_short and before is none { has_full_years(result) }
 
   person = @as_written()
+  doubted = short_years(person, before)
+  if not even_short and not doubted.is_empty() {
+    fail Slip.short_years(doubted, person.flaw(this_year))
+  }
+
   if person.flaw(this_year) is some(flaw) { fail Slip.impossible(flaw) }
   person
 }
 
 // The forms refuse no dates that could be right, and opening one to edit a name changes no year.
-pub proof fn possible_dates_read_back(person: Person, this_year: Year) {
+// They only hold back a short year that's new, until they're told to go ahead.
+pub proof fn possible_dates_read_back(
+  person: Person,
+  this_year: Year,
+  before: Person?,
+  even_short: Bool,
+) {
   require has_possible_dates(person, this_year) and not unicode.trim(person.name).is_empty()
-  claim (some(Entry.from_person(person).to_person(this_year)) catch _ { none }) is some(entered)
+  require even_short or every year: Year { not is_in_doubt(year, person, before) }
+
+  spec typed = Entry.from_person(person)
+  claim (some(typed.to_person(this_year, before, even_short)) catch _ { none }) is some(entered)
     and entered.born == person.born
     and entered.fate == person.fate
 }

@@ -21,3 +21,14 @@ test "slips are refused" {
   expect enter("1800", "1926") fails Slip.impossible(:too_old(126))
   expect enter("1850", "", is_living: true) fails Slip.impossible(:too_old(177))
 }
+
+test "a year is short below 100, and is new if it has moved to the other field" {
+  gaius = Person { name: "Gaius", born: 1, fate: :died(70) }
+  expect enter("99", "100") fails Slip.short_years([99], none)
+  expect enter("0021", "21") fails Slip.short_years([21], none)
+  expect enter("21", "99", is_living: true) fails Slip.short_years([21], some(:too_old(2006)))
+  expect Entry { name: "Gaius", born: "70", died: "70" }.to_person(
+    2027,
+    gaius,
+  ) fails Slip.short_years([70], none)
+}

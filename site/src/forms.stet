@@ -20,8 +20,8 @@ pub view AddForm() {
   var entry = Entry {}
   var slip: Slip? = none
 
-  fn add() {
-    person = read_entry(@entry, none) catch refusal {
+  fn add(even_short: Bool = false) {
+    person = read_entry(@entry, none, even_short) catch refusal {
       @slip = refusal
       return
     }
@@ -41,7 +41,7 @@ pub view AddForm() {
           <button type="button" class="ghost" on.click={@is_adding = false}>"Close"</button>
         }
       </div>
-      <Advice slip={@slip}/>
+      <Advice slip={@slip} verb="Add" on.waive={add(even_short: true)}/>
     </form>
   }
 }
@@ -61,25 +61,29 @@ view CorrectionForm(person: Person) {
 
   live is_gone = not reunion.family.people.has(person)
 
-  fn read_form() -> Person? {
-    some(read_entry(@entry, person)) catch refusal {
+  fn read_form(even_short: Bool) -> Person? {
+    some(read_entry(@entry, person, even_short)) catch refusal {
       @slip = refusal
       none
     }
   }
 
-  fn save() {
-    if reunion.correct(person, read_form() else return) { @being_corrected = none }
+  fn save(even_short: Bool = false) {
+    if reunion.correct(person, read_form(even_short) else return) { @being_corrected = none }
   }
 
-  fn add_as_new() {
-    reunion.add(read_form() else return)
+  fn add_as_new(even_short: Bool = false) {
+    reunion.add(read_form(even_short) else return)
     @being_corrected = none
   }
 
   <form on.submit={save()} on.input={@slip = none}>
     <Fields entry={edit @entry} name_id="corrected-name"/>
-    <Advice slip={@slip}/>
+    <Advice
+      slip={@slip}
+      verb={if @is_gone { "Add" } else { "Save" }}
+      on.waive={if @is_gone { add_as_new(even_short: true) } else { save(even_short: true) }}
+    />
     if @is_gone {
       <p class="advice danger" role="alert">"Another tab has changed or removed {person.name}."</p>
     }
@@ -114,16 +118,21 @@ view Fields(edit entry: Entry, name_id: HtmlName) {
   </label>
 }
 
-view Advice(slip: Slip?) {
+view Advice(slip: Slip?, verb: Str, on.waive) {
   if slip is some(refusal) {
     <p class="advice danger" role="alert">{refusal.message()}</p>
+    if refusal.can_be_waived() {
+      <p class="advice">
+        <button type="button" class="link" on.click={on.waive()}>"{verb} as written"</button>
+      </p>
+    }
   } else {
     <p class="advice muted">"Leave a year blank if nobody knows it."</p>
   }
 }
 
-fn read_entry(entry: Entry, replacing: Person?) -> Person fails Slip {
-  person = entry.to_person(reunion.this_year)
+fn read_entry(entry: Entry, replacing: Person?, even_short: Bool) -> Person fails Slip {
+  person = entry.to_person(reunion.this_year, replacing, even_short)
   if person != replacing and reunion.family.people.has(person) { fail Slip.already_entered }
   person
 }

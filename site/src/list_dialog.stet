@@ -6,8 +6,9 @@ import widgets/toasts
 import ./reunion
 import ./roster
 
-// Dates that can't be right are likelier a slip, but they mustn't keep out a downloaded family.
-data Problem { message: Text, can_be_waived: Bool = false }
+// Short years and dates that can't be right are likelier a slip, but they mustn't keep out a
+// downloaded family.
+data Problem { messages: List<Text>, can_be_waived: Bool = false }
 
 // The tab keeps the text, so that neither a reload nor a stray click outside the dialog loses it.
 live draft = storage.slot<Text>("list", "", area: :tab)
@@ -41,13 +42,15 @@ pub view ListDialog() {
           </small>
         </label>
         if @problem is some(problem) {
-          <p class="danger" role="alert">{problem.message}</p>
+          <div class="problems" role="alert">
+            for index, message in problem.messages key index { <p class="danger">{message}</p> }
+          </div>
           if problem.can_be_waived {
             <p>
-              <button type="button" class="link" on.click={add_everyone(even_misdated: true)}>
+              <button type="button" class="link" on.click={add_everyone(as_written: true)}>
                 "Add them anyway"
               </button>
-              ", and anyone whose dates can't be right will wait on the platform."
+              ", with their years as written. Anyone whose dates can't be right will wait on the platform."
             </p>
           }
         }
@@ -74,19 +77,20 @@ action load(file: File) {
     set_text(if @text.is_blank() { contents } else { "{contents.trim()}\n{@text}" })
   } else {
     @problem = Problem {
-      message: "That file isn't plain text. Save it as “CSV UTF-8”, and try again.",
+      messages: ["That file isn't plain text. Save it as “CSV UTF-8”, and try again."],
     }
   }
 }
 
-fn add_everyone(even_misdated: Bool = false) {
+fn add_everyone(as_written: Bool = false) {
   people = roster.read(@text) catch bad_row {
-    @problem = Problem { message: bad_row.message }
+    @problem = Problem { messages: [bad_row.message] }
     return
   }
 
-  if not even_misdated and roster.first_misdated(people, reunion.this_year) is some(bad_row) {
-    @problem = Problem { message: bad_row.message, can_be_waived: true }
+  warnings = roster.warnings(people, reunion.this_year)
+  if not as_written and not warnings.is_empty() {
+    @problem = Problem { messages: warnings.map(warning => warning.message), can_be_waived: true }
     return
   }
 

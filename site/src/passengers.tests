@@ -85,6 +85,17 @@ test "a correction isn't lost if another tab has removed the relative" {
   expect train_names(first) == ["Ada", "Benjamin", "Cleo"] and first.count(role(:dialog)) == 0
 }
 
+test "a short year is asked about even once another tab has removed the relative" {
+  first = open_with([ada, ben, silas])
+  first.click("Edit Silas")
+  first.type(role(:field, "Born"), "21")
+  open_tab("/").click("Remove Silas")
+  first.click("Add as a new relative")
+  expect column(first, 2) == ["1850", "1910"]
+  first.click("Add as written")
+  expect column(first, 2) == ["21", "1850", "1910"]
+}
+
 test "Undo brings back the same chain, even where another is as short" {
   tab = open_with([ada, ben, Person { ..ben, name: "Twin" }, cleo])
   answer = tab.texts(css(".stub p"))

@@ -1,6 +1,6 @@
 // The family as a list for a spreadsheet, with a name and two years in each row.
 import csv
-import ./entry { Entry, has_full_years }
+import ./entry { Entry, ask_in_full, has_full_years, short_years }
 import ./person { Person, Year, has_possible_dates }
 
 const still_living = "living"
@@ -41,10 +41,22 @@ pub fn read(text: Str) -> List<Person> fails BadRow {
   people
 }
 
-pub fn first_misdated(people: [Person], this_year: Year) -> BadRow? {
-  claim (result is none) == every person in people {
-    has_possible_dates(person, this_year) and has_full_years(person)
-  }
+// What holds a list back until the user goes ahead. Every row that has a short year is quoted,
+// since nothing will point it out afterward, as the platform does for impossible dates.
+pub fn warnings(people: [Person], this_year: Year) -> List<BadRow> {
+  spec are_possible = every person in people { has_possible_dates(person, this_year) }
+  claim result.size
+    == people.count(person => not has_full_years(person)) + if are_possible { 0 } else { 1 }
+
+  var found = people
+    .filter(person => not short_years(person).is_empty())
+    .map(person => bad_row(cells_of(person), ask_in_full(short_years(person))))
+  if first_misdated(people, this_year) is some(misdated) { found.insert(0, misdated) }
+  found
+}
+
+fn first_misdated(people: [Person], this_year: Year) -> BadRow? {
+  claim (result is none) == every person in people { has_possible_dates(person, this_year) }
 
   for person in people {
     if person.flaw(this_year) is some(flaw) { return bad_row(cells_of(person), flaw.message()) }
