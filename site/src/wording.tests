@@ -37,3 +37,43 @@ test "a phone shows namesakes' dates too, on the ticket and in the commentary" {
   expect not tab.overflows_horizontally(css(".player p"))
   expect not tab.overflows_horizontally(css("html"))
 }
+
+// Between them, these can give a journey every outcome, and the ticket both kinds of notice.
+const lives = [
+  Person { name: "Pip", born: 1690, fate: :died(1692) },
+  Person { name: "Old", born: 1700, fate: :died(1750) },
+  ada,
+  ben,
+  cleo,
+  Person { name: "Baby", born: 2025, fate: :living },
+  silas,
+]
+
+fn all_that_is_said(tab: BrowserTab, people: [Person], from: Int, to: Int) -> List<Text> {
+  var saved = Family(people)
+  (saved.chosen_ancestor, saved.chosen_child) = (people[from], people[to])
+  tab.store(:local, "family", json.encode(saved))
+  var said = tab.texts(css(".stub p, .handshake p, .passengers tbody tr > :nth-child(5)"))
+  if tab.count(css(".player")) == 0 { return said }
+
+  last_notch = tab.attribute("The parcel's progress", "max") else panic("a slider has an end")
+  for notch in 0..=(last_notch.to_int() else panic("that's a number")) by 20 {
+    tab.type("The parcel's progress", "{notch}")
+    said += tab.texts(css(".player p"))
+  }
+
+  said
+}
+
+test "whatever is said of a namesake, it's as if their dates were part of their name" {
+  set_time_limit(5m)
+  from = each(0..lives.size)
+  namesakes = lives.map(life => Person { ..life, name: "Jo" })
+  spelled_out = lives.map(life => Person { ..life, name: "Jo ({life.dates()})" })
+  tab = open_with([])
+  for to in 0..lives.size {
+    expect all_that_is_said(tab, namesakes, from, to)
+      == all_that_is_said(tab, spelled_out, from, to)
+    expect tab.has_text(css(".stub"), "Jo (")
+  }
+}
