@@ -37,7 +37,9 @@ view Handshake(meeting: Meeting, index: Int) {
           "Show handshake {index + 1}"
         </button>
       </header>
-      <p>{wording.telling(meeting.teller, meeting.listener, meeting.year)}</p>
+      <p>
+        {wording.telling(meeting.teller, meeting.listener, meeting.year, reunion.family.people)}
+      </p>
       <small>{wording.leeway(meeting.shared)}</small>
     </div>
   </li>

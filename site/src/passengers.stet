@@ -46,7 +46,7 @@ fn passenger(person: Person, place: Int) -> Passenger {
     born: person.born,
     died: if person.fate is :died(year) { year } else { none },
     age: person.life(reunion.this_year).map(life => life.last - life.first),
-    part: wording.part_in_story(person, reunion.meetings, reunion.terms),
+    part: wording.part_in_story(person, reunion.meetings, reunion.terms, reunion.family.people),
   }
 }
 

@@ -142,3 +142,12 @@ pub fn Person.dates(self) -> Text {
     :unknown => "{born}–?"
   }
 }
+
+pub fn Person.has_namesake(self, people: [Person]) -> Bool {
+  people.any(other => other.name == @name and other != self)
+}
+
+// What a sentence calls them.
+pub fn Person.name_among(self, people: [Person]) -> Text {
+  if @has_namesake(people) { "{@name} ({@dates()})" } else { @name }
+}

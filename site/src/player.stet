@@ -1,6 +1,7 @@
 // The controls for the parcel, and a line on what it's doing.
 import icons { Icon }
 import ./playback
+import ./reunion
 import ./route { Leg }
 import ./scene
 import ./wording
@@ -10,6 +11,8 @@ const notches_per_leg = 20
 pub view Player(leg: Leg) {
   live last_notch = playback.leg_count * notches_per_leg
   live notch = (playback.progress * F64(notches_per_leg)).round().to_int_clamped(0, @last_notch)
+  live people = reunion.family.people
+  live has_namesakes = playback.stops.any(stop => stop.holder.has_namesake(@people))
 
   <div class="player">
     <button
@@ -29,7 +32,7 @@ pub view Player(leg: Leg) {
     </button>
     <b class="year">"{leg.year()}"</b>
     <div class="commentary">
-      <p>{wording.commentary(leg, playback.has_ended)}</p>
+      <p class.namesakes={@has_namesakes}>{wording.commentary(leg, playback.has_ended, @people)}</p>
       <input
         type="range"
         aria-label="The parcel's progress"

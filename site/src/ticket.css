@@ -65,8 +65,10 @@
 @media (width < 500px) {
   .choices { gap: 4px 8px; padding: 12px 14px 4px }
   .picker { flex-basis: 8rem }
-  .picker b { margin-right: auto; font-size: 1.05rem }
-  .picker b + small { display: none }
+  .picker b { font-size: 1.05rem }
+  .picker.namesake { flex-basis: 100% }
+  .picker:not(.namesake) b { margin-right: auto }
+  .picker:not(.namesake) b + small { display: none }
   .age { flex-basis: 100%; grid-template-columns: auto minmax(0, 1fr); gap: 10px; align-items: center }
   .stub { padding: 8px 14px 12px }
   .stub h2 { font-size: 1.4rem }

@@ -9,6 +9,7 @@ import ./wording
 
 pub view Ticket(trip: Journey) {
   live age = reunion.terms.remembering_age
+  live people = reunion.family.people
   live stand_ins = notice.for_ticket(reunion.family, reunion.this_year)
 
   <section class="ticket light" aria-label="The story's ticket">
@@ -37,14 +38,14 @@ pub view Ticket(trip: Journey) {
     </div>
     <div class="stub" class.stuck={trip.outcome is not :arrived} role="status">
       <h2>{wording.headline(trip)}</h2>
-      <p>{wording.explanation(trip, @age)}</p>
-      for sentence in wording.about_stand_ins(@stand_ins) { <p class="notice">{sentence}</p> }
+      <p>{wording.explanation(trip, @age, @people)}</p>
+      for sentence in wording.about_stand_ins(@stand_ins, @people) { <p class="notice">{sentence}</p> }
     </div>
   </section>
 }
 
 view Picker(label: Str, chosen: Person, on.pick: Person) {
-  <div class="picker">
+  <div class="picker" class.namesake={chosen.has_namesake(reunion.family.people)}>
     <span class="field-name">{label}</span>
     <menus.Select aria-label={label}>
       view label() { <b>{chosen.name}</b><small>{chosen.dates()}</small> }

@@ -15,24 +15,27 @@ pub fn headline(trip: Journey) -> Text {
   }
 }
 
-pub fn explanation(trip: Journey, remembering_age: Int) -> Text {
+pub fn explanation(trip: Journey, remembering_age: Int, people: [Person]) -> Text {
+  (ancestor, child) = (trip.ancestor.name_among(people), trip.child.name_among(people))
   match trip.outcome {
-    :arrived => who_carried_it(trip)
-    :same_person => "{trip.ancestor.name} already has the story. Choose two different people."
-    :too_young(person) => why_too_young(person, remembering_age)
-    :backward => "{trip.child.name} died before {trip.ancestor.name} was old enough to tell it."
-    :gap(gap) => "{gap.keeper.name} died that year, and nobody after was old enough until "
-      + "{gap.resumes_in}. Look for a relative who was born by {gap.lost_in - remembering_age} "
-      + "and lived past {gap.lost_in}."
+    :arrived => who_carried_it(trip, people)
+    :same_person => "{ancestor} already has the story. Choose two different people."
+    :too_young(person) => why_too_young(person, remembering_age, people)
+    :backward => "{child} died before {ancestor} was old enough to tell it."
+    :gap(gap) =>
+      "{gap.keeper.name_among(people)} died that year, and nobody after was old enough until "
+        + "{gap.resumes_in}. Look for a relative who was born by {gap.lost_in - remembering_age} "
+        + "and lived past {gap.lost_in}."
   }
 }
 
-pub fn about_stand_ins(said: Notice) -> List<Text> {
+pub fn about_stand_ins(said: Notice, people: [Person]) -> List<Text> {
   var sentences = List<Text>()
-  if said.ancestor is some(replaced) { sentences.push(who_stands_in(replaced, "ancestor")) }
-  if said.child is some(replaced) { sentences.push(who_stands_in(replaced, "child")) }
+  if said.ancestor is some(replaced) { sentences.push(who_stands_in(replaced, "ancestor", people)) }
+  if said.child is some(replaced) { sentences.push(who_stands_in(replaced, "child", people)) }
 
-  names = [said.too_young_for_ancestor, said.too_young_for_child].filter_map(person => person?.name)
+  passed_over = [said.too_young_for_ancestor, said.too_young_for_child]
+  names = passed_over.filter_map(person => person?.name_among(people))
   if not names.is_empty() {
     verb = if names.size == 1 { "is" } else { "are" }
     sentences.push("{listed(names)} {verb} too young to stand in.")
@@ -41,18 +44,18 @@ pub fn about_stand_ins(said: Notice) -> List<Text> {
   sentences
 }
 
-pub fn commentary(leg: Leg, has_ended: Bool) -> Text {
+pub fn commentary(leg: Leg, has_ended: Bool, people: [Person]) -> Text {
   (teller, listener, year) = (leg.from.holder, leg.to.holder, leg.year())
   match (leg.is_handoff(), has_ended) {
-    (true, true) => "The story reaches {listener.name}, aged {listener.age_in(year)}."
-    (true, false) => telling(teller, listener, year)
-    (false, true) => "The story ends with {teller.name}."
-    (false, false) => "{with_age(teller, year)}, carries the story."
+    (true, true) => "The story reaches {listener.name_among(people)}, aged {listener.age_in(year)}."
+    (true, false) => telling(teller, listener, year, people)
+    (false, true) => "The story ends with {teller.name_among(people)}."
+    (false, false) => "{with_age(teller, year, people)}, carries the story."
   }
 }
 
-pub fn telling(teller: Person, listener: Person, year: Int) -> Text {
-  "{with_age(teller, year)}, tells {with_age(listener, year)}."
+pub fn telling(teller: Person, listener: Person, year: Int, people: [Person]) -> Text {
+  "{with_age(teller, year, people)}, tells {with_age(listener, year, people)}."
 }
 
 pub fn leeway(shared: Span) -> Text {
@@ -60,49 +63,51 @@ pub fn leeway(shared: Span) -> Text {
   "Any of {shared.year_count()} years would do, from {shared.first} to {shared.last}."
 }
 
-pub fn part_in_story(person: Person, meetings: [Meeting], terms: Terms) -> Text {
+pub fn part_in_story(person: Person, meetings: [Meeting], terms: Terms, people: [Person]) -> Text {
   if person.lacks_a_date() { return "Left out: dates unknown" }
   if person.flaw(terms.this_year) is not none { return "Left out: dates can't be right" }
   if person.story_years(terms) is none { return "Left out: too young" }
   heard = meetings.first_where(meeting => meeting.listener == person)
   told = meetings.first_where(meeting => meeting.teller == person)
   match (heard?.teller, told?.listener) {
-    (some(teller), some(listener)) => "Hears it from {teller.name}, and tells {listener.name}"
-    (some(teller), none) => "Hears it from {teller.name}"
-    (none, some(listener)) => "Tells {listener.name}"
+    (some(teller), some(listener)) =>
+      "Hears it from {teller.name_among(people)}, and tells {listener.name_among(people)}"
+    (some(teller), none) => "Hears it from {teller.name_among(people)}"
+    (none, some(listener)) => "Tells {listener.name_among(people)}"
     (none, none) => "Rides alongside"
   }
 }
 
-fn with_age(person: Person, year: Int) -> Text { "{person.name}, {person.age_in(year)}" }
+fn with_age(person: Person, year: Int, people: [Person]) -> Text {
+  "{person.name_among(people)}, {person.age_in(year)}"
+}
 
-fn who_carried_it(trip: Journey) -> Text {
-  between = trip.meetings[1..].map(meeting => meeting.teller.name)
-  if between.is_empty() {
-    return "{trip.ancestor.name} could have told {trip.child.name} in person."
-  }
+fn who_carried_it(trip: Journey, people: [Person]) -> Text {
+  (ancestor, child) = (trip.ancestor.name_among(people), trip.child.name_among(people))
+  between = trip.meetings[1..].map(meeting => meeting.teller.name_among(people))
+  if between.is_empty() { return "{ancestor} could have told {child} in person." }
 
   years_apart = trip.child.birth_year() - trip.ancestor.birth_year()
-  "A story from {trip.ancestor.name} could have reached {trip.child.name}, born "
+  "A story from {ancestor} could have reached {child}, born "
     + "{years_apart.with_noun("year", "years")} later, through {listed(between)}."
 }
 
-fn who_stands_in(replaced: Replacement, part: Str) -> Text {
+fn who_stands_in(replaced: Replacement, part: Str, people: [Person]) -> Text {
   reason = match replaced.reason {
     :undated => "their dates are unknown"
     :misdated => "their dates can't be right"
     :not_listed => "they aren't on the passenger list"
   }
 
-  "{replaced.chosen.name} was chosen as the {part}, but {reason}, "
-    + "so {replaced.stand_in.name} stands in."
+  "{replaced.chosen.name_among(people)} was chosen as the {part}, but {reason}, "
+    + "so {replaced.stand_in.name_among(people)} stands in."
 }
 
-fn why_too_young(person: Person, remembering_age: Int) -> Text {
+fn why_too_young(person: Person, remembering_age: Int, people: [Person]) -> Text {
   if person.fate is :living and person.born is some(born) {
-    "{person.name} won't turn {remembering_age} until {born + remembering_age}."
+    "{person.name_among(people)} won't turn {remembering_age} until {born + remembering_age}."
   } else {
-    "{person.name} died before the age of {remembering_age}."
+    "{person.name_among(people)} died before the age of {remembering_age}."
   }
 }
 
