@@ -31,3 +31,14 @@ test "the remembering age decides which windows are lit" {
   tab.type("Remembers from age", "12")
   expect window_range(tab, 1, ".lit") == (1922, 1999)
 }
+
+test "the axis has no year before 1, though ages start at 0" {
+  tab = open_with([
+    Person { name: "Gaius", born: 1, fate: :died(70) },
+    Person { name: "Julia", born: 40, fate: :died(110) },
+  ])
+  expect tab.texts(css(".axis text"))[..2] == ["10", "20"]
+  expect window_range(tab, 0, ".unlit") == (1, 70)
+  tab.type("Slide the trains to a common start", "100")
+  expect tab.texts(css(".axis text"))[..2] == ["0", "10"]
+}
