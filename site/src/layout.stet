@@ -16,6 +16,7 @@ pub data Tick { key number: Int, x: F64 }
 
 // `slide` is 0 when the trains stand at their calendar years, and 1 when they all start together.
 pub type Layout { years: Span, ages: Span, year_scale: F64, age_scale: F64, slide: F64 }
+  claim @years.first >= 1 and @ages.first == 0
 
 pub fn Layout.new(lives: [Span], frame_width: F64, slide: F64) -> Layout {
   latest = lives.map(life => life.last).max() else 0
@@ -63,7 +64,11 @@ pub fn Layout.age_x(self, age: Int) -> F64 { left_margin + (F64(age) + 0.5) * @a
 
 pub fn window_y(track: Int) -> F64 { F64(track) * track_height + window_level }
 
-pub fn Layout.year_ticks(self) -> List<Tick> { ticks(@years, @year_scale) }
+pub fn Layout.year_ticks(self) -> List<Tick> {
+  claim every tick in result { tick.number >= 1 }
+
+  ticks(@years, @year_scale)
+}
 
 pub fn Layout.age_ticks(self) -> List<Tick> { ticks(@ages, @age_scale) }
 
