@@ -21,7 +21,9 @@ pub type Layout { years: Span, ages: Span, year_scale: F64, age_scale: F64, slid
 pub fn Layout.new(lives: [Span], frame_width: F64, slide: F64) -> Layout {
   latest = lives.map(life => life.last).max() else 0
   earliest = min(lives.map(life => life.first).min() else 0, latest - 80)
-  years = Span { first: earliest.floor_div(10) * 10, last: latest }
+
+  // There's no year before 1, so an axis that can't reach 80 years back runs forward instead.
+  years = Span { first: max(earliest.floor_div(10) * 10, 1), last: max(latest, 81) }
   ages = Span { first: 0, last: max(lives.map(life => life.last - life.first).max() else 0, 80) }
   room = frame_width - left_margin - engine_room
 

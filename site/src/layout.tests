@@ -19,3 +19,8 @@ test "on a phone the years run past the frame, and the ages fit" {
   expect Layout(lives, 360.0, 0.0).width() == 888.0
   expect Layout(lives, 360.0, 1.0).width() == 360.0
 }
+
+test "the very first years still get a whole axis" {
+  layout = Layout([Span { first: 1, last: 5 }], 1088.0, 0.0)
+  expect layout.year_ticks().map(tick => tick.number) == [10, 20, 30, 40, 50, 60, 70, 80]
+}
