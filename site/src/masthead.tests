@@ -60,3 +60,13 @@ test "a family that couldn't be saved can still be replaced, after one yes" {
   pick_from_menu(tab, "Example: an invented family")
   expect train_names(tab)[0] == "Eliza Marsh"
 }
+
+test "Undo stays on offer when another tab replaces the family" {
+  first = open_with([ada, ben, cleo])
+  first.click("Remove Ben")
+  second = open_tab("/")
+  pick_from_menu(second, "Start a new family")
+  second.click("Replace them")
+  first.click("Undo")
+  expect train_names(second) == ["Ben"]
+}

@@ -35,6 +35,12 @@ test "a link asks before it takes the place of anyone who was entered here" {
   expect train_names(tab)[0] == "Eliza Marsh"
 }
 
+test "a link that loses nobody opens without asking" {
+  tab = open_with([ada, ben])
+  tab.visit(link_to([ada, ben, cleo]))
+  expect train_names(tab) == ["Ada", "Ben", "Cleo"]
+}
+
 test "a link that was cut short changes nothing" {
   tab = open_with([ada, ben])
   tab.visit(copied_link(tab).first_bytes(60))
