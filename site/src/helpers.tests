@@ -10,11 +10,9 @@ pub const ben = Person { name: "Ben", born: 1910, fate: :died(1999) }
 pub const cleo = Person { name: "Cleo", born: 1985, fate: :died(2020) }
 pub const silas = Person { name: "Silas", born: 1900, fate: :unknown }
 
-pub fn open_with(people: [Person]) -> BrowserTab { open_family(Family(people)) }
-
-pub fn open_family(saved: Family) -> BrowserTab {
+pub fn open_with(people: [Person]) -> BrowserTab {
   tab = open_tab("/")
-  tab.store(:local, "family", json.encode(saved))
+  tab.store(:local, "family", json.encode(Family(people)))
   tab.reload()
   tab
 }

@@ -1,8 +1,7 @@
+import json
 import test_tabs { BrowserTab, css, open_tab }
 import ./family { Family }
-import ./helpers {
-  ada, ben, choose, cleo, copied_link, edit_relative, open_family, open_with, silas, this_year,
-}
+import ./helpers { ada, ben, choose, cleo, copied_link, edit_relative, open_with, silas, this_year }
 import ./person { Person }
 
 with test_tabs
@@ -143,22 +142,25 @@ fn Choice.make(self, name: Str, edit saved: Family) -> Person? {
 
 test "whatever has become of the two who were chosen, each is on the ticket or it says why not" {
   set_time_limit(120s)
-  (from, to) = (each(Choice.all), each(Choice.all))
-  var saved = Family([ada, cleo])
-  saved.chosen_ancestor = from.make("Una", edit saved)
-  saved.chosen_child = to.make("Vic", edit saved)
-  tab = open_family(saved)
+  from = each(Choice.all)
+  tab = open_with([])
+  for to in Choice.all {
+    var saved = Family([ada, cleo])
+    saved.chosen_ancestor = from.make("Una", edit saved)
+    saved.chosen_child = to.make("Vic", edit saved)
+    tab.store(:local, "family", json.encode(saved))
 
-  var expected = List<Text>()
-  for index, (choice, name, part) in [(from, "Una", "ancestor"), (to, "Vic", "child")] {
-    shown = ends(tab)[index]
-    expect (shown == name) == (choice is :aboard)
-    if choice is not (:unmade | :aboard) {
-      expected.push("{name} was chosen as the {part}, but {choice.reason}, so {shown} stands in.")
+    var expected = List<Text>()
+    for index, (choice, name, part) in [(from, "Una", "ancestor"), (to, "Vic", "child")] {
+      shown = ends(tab)[index]
+      expect (shown == name) == (choice is :aboard)
+      if choice is not (:unmade | :aboard) {
+        expected.push("{name} was chosen as the {part}, but {choice.reason}, so {shown} stands in.")
+      }
     }
-  }
 
-  expect notices(tab) == expected
+    expect notices(tab) == expected
+  }
 }
 
 test "those who are too young don't stand in, though they can be chosen" {
