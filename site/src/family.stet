@@ -1,5 +1,7 @@
-// Everything that's entered at a reunion: the relatives, the age, and whose story goes to whom.
+// Everything that's entered at a reunion: the relatives, who never met, the age, and whose story
+// goes to whom.
 import json { Json }
+import ./mark { Mark, are_marked, never_met }
 import ./person {
   Person, RememberingAge, Terms, Year, has_possible_dates, has_train, is_dated, is_of_age,
 }
@@ -13,10 +15,21 @@ pub type Family {
   pub remembering_age: RememberingAge = usual_remembering_age,
   pub chosen_ancestor: Person? = none,
   pub chosen_child: Person? = none,
+  pub readonly marks: List<Mark> = [],
 }
   // allow(slow-guard): a family has hundreds of people at most.
   claim every later in 0..@people.size {
     every earlier in 0..later { @people[earlier] != @people[later] }
+  }
+  // allow(slow-guard): marks are made by hand, one at a time.
+  claim every mark in @marks {
+    @people.has(mark.one) and @people.has(mark.other) and mark.one != mark.other
+  }
+  // allow(slow-guard): marks are made by hand, one at a time.
+  claim every later in 0..@marks.size {
+    every earlier in 0..later {
+      not @marks[earlier].is_between(@marks[later].one, @marks[later].other)
+    }
   }
 
 pub Family is Json
@@ -46,8 +59,59 @@ pub fn Family.add(edit self, person: Person) {
   claim every other in old @people { @people.has(other) }
   claim every other in @people { other == person or (old @people).has(other) }
   claim @has_choices_of(old self)
+  claim @marks == old @marks
 
   if not @people.has(person) { @people.push(person) }
+}
+
+// This does nothing unless they're two different relatives, as when another tab has removed one.
+pub fn Family.mark(edit self, mark: Mark) {
+  claim @people == old @people and @has_choices_of(old self)
+  claim every one: Person {
+    every other: Person {
+      are_marked(@marks, one, other)
+        == (are_marked(old @marks, one, other)
+          or (mark.is_between(one, other) and @has_both(one, other)))
+    }
+  }
+
+  is_sound = @people.has(mark.one) and @people.has(mark.other) and mark.one != mark.other
+  if is_sound and not never_met(@marks, mark.one, mark.other) { @marks.push(mark) }
+}
+
+pub fn Family.unmark(edit self, mark: Mark) {
+  claim @people == old @people and @has_choices_of(old self)
+  claim every one: Person {
+    every other: Person {
+      are_marked(@marks, one, other)
+        == (are_marked(old @marks, one, other) and not mark.is_between(one, other))
+    }
+  }
+
+  @marks.retain(kept => not kept.is_between(mark.one, mark.other))
+}
+
+fn Family.mark_all(edit self, marks: [Mark]) {
+  claim @people == old @people and @has_choices_of(old self)
+  claim @has_gained(marks, old self)
+
+  for mark in marks { @mark(mark) }
+}
+
+// It has the marks that `earlier` had, those of `added` that are between two of its people, and no
+// others.
+spec fn Family.has_gained(self, added: [Mark], earlier: Family) -> Bool {
+  every one: Person {
+    every other: Person {
+      are_marked(@marks, one, other)
+        == (are_marked(earlier.marks, one, other)
+          or (are_marked(added, one, other) and @has_both(one, other)))
+    }
+  }
+}
+
+spec fn Family.has_both(self, one: Person, other: Person) -> Bool {
+  one != other and @people.has(one) and @people.has(other)
 }
 
 pub fn Family.remove(edit self, person: Person) {
@@ -55,14 +119,18 @@ pub fn Family.remove(edit self, person: Person) {
   claim @remembering_age == old @remembering_age
   claim @chosen_ancestor == handed_on(old @chosen_ancestor, person, none)
   claim @chosen_child == handed_on(old @chosen_child, person, none)
+  claim @marks == (old @marks).filter(mark => mark.one != person and mark.other != person)
 
+  @marks.retain(mark => not mark.has(person))
   @people.retain(other => other != person)
   if @chosen_ancestor == person { @chosen_ancestor = none }
   if @chosen_child == person { @chosen_child = none }
 }
 
-// Takes back a removal, and keeps whatever else has changed since `earlier`.
-pub fn Family.restore(edit self, person: Person, earlier: Family) {
+// Takes back a removal, and keeps whatever else has changed since `earlier`. `dropped` is the marks
+// that went with them.
+pub fn Family.restore(edit self, person: Person, earlier: Family, dropped: [Mark]) {
+  claim @has_gained(dropped, old self)
   claim every other: Person {
     @people.has(other) == (other == person or (old @people).has(other))
   }
@@ -84,6 +152,11 @@ pub fn Family.restore(edit self, person: Person, earlier: Family) {
 
   if @chosen_ancestor is none and earlier.chosen_ancestor == person { @chosen_ancestor = person }
   if @chosen_child is none and earlier.chosen_child == person { @chosen_child = person }
+  @mark_all(dropped)
+}
+
+pub fn Family.marks_of(self, person: Person) -> List<Mark> {
+  @marks.filter(mark => mark.has(person))
 }
 
 pub proof fn undo_takes_back_a_removal(family: Family, person: Person) {
@@ -92,6 +165,11 @@ pub proof fn undo_takes_back_a_removal(family: Family, person: Person) {
   spec undone = removed_and_restored(family, person)
   claim undone.people == family.people
   claim undone.has_choices_of(family)
+  claim every one: Person {
+    every other: Person {
+      are_marked(undone.marks, one, other) == are_marked(family.marks, one, other)
+    }
+  }
 
   at = family.people.find(person) else return
   (above, below) = (family.people[..at], family.people[at + 1..])
@@ -102,12 +180,12 @@ pub proof fn undo_takes_back_a_removal(family: Family, person: Person) {
 spec fn removed_and_restored(family: Family, person: Person) -> Family {
   var changed = copy family
   changed.remove(person)
-  changed.restore(person, family)
+  changed.restore(person, family, family.marks_of(person))
   changed
 }
 
-// A corrected relative keeps their part as the ancestor or the child. Returns false if they're no
-// longer there to correct.
+// A corrected relative keeps their marks, and their part as the ancestor or the child. Returns
+// false if they're no longer there to correct.
 pub fn Family.correct(edit self, before: Person, after: Person) -> Bool {
   claim result == (old @people).has(before)
   claim if not result { identical(self, old self) }
@@ -124,13 +202,31 @@ pub fn Family.correct(edit self, before: Person, after: Person) -> Bool {
 
   claim if result { @chosen_child == handed_on(old @chosen_child, before, after) }
 
+  // Their marks follow them, and no other is made or lost.
+  claim if result {
+    every one: Person {
+      every other: Person {
+        are_marked(@marks, one, other)
+          == (one != other and any mark in old @marks {
+            pair = (handed_on(mark.one, before, after), handed_on(mark.other, before, after))
+            (pair.0 == one and pair.1 == other) or (pair.0 == other and pair.1 == one)
+          })
+      }
+    }
+  }
+
   // However out of date a correction is, it never makes two relatives of one.
   claim @people.size <= (old @people).size
 
   index = @people.find(before) else return false
   if @chosen_ancestor == before { @chosen_ancestor = after }
   if @chosen_child == before { @chosen_child = after }
+
+  // The marks are made afresh, since a correction can make one relative of two.
+  marks = @marks.map(mark => mark.corrected(before, after))
+  @marks.clear()
   if not @people.has(after) { @people[index] = after } else if before != after { @remove(before) }
+  @mark_all(marks)
 
   true
 }

@@ -1,3 +1,4 @@
+import ./helpers { marked }
 import ./person { Fate }
 
 const ada = Person { name: "Ada", born: 1850, fate: :died(1930) }
@@ -87,4 +88,34 @@ test "the ends agree with picking them by hand" (
     else ranks.filter(rank => anyone_will_do or (rank.1 >= age and rank != ancestor)).max()
   expect family.ends(2027).map(((first, last)) => (first.name.to_int(), last.name.to_int()))
     == (ancestor?.2, child?.2)
+}
+
+test "a mark is listed once, works both ways, and needs two different relatives" {
+  var family =
+    marked([ada, ben, silas], [(ada, ben), (ben, ada), (ada, ada), (ada, cleo), (silas, ben)])
+  expect family.marks == [Mark { one: ada, other: ben }, Mark { one: silas, other: ben }]
+  family.unmark(Mark { one: ben, other: ada })
+  expect family.marks == [Mark { one: silas, other: ben }]
+}
+
+test "a correction that makes one relative of two leaves no mark twice, and none with themselves" {
+  var family = marked([ada, ben, cleo], [(ada, ben), (ben, cleo), (cleo, ada)])
+  expect family.correct(ben, cleo)
+  expect family.marks == [Mark { one: ada, other: cleo }]
+}
+
+test "a removal drops its marks, and Undo brings back those whose other person is still listed" {
+  earlier = marked([ada, ben, cleo, silas], [(ada, ben), (ben, cleo), (ada, silas)])
+  var family = copy earlier
+  family.remove(ben)
+  expect family.marks == [Mark { one: ada, other: silas }]
+  family.remove(cleo)
+  family.unmark(Mark { one: ada, other: silas })
+  family.restore(ben, earlier, earlier.marks_of(ben))
+  expect family.marks == [Mark { one: ada, other: ben }]
+}
+
+test "a family that was saved before there were marks has none" {
+  saved = `{"people":[{"name":"Ada","born":1850,"fate":{"died":1930}}],"remembering_age":5}`
+  expect json.try_decode<Family>(saved) == Family([ada])
 }

@@ -3,12 +3,20 @@ import json
 import test_tabs { BrowserTab, css, open_tab, role }
 import time
 import ./family { Family }
+import ./mark { Mark }
 import ./person { Person, Year }
 
 pub const ada = Person { name: "Ada", born: 1850, fate: :died(1930) }
 pub const ben = Person { name: "Ben", born: 1910, fate: :died(1999) }
 pub const cleo = Person { name: "Cleo", born: 1985, fate: :died(2020) }
 pub const silas = Person { name: "Silas", born: 1900, fate: :unknown }
+
+pub fn marked(people: [Person], pairs: [(Person, Person)]) -> Family {
+  var family = Family(people)
+  for (one, other) in pairs { family.mark(Mark { one, other }) }
+
+  family
+}
 
 pub fn open_with(people: [Person]) -> BrowserTab {
   tab = open_tab("/")

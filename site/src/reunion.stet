@@ -45,7 +45,7 @@ pub action remove(person: Person) {
   earlier = copy @family
   @saved.change(it => it.remove(person))
   if await toasts.show_with_button("{person.name} was removed.", "Undo") {
-    @saved.change(it => it.restore(person, earlier))
+    @saved.change(it => it.restore(person, earlier, earlier.marks_of(person)))
   }
 }
 

@@ -1,7 +1,8 @@
 import test_tabs { BrowserTab, css, open_tab, role }
 import ./helpers {
-  ada, ben, choose, cleo, copied_link, open_with, pick_from_menu, silas, train_names,
+  ada, ben, choose, cleo, copied_link, marked, open_with, pick_from_menu, silas, train_names,
 }
+import ./mark { Mark }
 import ./person { Person }
 
 with test_tabs
@@ -112,4 +113,18 @@ test "a link's short years open without a question, and so do a saved family's" 
   expect tab.texts(css(".nameplate")) == ["Gaius 1–70"]
   tab.reload()
   expect tab.texts(css(".nameplate")) == ["Gaius 1–70"]
+}
+
+test "a link that marks a stranger, someone with themselves or one pair twice is damaged" {
+  sound = Mark { one: ada, other: ben }
+  shared = marked([ada, ben, cleo], [(ada, ben), (ben, cleo)])
+  (one, other) = each((ada, mia), (mia, ben), (ada, ada), (cleo, ben))
+  tab = open_with([ada])
+  tab.visit(
+    link_holding(json.encode(shared).replace(json.encode(sound), json.encode(Mark { one, other })))
+  )
+  expect tab.is_visible("That link is damaged or cut short. Ask for it again.")
+  expect train_names(tab) == ["Ada"]
+  tab.visit(link_holding(json.encode(shared)))
+  expect train_names(tab) == ["Ada", "Ben", "Cleo"]
 }
