@@ -76,7 +76,7 @@ pub fn Family.mark(edit self, mark: Mark) {
   }
 
   is_sound = @people.has(mark.one) and @people.has(mark.other) and mark.one != mark.other
-  if is_sound and not never_met(@marks, mark.one, mark.other) { @marks.push(mark) }
+  if is_sound and not @has_mark(mark) { @marks.push(mark) }
 }
 
 pub fn Family.unmark(edit self, mark: Mark) {
@@ -231,21 +231,28 @@ pub fn Family.correct(edit self, before: Person, after: Person) -> Bool {
   true
 }
 
-// `forgettable` is those whom the user has agreed to lose. Returns whether it went ahead.
-pub fn Family.make_way_for(edit self, next: Family, forgettable: [Person]) -> Bool {
+// `forgettable` is the family that the user has agreed to lose. Returns whether it went ahead.
+pub fn Family.make_way_for(edit self, next: Family, forgettable: Family) -> Bool {
   claim identical(self, if result { next } else { old self })
-  claim if (old @people) == forgettable { result }
+  claim if (old @people) == forgettable.people and (old @marks) == forgettable.marks { result }
 
-  // Nobody is lost without that agreement.
-  claim every person in old @people { @people.has(person) or forgettable.has(person) }
+  // Nobody is lost without that agreement, and nor is any mark.
+  claim every person in old @people { @people.has(person) or forgettable.people.has(person) }
+  claim every mark in old @marks {
+    are_marked(@marks, mark.one, mark.other) or are_marked(forgettable.marks, mark.one, mark.other)
+  }
 
-  if @people.any(person => not next.people.has(person) and not forgettable.has(person)) {
+  if @people.any(person => not next.people.has(person) and not forgettable.people.has(person)) {
     return false
   }
+
+  if @marks.any(mark => not next.has_mark(mark) and not forgettable.has_mark(mark)) { return false }
 
   self = next
   true
 }
+
+pub fn Family.has_mark(self, mark: Mark) -> Bool { never_met(@marks, mark.one, mark.other) }
 
 spec fn Family.has_choices_of(self, other: Family) -> Bool {
   @remembering_age == other.remembering_age

@@ -18,9 +18,11 @@ pub fn marked(people: [Person], pairs: [(Person, Person)]) -> Family {
   family
 }
 
-pub fn open_with(people: [Person]) -> BrowserTab {
+pub fn open_with(people: [Person]) -> BrowserTab { open_family(Family(people)) }
+
+pub fn open_family(family: Family) -> BrowserTab {
   tab = open_tab("/")
-  tab.store(:local, "family", json.encode(Family(people)))
+  tab.store(:local, "family", json.encode(family))
   tab.reload()
   tab
 }

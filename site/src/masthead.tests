@@ -1,5 +1,8 @@
+import json
 import test_tabs { css, open_tab, role }
-import ./helpers { ada, add_relative, ben, cleo, open_with, pick_from_menu, train_names }
+import ./helpers {
+  ada, add_relative, ben, cleo, marked, open_family, open_with, pick_from_menu, train_names,
+}
 
 with test_tabs
 
@@ -69,4 +72,40 @@ test "Undo stays on offer when another tab replaces the family" {
   second.click("Replace them")
   first.click("Undo")
   expect train_names(second) == ["Ben"]
+}
+
+test "the question says what would be lost, and that only a link keeps marks" {
+  example = samples.invented.people
+  (family, lost, remedy) = each(
+    (Family([ada, ben]), "The 2 relatives", "download the list"),
+    (
+      marked([ada, ben], [(ada, ben)]),
+      "The 2 relatives and 1 “never met” mark",
+      "save a link to this family",
+    ),
+    (
+      marked(example, [(example[0], example[3])]),
+      "1 “never met” mark",
+      "save a link to this family",
+    ),
+  )
+
+  tab = open_family(family)
+  pick_from_menu(tab, each("Example: an invented family", "Start a new family"))
+  expect tab.texts(css("dialog p")) == [
+    "{lost} on this page will be forgotten. To keep a copy, {remedy} first. "
+      + "Only a link keeps “never met” marks.",
+  ]
+  tab.click("Keep them")
+  expect tab.stored(:local, "family") == json.encode(family)
+}
+
+test "a yes doesn't cover a mark that another tab made after the question" {
+  tab = open_with([ada, ben])
+  pick_from_menu(tab, "Start a new family")
+  tab.store(:local, "family", json.encode(marked([ada, ben], [(ada, ben)])))
+  tab.click("Replace them")
+  expect tab.has_text(css("dialog"), "and 1 “never met” mark") and train_names(tab).size == 2
+  tab.click("Replace them")
+  expect train_names(tab).is_empty()
 }

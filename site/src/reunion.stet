@@ -7,6 +7,7 @@ import ./family { Family }
 import ./journey
 import ./person { Person, RememberingAge, Terms, Year }
 import ./samples
+import ./wording
 
 live saved = storage.slot("family", samples.invented)
 
@@ -55,7 +56,7 @@ pub fn replace_family(next: Family) -> Bool {
   loop {
     asked_about = copy @family
     if not await may_replace(asked_about, next) { return false }
-    if @saved.change(it => it.make_way_for(next, asked_about.people)) {
+    if @saved.change(it => it.make_way_for(next, asked_about)) {
       remove.stop()
       return true
     }
@@ -64,10 +65,12 @@ pub fn replace_family(next: Family) -> Bool {
 
 fn may_replace(current: Family, next: Family) -> Bool {
   loses_someone = current.people.any(person => not next.people.has(person))
-  if not loses_someone or samples.is_sample(current) { return true }
+  people_lost = if loses_someone and not samples.is_sample(current) { current.people.size } else { 0 }
+  marks_lost = current.marks.count(mark => not next.has_mark(mark))
+  if people_lost == 0 and marks_lost == 0 { return true }
   await dialog.confirm(
     "Replace this family?",
-    detail: "The {current.people.size.with_noun("relative", "relatives")} on this page will be forgotten. To keep a copy, download the list first.",
+    detail: wording.before_replacing(people_lost, marks_lost),
     accept: "Replace them",
     decline: "Keep them",
     is_destructive: true,

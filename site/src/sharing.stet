@@ -7,6 +7,7 @@ import unicode
 import widgets/toasts
 import ./family { Family }
 import ./reunion
+import ./wording
 
 const marker = "family="
 
@@ -15,9 +16,18 @@ pub action copy_link() {
 
   packed = codec.base64_url(json.encode(reunion.family))
   if await Clipboard.write("{window.origin}{router.url.cut('#').0}#{marker}{packed}") {
-    toasts.show("Link copied. Anyone who has it can see these names and years.")
+    held = if reunion.family.marks.is_empty() {
+      "names and years"
+    } else {
+      "names, years and marks"
+    }
+
+    toasts.show("Link copied. Anyone who has it can see these {held}.")
   } else {
-    toasts.show("This browser wouldn't copy the link. Download the list instead.", kind: :error)
+    toasts.show(
+      "This browser wouldn't copy the link. Download the list instead. {wording.only_a_link_keeps_marks}",
+      kind: :error,
+    )
   }
 }
 

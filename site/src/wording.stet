@@ -1,9 +1,11 @@
-// What the page says about a journey.
+// What the page says about a journey, and about losing a family.
 import ./journey { Journey, Meeting }
 import ./notice { Notice, Replacement }
 import ./person { Person, Terms }
 import ./route { Leg }
 import ./span { Span }
+
+pub const only_a_link_keeps_marks = "Only a link keeps “never met” marks."
 
 pub fn headline(trip: Journey) -> Text {
   match trip.outcome {
@@ -76,6 +78,14 @@ pub fn part_in_story(person: Person, meetings: [Meeting], terms: Terms, people: 
     (none, some(listener)) => "Tells {listener.name_among(people)}"
     (none, none) => "Rides alongside"
   }
+}
+
+pub fn before_replacing(people_lost: Int, marks_lost: Int) -> Text {
+  var lost = List<Text>()
+  if people_lost > 0 { lost.push("The {people_lost.with_noun("relative", "relatives")}") }
+  if marks_lost > 0 { lost.push(marks_lost.with_noun("“never met” mark", "“never met” marks")) }
+  remedy = if marks_lost > 0 { "save a link to this family" } else { "download the list" }
+  "{listed(lost)} on this page will be forgotten. To keep a copy, {remedy} first. {only_a_link_keeps_marks}"
 }
 
 fn with_age(person: Person, year: Int, people: [Person]) -> Text {
