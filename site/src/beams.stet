@@ -1,4 +1,4 @@
-// The light between two trains in the years that they share, and the dark where nobody does.
+// The light between two trains in a handshake's years, and the dark where nobody bridges a gap.
 import ./journey { Gap, Meeting }
 import ./layout { Layout, window_y }
 import ./person { Person }
@@ -6,7 +6,7 @@ import ./reunion
 
 pub view Beam(meeting: Meeting, tone: Int, layout: Layout) {
   (teller, listener) = (meeting.teller, meeting.listener)
-  (start, end) = (meeting.shared.first, meeting.shared.last + 1)
+  (start, end) = (meeting.offered.first, meeting.offered.last + 1)
   corners = [(teller, start), (teller, end), (listener, end), (listener, start)]
 
   <polygon

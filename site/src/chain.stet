@@ -135,7 +135,7 @@ fn longest_lasting(people: [Person], terms: Terms, year: Int) -> (Size, Span)? {
   best
 }
 
-// Any shared year would do. The middle one is likelier than a deathbed or a fifth birthday.
+// Any shared year would do.
 fn meeting_year(told: Span, heard: Span) -> Int {
   shared = told.shared_with(heard) else panic("a story is only offered to a contemporary")
   shared.middle()

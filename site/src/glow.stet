@@ -21,15 +21,15 @@ pub fn along_chain(person: Person, meetings: [Meeting]) -> List<Glow> {
   // A train glows for each handshake that its person is in, in that one's tone, and for no other.
   claim every glow: Glow {
     result.has(glow) == any i in 0..meetings.size {
-      Meeting { teller, listener, shared, .. } = meetings[i]
-      [teller, listener].has(person) and glow.years == shared and glow.tone == tone_of(i)
+      Meeting { teller, listener, offered, .. } = meetings[i]
+      [teller, listener].has(person) and glow.years == offered and glow.tone == tone_of(i)
     }
   }
 
   var glows = List<Glow>()
   for index, meeting in meetings {
     if person == meeting.teller or person == meeting.listener {
-      glows.push(Glow { years: meeting.shared, tone: tone_of(index) })
+      glows.push(Glow { years: meeting.offered, tone: tone_of(index) })
     }
   }
 

@@ -40,7 +40,7 @@ view Handshake(meeting: Meeting, index: Int) {
       <p>
         {wording.telling(meeting.teller, meeting.listener, meeting.year, reunion.family.people)}
       </p>
-      <small>{wording.leeway(meeting.shared)}</small>
+      <small>{wording.leeway(meeting.offered)}</small>
     </div>
   </li>
 }

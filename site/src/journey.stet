@@ -1,13 +1,14 @@
 // The chain between the chosen ancestor and child, or the reason that there isn't one.
 import ./chain
 import ./family { Family }
-import ./handoff { nobody_carries_past }
+import ./handoff { Handoff, nobody_carries_past }
 import ./person { Person, Terms, Year, has_train, is_dated }
 import ./promises
 import ./span { Span }
+import ./timing
 
-// A handoff between two relatives. `shared` is every year in which both could take part.
-pub data Meeting { teller: Person, listener: Person, year: Int, shared: Span }
+// A handoff between two relatives. `offered` is every year in which it fits into its chain.
+pub data Meeting { teller: Person, listener: Person, year: Int, offered: Span }
 
 // `keeper` has the story until `lost_in`, and nobody else is old enough until `resumes_in`.
 pub data Gap { keeper: Person, lost_in: Int, resumes_in: Int }
@@ -77,8 +78,7 @@ fn plan(people: [Person], terms: Terms, ancestor: Person, child: Person) -> Jour
   from = people.find(ancestor) else panic("the ancestor is one of the family")
   to = people.find(child) else panic("the child is one of the family")
   found = chain.shortest(people, terms, from, to)
-  meetings =
-    found.handoffs.map(step => meet(people[step.teller], people[step.listener], step.year, terms))
+  meetings = arrange(people, terms, found.handoffs)
   outcome: Outcome = if from == to {
     :same_person
   } else if found.arrives {
@@ -90,9 +90,20 @@ fn plan(people: [Person], terms: Terms, ancestor: Person, child: Person) -> Jour
   Journey { ancestor, child, meetings, outcome }
 }
 
-fn meet(teller: Person, listener: Person, year: Int, terms: Terms) -> Meeting {
-  shared = teller.years_shared_with(listener, terms) else panic("both were there in that year")
-  Meeting { teller, listener, year, shared }
+// The middle year is likelier than a deathbed or a fifth birthday.
+fn arrange(people: [Person], terms: Terms, handoffs: [Handoff]) -> List<Meeting> {
+  shared = handoffs.map(step => years_together(people[step.teller], people[step.listener], terms))
+  offered = timing.fitting_years(shared)
+  List.filled_by(handoffs.size, at => Meeting {
+    teller: people[handoffs[at].teller],
+    listener: people[handoffs[at].listener],
+    year: offered[at].middle(),
+    offered: offered[at],
+  })
+}
+
+fn years_together(teller: Person, listener: Person, terms: Terms) -> Span {
+  teller.years_shared_with(listener, terms) else panic("a story is only offered to a contemporary")
 }
 
 fn why_stuck(people: [Person], terms: Terms, keeper: Person, child: Person) -> Outcome {

@@ -14,8 +14,13 @@ test "a journey names each meeting, with all the years in which it could have be
     ancestor: ada,
     child: cleo,
     meetings: [
-      Meeting { teller: ada, listener: ben, year: 1922, shared: Span { first: 1915, last: 1930 } },
-      Meeting { teller: ben, listener: cleo, year: 1994, shared: Span { first: 1990, last: 1999 } },
+      Meeting { teller: ada, listener: ben, year: 1922, offered: Span { first: 1915, last: 1930 } },
+      Meeting {
+        teller: ben,
+        listener: cleo,
+        year: 1994,
+        offered: Span { first: 1990, last: 1999 },
+      },
     ],
     outcome: :arrived,
   }

@@ -19,10 +19,10 @@ spec fn is_passed_along(ancestor: Person, meetings: [Meeting]) -> Bool {
     }
 }
 
-// Both could take part in that year, and `shared` is exactly the years in which that's so.
+// Both could take part in that year, and `offered` is exactly the years in which that's so.
 spec fn could_meet(meeting: Meeting, terms: Terms) -> Bool {
   are_both_there(meeting, terms, meeting.year) and every year: Int {
-    meeting.shared.has(year) == are_both_there(meeting, terms, year)
+    meeting.offered.has(year) == are_both_there(meeting, terms, year)
   }
 }
 
@@ -32,7 +32,7 @@ spec fn are_both_there(meeting: Meeting, terms: Terms, year: Int) -> Bool {
 
 // A card offers all of its shared years. Whichever are taken, the story doesn't go backward.
 pub spec fn any_shared_year_would_do(meetings: [Meeting]) -> Bool {
-  every i in 1..meetings.size { meetings[i - 1].shared.last <= meetings[i].shared.first }
+  every i in 1..meetings.size { meetings[i - 1].offered.last <= meetings[i].offered.first }
 }
 
 // If any chain joins the two people whom the journey names, it arrives, and in no more handoffs.

@@ -60,9 +60,9 @@ pub fn telling(teller: Person, listener: Person, year: Int, people: [Person]) ->
   "{with_age(teller, year, people)}, tells {with_age(listener, year, people)}."
 }
 
-pub fn leeway(shared: Span) -> Text {
-  if shared.year_count() == 1 { return "A close call: no other year would do." }
-  "Any of {shared.year_count()} years would do, from {shared.first} to {shared.last}."
+pub fn leeway(offered: Span) -> Text {
+  if offered.year_count() == 1 { return "A close call: no other year would do." }
+  "Any of {offered.year_count()} years would do, from {offered.first} to {offered.last}."
 }
 
 pub fn part_in_story(person: Person, meetings: [Meeting], terms: Terms, people: [Person]) -> Text {
