@@ -5,8 +5,8 @@ import ./handoff {
 import ./person { Person, Terms, can_take_part }
 import ./span { Span }
 
-// If the story can't arrive, `handoffs` takes it as far as it can go.
-pub data Chain { handoffs: List<Handoff>, arrives: Bool }
+// If the story can't arrive, `handoffs` takes it as far as it can go, or else to someone who could have told `missed` if the two had met.
+pub data Chain { handoffs: List<Handoff>, arrives: Bool, missed: Size? = none }
 
 // Until the holder can tell `to` themselves, they tell whoever will outlast them the longest.
 pub fn shortest(people: [Person], terms: Terms, from: Size, to: Size) -> Chain {
@@ -118,7 +118,7 @@ spec fn no_rival_is_ahead(
 }
 
 // Of those who are old enough by `year` and live past it, the one who lives latest.
-fn longest_lasting(people: [Person], terms: Terms, year: Int) -> (Size, Span)? {
+pub fn longest_lasting(people: [Person], terms: Terms, year: Int) -> (Size, Span)? {
   claim nobody_carries_past(people, terms, year, result?.1.last else year)
   claim if result is some((index, years)) {
     index < people.size
