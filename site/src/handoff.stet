@@ -1,5 +1,6 @@
 // What a chain of handoffs is, with no word on how to find one. A person is known by their place
 // in a list.
+import ./mark { Mark, are_marked }
 import ./person { Person, Terms, can_take_part }
 
 pub data Handoff { teller: Size, listener: Size, year: Int }
@@ -19,6 +20,13 @@ pub spec fn is_chain(people: [Person], terms: Terms, from: Size, handoffs: [Hand
       and can_take_part(people[teller], terms, year)
       and can_take_part(people[listener], terms, year)
       and (i == 0 or handoffs[i - 1].year <= year)
+  }
+}
+
+// A chain in which no marked pair hand the story to each other.
+pub spec fn is_allowed(people: [Person], terms: Terms, marks: [Mark], from: Size, handoffs: [Handoff]) -> Bool {
+  is_chain(people, terms, from, handoffs) and every step in handoffs {
+    not are_marked(marks, people[step.teller], people[step.listener])
   }
 }
 

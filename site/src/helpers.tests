@@ -9,6 +9,10 @@ import ./person { Person, Year }
 pub const ada = Person { name: "Ada", born: 1850, fate: :died(1930) }
 pub const ben = Person { name: "Ben", born: 1910, fate: :died(1999) }
 pub const cleo = Person { name: "Cleo", born: 1985, fate: :died(2020) }
+pub const dot = Person { name: "Dot", born: 2010, fate: :living }
+pub const eve = Person { name: "Eve", born: 1840, fate: :died(1920) }
+pub const fay = Person { name: "Fay", born: 1880, fate: :died(1900) }
+pub const gus = Person { name: "Gus", born: 1870, fate: :died(1950) }
 pub const silas = Person { name: "Silas", born: 1900, fate: :unknown }
 
 pub fn marked(people: [Person], pairs: [(Person, Person)]) -> Family {
@@ -25,6 +29,11 @@ pub fn open_family(family: Family) -> BrowserTab {
   tab.store(:local, "family", json.encode(family))
   tab.reload()
   tab
+}
+
+pub fn open_between(ancestor: Person, child: Person, take family: Family) -> BrowserTab {
+  (family.chosen_ancestor, family.chosen_child) = (ancestor, child)
+  open_family(family)
 }
 
 pub fn this_year() -> Year { Year(time.date(Clock.now()).year) }
@@ -57,6 +66,8 @@ pub fn copied_link(tab: BrowserTab) -> Text {
   link = tab.copied() else panic("nothing was copied")
   "/#{link.cut('#').1 else ""}"
 }
+
+pub fn stub(tab: BrowserTab) -> List<Text> { tab.texts(css(".stub > *")) }
 
 pub fn train_names(tab: BrowserTab) -> List<Text> { tab.texts(css(".nameplate b")) }
 

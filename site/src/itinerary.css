@@ -23,3 +23,4 @@ h3 { margin: 0; color: var(--tone); font: 600 1.6rem var(--font-heading) }
 button { margin-right: -8px; color: var(--dim) }
 p { margin: 2px 0 }
 small { color: var(--dim) }
+.proviso { display: block }

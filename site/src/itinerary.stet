@@ -41,6 +41,10 @@ view Handshake(meeting: Meeting, index: Int) {
         {wording.telling(meeting.teller, meeting.listener, meeting.year, reunion.family.people)}
       </p>
       <small>{wording.leeway(meeting.offered)}</small>
+      if reunion.meetings.get(index - 1) is some(heard)
+          and wording.proviso(heard, meeting, reunion.family.people) is some(proviso) {
+        <small class="proviso">{proviso}</small>
+      }
     </div>
   </li>
 }

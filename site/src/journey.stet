@@ -1,7 +1,9 @@
 // The chain between the chosen ancestor and child, or the reason that there isn't one.
 import ./chain
+import ./detour
 import ./family { Family }
 import ./handoff { Handoff, nobody_carries_past }
+import ./mark { Mark, are_marked }
 import ./person { Person, Terms, Year, has_train, is_dated }
 import ./promises
 import ./span { Span }
@@ -13,9 +15,19 @@ pub data Meeting { teller: Person, listener: Person, year: Int, offered: Span }
 // `keeper` has the story until `lost_in`, and nobody else is old enough until `resumes_in`.
 pub data Gap { keeper: Person, lost_in: Int, resumes_in: Int }
 
-pub type Outcome = arrived | same_person | too_young(Person) | backward | gap(Gap)
+// `teller` could have told `listener` in `year`, but they're marked as never having met.
+pub data Miss { teller: Person, listener: Person, year: Int }
 
-pub data Journey { ancestor: Person, child: Person, meetings: List<Meeting>, outcome: Outcome }
+pub type Outcome = arrived | same_person | too_young(Person) | backward | gap(Gap) | missed(Miss)
+
+// `count_without_marks` is only given if marks have lengthened a chain that arrives.
+pub data Journey {
+  ancestor: Person,
+  child: Person,
+  meetings: List<Meeting>,
+  outcome: Outcome,
+  count_without_marks: Size? = none,
+}
 
 // The journey that the page shows.
 pub fn through(family: Family, this_year: Year) -> Journey? {
@@ -31,11 +43,35 @@ pub fn through(family: Family, this_year: Year) -> Journey? {
     promises.could_have_happened(trip, family.people, chosen_terms)
   }
 
-  claim if result is some(trip) { promises.has_fewest_hands(trip, family.people, chosen_terms) }
-  claim if result is some(trip) { promises.has_true_outcome(trip, family.people, chosen_terms) }
-  claim if result is some(trip) { promises.any_shared_year_would_do(trip.meetings) }
+  claim if result is some(trip) {
+    promises.has_fewest_hands(trip, family.people, chosen_terms, family.marks)
+  }
 
-  // A family is never shown a meeting that rests on a guessed date, or one that's still to come.
+  claim if result is some(trip) { promises.has_true_outcome(trip, family.people, chosen_terms) }
+  claim if result is some(trip) {
+    promises.offers_the_years_that_fit(trip.meetings, chosen_terms)
+  }
+
+  claim if result is some(trip) {
+    promises.counts_the_cost_of_marks(trip, family.people, chosen_terms)
+  }
+
+  claim if result is some(trip) and trip.outcome is :missed(miss) {
+    promises.is_in_the_way(miss, trip, family.people, chosen_terms, family.marks)
+  }
+
+  claim if result is some(trip) and family.marks.is_empty() {
+    promises.any_shared_year_would_do(trip.meetings, chosen_terms)
+  }
+
+  // A family is never shown a meeting that they've said didn't happen.
+  claim if result is some(trip) {
+    every meeting in trip.meetings {
+      not are_marked(family.marks, meeting.teller, meeting.listener)
+    }
+  }
+
+  // Nor one that rests on a guessed date, or one that's still to come.
   claim if result is some(trip) {
     every meeting in trip.meetings {
       is_dated(meeting.teller) and is_dated(meeting.listener) and meeting.year <= this_year
@@ -63,31 +99,53 @@ pub fn through(family: Family, this_year: Year) -> Journey? {
 
   (ancestor, child) = try family.ends(this_year)
   terms = Terms { remembering_age: family.remembering_age, this_year }
-  plan(family.people, terms, ancestor, child)
+  plan(family.people, terms, family.marks, ancestor, child)
 }
 
-fn plan(people: [Person], terms: Terms, ancestor: Person, child: Person) -> Journey {
+fn plan(people: [Person], terms: Terms, marks: [Mark], ancestor: Person, child: Person) -> Journey {
   proved require people.has(ancestor) and has_train(ancestor, terms.this_year)
   proved require people.has(child) and has_train(child, terms.this_year)
   claim result.ancestor == ancestor and result.child == child
   claim promises.could_have_happened(result, people, terms)
   claim promises.has_true_outcome(result, people, terms)
-  claim promises.has_fewest_hands(result, people, terms)
-  claim promises.any_shared_year_would_do(result.meetings)
+  claim promises.has_fewest_hands(result, people, terms, marks)
+  claim promises.offers_the_years_that_fit(result.meetings, terms)
+  claim promises.counts_the_cost_of_marks(result, people, terms)
+  claim if result.outcome is :missed(miss) {
+    promises.is_in_the_way(miss, result, people, terms, marks)
+  }
+
+  claim if marks.is_empty() { promises.any_shared_year_would_do(result.meetings, terms) }
+  claim every meeting in result.meetings { not are_marked(marks, meeting.teller, meeting.listener) }
 
   from = people.find(ancestor) else panic("the ancestor is one of the family")
   to = people.find(child) else panic("the child is one of the family")
-  found = chain.shortest(people, terms, from, to)
+  found = detour.shortest(people, terms, marks, from, to)
   meetings = arrange(people, terms, found.handoffs)
+  holder = meetings.last()?.listener else ancestor
   outcome: Outcome = if from == to {
     :same_person
   } else if found.arrives {
     :arrived
+  } else if found.missed is some(missed) {
+    listener = people[missed]
+    :missed(Miss {
+      teller: holder,
+      listener,
+      year: years_together(holder, listener, terms).middle(),
+    })
   } else {
-    why_stuck(people, terms, meetings.last()?.listener else ancestor, child)
+    why_stuck(people, terms, holder, child)
   }
 
-  Journey { ancestor, child, meetings, outcome }
+  usual_count = chain.shortest(people, terms, from, to).handoffs.size
+  count_without_marks = if found.arrives and usual_count < meetings.size {
+    some(usual_count)
+  } else {
+    none
+  }
+
+  Journey { ancestor, child, meetings, outcome, count_without_marks }
 }
 
 // The middle year is likelier than a deathbed or a fifth birthday.

@@ -32,7 +32,9 @@ pub view Player(leg: Leg) {
     </button>
     <b class="year">"{leg.year()}"</b>
     <div class="commentary">
-      <p class.namesakes={@has_namesakes}>{wording.commentary(leg, playback.has_ended, @people)}</p>
+      <p class.namesakes={@has_namesakes}>
+        {wording.commentary(leg, playback.has_ended, reunion.trip?.outcome, @people)}
+      </p>
       <input
         type="range"
         aria-label="The parcel's progress"

@@ -1,5 +1,5 @@
 import test_tabs { BrowserTab, css, open_blank_tab, open_tab, wait }
-import ./helpers { ada, axis_reading, ben, choose, cleo, numbers, open_with }
+import ./helpers { ada, axis_reading, ben, choose, cleo, marked, numbers, open_family, open_with }
 
 with test_tabs
 
@@ -58,6 +58,13 @@ test "at a gap, the parcel stays in its keeper's last window" {
   tab = open_with([ada, cleo])
   wait(2s)
   expect commentary(tab) == "1930: The story ends with Ada." and parcel_year(tab) == 1930
+}
+
+test "at a missed connection, the parcel waits with the first, in a year that the two share" {
+  tab = open_family(marked([ada, ben, cleo], [(cleo, ben)]))
+  tab.type("The parcel's progress", "60")
+  expect commentary(tab) == "1994: Ben never met Cleo."
+  expect parcel_year(tab) == 1994 and is_on_track(tab, 1)
 }
 
 test "for someone who wants less motion, the parcel has already arrived" {

@@ -1,6 +1,7 @@
 // What a journey has to be, for all that the page says of it to be true. journey.stet claims these.
-import ./handoff { Handoff, ends_with, is_chain, is_never_held_after }
-import ./journey { Gap, Journey, Meeting }
+import ./handoff { Handoff, ends_with, holder_after, is_allowed, is_chain, is_never_held_after }
+import ./journey { Gap, Journey, Meeting, Miss }
+import ./mark { Mark, are_marked }
 import ./person { Person, Terms, can_take_part }
 
 pub spec fn could_have_happened(trip: Journey, people: [Person], terms: Terms) -> Bool {
@@ -19,10 +20,10 @@ spec fn is_passed_along(ancestor: Person, meetings: [Meeting]) -> Bool {
     }
 }
 
-// Both could take part in that year, and `offered` is exactly the years in which that's so.
+// Both could take part in any year that's offered, and the one that's shown is among those.
 spec fn could_meet(meeting: Meeting, terms: Terms) -> Bool {
-  are_both_there(meeting, terms, meeting.year) and every year: Int {
-    meeting.offered.has(year) == are_both_there(meeting, terms, year)
+  meeting.offered.has(meeting.year) and every year: Int {
+    if meeting.offered.has(year) { are_both_there(meeting, terms, year) }
   }
 }
 
@@ -30,20 +31,71 @@ spec fn are_both_there(meeting: Meeting, terms: Terms, year: Int) -> Bool {
   can_take_part(meeting.teller, terms, year) and can_take_part(meeting.listener, terms, year)
 }
 
-// A card offers all of its shared years. Whichever are taken, the story doesn't go backward.
-pub spec fn any_shared_year_would_do(meetings: [Meeting]) -> Bool {
-  every i in 1..meetings.size { meetings[i - 1].offered.last <= meetings[i].offered.first }
+// A card offers a year just when the whole chain could take place with that handoff in it.
+pub spec fn offers_the_years_that_fit(meetings: [Meeting], terms: Terms) -> Bool {
+  every at in 0..meetings.size {
+    every year: Int {
+      meetings[at].offered.has(year) == any years: List<Int> {
+        could_take_place_in(years, meetings, terms) and years[at] == year
+      }
+    }
+  }
 }
 
-// If any chain joins the two people whom the journey names, it arrives, and in no more handoffs.
-pub spec fn has_fewest_hands(trip: Journey, people: [Person], terms: Terms) -> Bool {
+spec fn could_take_place_in(years: [Int], meetings: [Meeting], terms: Terms) -> Bool {
+  years.size == meetings.size
+    and (every i in 0..years.size { are_both_there(meetings[i], terms, years[i]) })
+    and every i in 1..years.size { years[i - 1] <= years[i] }
+}
+
+// A card offers all of its shared years, and they're all later than those of the card before.
+pub spec fn any_shared_year_would_do(meetings: [Meeting], terms: Terms) -> Bool {
+  (every meeting in meetings {
+    every year: Int { meeting.offered.has(year) == are_both_there(meeting, terms, year) }
+  })
+    and every i in 1..meetings.size { meetings[i - 1].offered.last < meetings[i].offered.first }
+}
+
+// If any chain that keeps to the marks joins the two people whom the journey names, it arrives, and in no more handoffs.
+pub spec fn has_fewest_hands(trip: Journey, people: [Person], terms: Terms, marks: [Mark]) -> Bool {
   from = people.find(trip.ancestor) else return false
   to = people.find(trip.child) else return false
   every rival: List<Handoff> {
-    if from != to and is_chain(people, terms, from, rival) and ends_with(from, rival, to) {
+    if from != to and is_allowed(people, terms, marks, from, rival) and ends_with(from, rival, to) {
       trip.outcome is :arrived and trip.meetings.size <= rival.size
     }
   }
+}
+
+// A count is given just when the story arrives and some chain that ignores the marks is shorter. It's the fewest that any takes.
+pub spec fn counts_the_cost_of_marks(trip: Journey, people: [Person], terms: Terms) -> Bool {
+  from = people.find(trip.ancestor) else return false
+  to = people.find(trip.child) else return false
+  if trip.outcome is not :arrived { return trip.count_without_marks is none }
+  fewest = trip.count_without_marks else trip.meetings.size
+  (if trip.count_without_marks is some(count) { count < trip.meetings.size })
+    and (any rival: List<Handoff> {
+      is_chain(people, terms, from, rival) and ends_with(from, rival, to) and rival.size == fewest
+    })
+    and every rival: List<Handoff> {
+      if is_chain(people, terms, from, rival) and ends_with(from, rival, to) { fewest <= rival.size }
+    }
+}
+
+// The pair are marked, and no chain that keeps to the marks gets to the first in fewer handoffs. The second is the child, or outlives everyone whom such a chain reaches.
+pub spec fn is_in_the_way(miss: Miss, trip: Journey, people: [Person], terms: Terms, marks: [Mark]) -> Bool {
+  from = people.find(trip.ancestor) else return false
+  are_marked(marks, miss.teller, miss.listener) and every rival: List<Handoff> {
+    if is_allowed(people, terms, marks, from, rival) {
+      hearer = people[holder_after(from, rival, rival.size)]
+      (if hearer == miss.teller { trip.meetings.size <= rival.size })
+        and (miss.listener == trip.child or outlives(miss.listener, hearer, terms))
+    }
+  }
+}
+
+pub spec fn outlives(person: Person, other: Person, terms: Terms) -> Bool {
+  person.life(terms.this_year) is some(life) and other.life(terms.this_year) is some(shorter) and shorter.last < life.last
 }
 
 // Each case is what the ticket says in it. Wherever it says that someone died, they did.
@@ -61,7 +113,16 @@ pub spec fn has_true_outcome(trip: Journey, people: [Person], terms: Terms) -> B
       and ancestor.born is some(born)
       and died < born + terms.remembering_age
     :gap(gap) => is_lost_with_keeper(trip, gap, people, terms) and is_silent(gap, people, terms)
+    :missed(miss) => people.has(miss.listener) and has_it_in_time(miss, trip, terms)
   }
+}
+
+// The chain leaves the story with the first, in time to tell the second whichever year is taken from the last card.
+spec fn has_it_in_time(miss: Miss, trip: Journey, terms: Terms) -> Bool {
+  miss.teller == (trip.meetings.last()?.listener else trip.ancestor)
+    and can_take_part(miss.teller, terms, miss.year)
+    and can_take_part(miss.listener, terms, miss.year)
+    and if trip.meetings.last() is some(heard) { heard.offered.last <= miss.year }
 }
 
 // They died before the remembering age, or they're living and have yet to reach it.

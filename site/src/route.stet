@@ -20,7 +20,7 @@ pub fn stops(trip: Journey, terms: Terms) -> List<Stop> {
 
   claim if is_sound { keeps_the_rules(result, terms) and has_ends_of(result, trip) }
 
-  if trip.outcome is not (:arrived | :gap(_)) { return [] }
+  if trip.outcome is not (:arrived | :gap(_) | :missed(_)) { return [] }
   start = trip.ancestor.story_years(terms) else return []
   var found: List<Stop> = [Stop { holder: trip.ancestor, year: start.first }]
   for index, meeting in trip.meetings {
@@ -34,6 +34,7 @@ pub fn stops(trip: Journey, terms: Terms) -> List<Stop> {
   }
 
   if trip.outcome is :gap(gap) { found.push(Stop { holder: gap.keeper, year: gap.lost_in }) }
+  if trip.outcome is :missed(miss) { found.push(Stop { holder: miss.teller, year: miss.year }) }
   found
 }
 
@@ -51,6 +52,7 @@ spec fn has_ends_of(way: [Stop], trip: Journey) -> Bool {
   match trip.outcome {
     :arrived => sets_out and way.last()?.holder == trip.child
     :gap(gap) => sets_out and way.last() == Stop { holder: gap.keeper, year: gap.lost_in }
+    :missed(miss) => sets_out and way.last() == Stop { holder: miss.teller, year: miss.year }
     :same_person | :too_young(_) | :backward => way.is_empty()
   }
 }

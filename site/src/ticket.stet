@@ -39,6 +39,7 @@ pub view Ticket(trip: Journey) {
     <div class="stub" class.stuck={trip.outcome is not :arrived} role="status">
       <h2>{wording.headline(trip)}</h2>
       <p>{wording.explanation(trip, @age, @people)}</p>
+      if trip.count_without_marks is some(count) { <p>{wording.without_marks(count)}</p> }
       for sentence in wording.about_stand_ins(@stand_ins, @people) {
         <p class="notice">{sentence}</p>
       }

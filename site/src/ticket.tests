@@ -1,16 +1,16 @@
 import json
 import test_tabs { BrowserTab, css, open_tab }
 import ./family { Family }
-import ./helpers { ada, ben, choose, cleo, copied_link, edit_relative, open_with, silas, this_year }
+import ./helpers {
+  ada, ben, choose, cleo, copied_link, dot, edit_relative, eve, fay, gus, marked, open_between,
+  open_with, silas, stub, this_year,
+}
 import ./person { Person }
 
 with test_tabs
 
-const dot = Person { name: "Dot", born: 2010, fate: :living }
 const baby = Person { name: "Baby", born: 2025, fate: :living }
 const pip = Person { name: "Pip", born: 1848, fate: :died(1850) }
-
-fn stub(tab: BrowserTab) -> List<Text> { tab.texts(css(".stub > *")) }
 
 fn ends(tab: BrowserTab) -> List<Text> { tab.texts(css(".picker b")) }
 
@@ -199,4 +199,45 @@ test "the ticket can say both who was replaced and who was passed over" {
     "Cleo was chosen as the child, but their dates are unknown, so Dot stands in.",
     "Baby is too young to stand in.",
   ]
+}
+
+test "a detour says what it would take without the marks, and can reach someone older" {
+  twin = Person { ..ada, name: "Twin" }
+  family = marked([ada, ben, cleo, eve], [(ada, ben)])
+  expect stub(open_between(ada, cleo, family)) == [
+    "3 handshakes",
+    "A story from Ada could have reached Cleo, born 135 years later, through Eve and Ben.",
+    "It would take 2 handshakes without the marks.",
+  ]
+  expect stub(open_between(ben, ada, family)) == [
+    "2 handshakes",
+    "A story from Ben could have reached Ada, born 60 years earlier, through Eve.",
+    "It would take 1 handshake without the marks.",
+  ]
+  expect stub(open_between(ada, twin, marked([ada, twin, eve], [(ada, twin)])))[1]
+    == "A story from Ada could have reached Twin, born the same year, through Eve."
+}
+
+test "a go-between who would hear it too late doesn't mend a missed connection" {
+  tab = open_between(ada, fay, marked([ada, ben, fay, gus], [(ada, fay), (ada, gus)]))
+  expect stub(tab)[..2] == [
+    "A missed connection",
+    "Ada could have had the story in time to tell Fay, but they never met.",
+  ]
+  expect tab.count(css(".handshake")) == 0
+}
+
+test "a story that's lost anyway is a missed connection only if the marks lose it sooner" {
+  expect stub(open_between(ada, dot, Family([ada, ben, dot])))[0] == "The story is lost in 1999"
+  expect stub(open_between(ada, dot, marked([ada, ben, dot], [(ada, ben)])))[..2] == [
+    "A missed connection",
+    "Ada could have had the story in time to tell Ben, but they never met.",
+  ]
+  tab = open_between(ada, dot, marked([ada, ben, dot, eve], [(ada, ben)]))
+  expect stub(tab) == [
+    "The story is lost in 1999",
+    "Ben died that year, and nobody after was old enough until 2015. "
+      + "Look for a relative who was born by 1994 and lived past 1999.",
+  ]
+  expect tab.texts(css(".handshake p")) == ["Ada, 37, tells Eve, 47.", "Eve, 77, tells Ben, 7."]
 }

@@ -1,5 +1,5 @@
 // What the page says about a journey, and about losing a family.
-import ./journey { Journey, Meeting }
+import ./journey { Journey, Meeting, Outcome }
 import ./notice { Notice, Replacement }
 import ./person { Person, Terms }
 import ./route { Leg }
@@ -14,6 +14,7 @@ pub fn headline(trip: Journey) -> Text {
     :too_young(_) => "Too young for stories"
     :backward => "No trains run backward"
     :gap(gap) => "The story is lost in {gap.lost_in}"
+    :missed(_) => "A missed connection"
   }
 }
 
@@ -28,7 +29,13 @@ pub fn explanation(trip: Journey, remembering_age: Int, people: [Person]) -> Tex
       "{gap.keeper.name_among(people)} died that year, and nobody after was old enough until "
         + "{gap.resumes_in}. Look for a relative who was born by {gap.lost_in - remembering_age} "
         + "and lived past {gap.lost_in}."
+    :missed(miss) => "{miss.teller.name_among(people)} could have had the story in time to tell "
+      + "{miss.listener.name_among(people)}, but they never met."
   }
+}
+
+pub fn without_marks(count: Int) -> Text {
+  "It would take {count.with_noun("handshake", "handshakes")} without the marks."
 }
 
 pub fn about_stand_ins(said: Notice, people: [Person]) -> List<Text> {
@@ -46,11 +53,12 @@ pub fn about_stand_ins(said: Notice, people: [Person]) -> List<Text> {
   sentences
 }
 
-pub fn commentary(leg: Leg, has_ended: Bool, people: [Person]) -> Text {
+pub fn commentary(leg: Leg, has_ended: Bool, outcome: Outcome?, people: [Person]) -> Text {
   (teller, listener, year) = (leg.from.holder, leg.to.holder, leg.year())
   match (leg.is_handoff(), has_ended) {
     (true, true) => "The story reaches {listener.name_among(people)}, aged {listener.age_in(year)}."
     (true, false) => telling(teller, listener, year, people)
+    (false, true) if outcome is some(:missed(miss)) => "{teller.name_among(people)} never met {miss.listener.name_among(people)}."
     (false, true) => "The story ends with {teller.name_among(people)}."
     (false, false) => "{with_age(teller, year, people)}, carries the story."
   }
@@ -63,6 +71,12 @@ pub fn telling(teller: Person, listener: Person, year: Int, people: [Person]) ->
 pub fn leeway(offered: Span) -> Text {
   if offered.year_count() == 1 { return "A close call: no other year would do." }
   "Any of {offered.year_count()} years would do, from {offered.first} to {offered.last}."
+}
+
+// If the two cards have a year in common, the years alone don't put them in order.
+pub fn proviso(heard: Meeting, told: Meeting, people: [Person]) -> Text? {
+  if heard.offered.shared_with(told.offered) is none { return none }
+  "{told.teller.name_among(people)} must have heard it first."
 }
 
 pub fn part_in_story(person: Person, meetings: [Meeting], terms: Terms, people: [Person]) -> Text {
@@ -98,8 +112,14 @@ fn who_carried_it(trip: Journey, people: [Person]) -> Text {
   if between.is_empty() { return "{ancestor} could have told {child} in person." }
 
   years_apart = trip.child.birth_year() - trip.ancestor.birth_year()
-  "A story from {ancestor} could have reached {child}, born "
-    + "{years_apart.with_noun("year", "years")} later, through {listed(between)}."
+  "A story from {ancestor} could have reached {child}, born {how_much_later(years_apart)}, "
+    + "through {listed(between)}."
+}
+
+// A detour can need go-betweens even to reach someone older.
+fn how_much_later(years: Int) -> Text {
+  if years == 0 { return "the same year" }
+  "{years.abs().with_noun("year", "years")} {if years > 0 { "later" } else { "earlier" }}"
 }
 
 fn who_stands_in(replaced: Replacement, part: Str, people: [Person]) -> Text {
