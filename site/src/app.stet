@@ -4,6 +4,7 @@ import widgets/tooltips
 import ./forms { AddForm, CorrectionDialog }
 import ./itinerary { Itinerary }
 import ./list_dialog { ListDialog }
+import ./marking { NeverMetList }
 import ./masthead { Masthead }
 import ./passengers { Passengers }
 import ./platform { Platform }
@@ -18,6 +19,7 @@ view Page() {
     if reunion.trip is some(trip) { <Ticket trip={trip}/> }
     <Railway/>
     <Itinerary/>
+    if reunion.family.people.size >= 2 { <NeverMetList/> }
     <Platform/>
     if not reunion.family.people.is_empty() { <Passengers/> }
     <CorrectionDialog/>

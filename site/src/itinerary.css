@@ -5,9 +5,12 @@ ol {
   margin: 0;
   padding: 0;
   list-style: none;
+  outline: none;
 }
 
 .handshake {
+  display: flex;
+  flex-direction: column;
   margin: 0;
   overflow: hidden;
   border-radius: 14px;
@@ -17,10 +20,11 @@ ol {
 }
 
 .crossing { box-shadow: 0 0 0 1px var(--tone), 0 0 22px -4px var(--tone) }
-.words { padding: 10px 16px 14px; overflow-wrap: anywhere }
+.words { padding: 10px 16px; overflow-wrap: anywhere }
 header { display: flex; align-items: center; justify-content: space-between }
 h3 { margin: 0; color: var(--tone); font: 600 1.6rem var(--font-heading) }
 button { margin-right: -8px; color: var(--dim) }
 p { margin: 2px 0 }
 small { color: var(--dim) }
 .proviso { display: block }
+footer { margin-top: auto; padding: 0 16px 14px }

@@ -2,6 +2,8 @@
 import ./closeup { Closeup }
 import ./glow
 import ./journey { Meeting }
+import ./mark { Mark }
+import ./marking { PairButton }
 import ./playback
 import ./reunion
 import ./scene
@@ -9,7 +11,7 @@ import ./wording
 
 pub view Itinerary() {
   if not reunion.meetings.is_empty() {
-    <ol aria-label="The handshakes">
+    <ol aria-label="The handshakes" tabindex="-1">
       for index, meeting in reunion.meetings key index {
         <Handshake meeting={meeting} index={index}/>
       }
@@ -21,6 +23,7 @@ view Handshake(meeting: Meeting, index: Int) {
   // The parcel rides along a train before each handoff.
   live leg_start = F64(2 * index + 1)
   live crossed = (playback.progress - @leg_start).clamp(0.0, 1.0)
+  live pair = Mark { one: meeting.teller, other: meeting.listener }
 
   fn show_in_the_yard() {
     scene.clear_spotlight()
@@ -46,5 +49,8 @@ view Handshake(meeting: Meeting, index: Int) {
         <small class="proviso">{proviso}</small>
       }
     </div>
+    <footer>
+      <PairButton label="They never met" mark={@pair} on.press={marking.mark_and_say_so(@pair)}/>
+    </footer>
   </li>
 }

@@ -5,6 +5,7 @@ import widgets/dialog
 import widgets/toasts
 import ./family { Family }
 import ./journey
+import ./mark { Mark }
 import ./person { Person, RememberingAge, Terms, Year }
 import ./samples
 import ./wording
@@ -39,6 +40,10 @@ pub fn add_all(people: [Person]) -> Int {
 pub fn correct(before: Person, after: Person) -> Bool {
   @saved.change(it => it.correct(before, after))
 }
+
+pub fn mark(pair: Mark) { @saved.change(it => it.mark(pair)) }
+
+pub fn unmark(pair: Mark) { @saved.change(it => it.unmark(pair)) }
 
 pub action remove(person: Person) {
   overlap if running

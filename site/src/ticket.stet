@@ -2,6 +2,8 @@
 import icons { Icon }
 import widgets/menus
 import ./journey { Journey }
+import ./mark { Mark }
+import ./marking { PairButton }
 import ./notice
 import ./person { Person, oldest_remembering_age }
 import ./reunion
@@ -36,10 +38,14 @@ pub view Ticket(trip: Journey) {
         </span>
       </label>
     </div>
-    <div class="stub" class.stuck={trip.outcome is not :arrived} role="status">
+    <div class="stub" class.stuck={trip.outcome is not :arrived} role="status" tabindex="-1">
       <h2>{wording.headline(trip)}</h2>
       <p>{wording.explanation(trip, @age, @people)}</p>
       if trip.count_without_marks is some(count) { <p>{wording.without_marks(count)}</p> }
+      if trip.outcome is :missed(miss) {
+        pair = Mark { one: miss.teller, other: miss.listener }
+        <PairButton label="Take the mark back" mark={pair} on.press={reunion.unmark(pair)}/>
+      }
       for sentence in wording.about_stand_ins(@stand_ins, @people) {
         <p class="notice">{sentence}</p>
       }
