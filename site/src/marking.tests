@@ -1,8 +1,8 @@
 import test_tabs { BrowserTab, css, open_tab }
 import ./family { Family }
 import ./helpers {
-  ada, ben, choose, cleo, copied_link, dot, edit_relative, eve, gus, marked, open_between,
-  open_family, open_with, silas, stub,
+  ada, add_relative, ben, choose, cleo, copied_link, dot, edit_relative, eve, gus, marked,
+  open_between, open_family, open_with, silas, stub,
 }
 import ./samples
 
@@ -90,6 +90,21 @@ test "a mark follows a relative through corrections, the platform, a removal and
   expect pairs(tab).is_empty()
   tab.click("Undo")
   expect pairs(tab) == ["Ada and Benjamin"] and stub(tab)[0] == "3 handshakes"
+}
+
+test "Undo brings back a mark whose other person has been corrected meanwhile, in any tab" {
+  tab = open_family(marked([ada, ben, cleo, eve], [(ada, ben), (ben, eve)]))
+  second = open_tab("/")
+  tab.click("Remove Ben")
+  editor = if each(true, false) { tab } else { second }
+  edit_relative(editor, "Ada", "Name", "Adelaide")
+  edit_relative(editor, "Adelaide", "Died", "")
+
+  // Someone new in Eve's place isn't Eve.
+  second.click("Remove Eve")
+  add_relative(second, "Gus", "1870", "1950")
+  tab.click("Undo")
+  expect pairs(tab) == ["Adelaide and Ben"]
 }
 
 test "any two different relatives can be marked, and namesakes get their dates" {

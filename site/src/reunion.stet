@@ -12,6 +12,10 @@ import ./wording
 
 live saved = storage.slot("family", samples.invented)
 
+// The marks that went with each removal in this tab, for Undo to bring back.
+var dropped_marks = List<List<Mark>>()
+var people_last_seen = List<Person>()
+
 pub var this_year = current_year()
 pub live family = @saved.value
 pub live terms = Terms { remembering_age: @family.remembering_age, this_year: @this_year }
@@ -49,10 +53,24 @@ pub action remove(person: Person) {
   overlap if running
 
   earlier = copy @family
+  removal = @dropped_marks.size
+  @dropped_marks.push(earlier.marks_of(person))
   @saved.change(it => it.remove(person))
   if await toasts.show_with_button("{person.name} was removed.", "Undo") {
-    @saved.change(it => it.restore(person, earlier, earlier.marks_of(person)))
+    marks = copy @dropped_marks[removal]
+    @saved.change(it => it.restore(person, earlier, marks))
   }
+}
+
+// This watches the list, so that it also sees the corrections that other tabs make.
+task correct_dropped_marks {
+  restart on @family.people
+
+  if @family.correction_since(@people_last_seen) is some((before, after)) {
+    for edit marks in @dropped_marks { marks = marks.map(pair => pair.corrected(before, after)) }
+  }
+
+  @people_last_seen = @family.people
 }
 
 // Asks first if that would lose anyone's work, and again if another tab adds to it meanwhile.
