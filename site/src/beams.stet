@@ -2,7 +2,7 @@
 import ./journey { Gap, Meeting }
 import ./layout { Layout, window_y }
 import ./person { Person }
-import ./reunion
+import ./scene
 
 pub view Beam(meeting: Meeting, tone: Int, layout: Layout) {
   (teller, listener) = (meeting.teller, meeting.listener)
@@ -16,7 +16,7 @@ pub view Beam(meeting: Meeting, tone: Int, layout: Layout) {
 }
 
 fn corner(layout: Layout, person: Person, year: Int) -> Text {
-  "{layout.x(person.birth_year(), year)},{window_y(reunion.track_of(person))}"
+  "{layout.x(person.birth_year(), year)},{window_y(scene.track_of(person))}"
 }
 
 // This runs from the keeper's last window to the next window that's lit on any train.

@@ -3,7 +3,6 @@ import ./journey { Meeting }
 import ./layout { blend }
 import ./parcel { Parcel }
 import ./person { Person }
-import ./reunion
 import ./train
 
 const grown_up_age = 18
@@ -25,7 +24,7 @@ pub view Closeup(meeting: Meeting, crossed: F64) {
 }
 
 view Carriage(person: Person, year: Int) {
-  <g class="livery-{train.livery_of(reunion.track_of(person))}">
+  <g class="livery-{train.livery_of(person)}">
     <circle class="wheel" cx="-58" cy="117" r="11"/>
     <circle class="wheel" cx="-88" cy="117" r="11"/>
     <rect class="side" x="-170" y="16" width="144" height="98" rx="10"/>

@@ -34,7 +34,14 @@ pub view AgeControl() {
       value={@age}
       on.input={scene.compare_at(value)}
     />
-    <p>"Reached by {@reached} of {reunion.riders.size}, in the years on the tags."</p>
+    <p>
+      "Reached by {@reached} of {reunion.riders.size}"
+      if scene.riders.size == reunion.riders.size {
+        ", in the years on the tags."
+      } else {
+        ". The tags give the years for the trains shown."
+      }
+    </p>
   </div>
 }
 
@@ -44,7 +51,7 @@ pub view AgeMarker(height: F64) {
   x = scene.layout.age_x(scene.compared_age)
 
   <line class="age-line" x1={x} x2={x} y2={height}/>
-  for track, rider in reunion.riders key track {
+  for track, rider in scene.riders key track {
     year = rider.year_at_age(scene.compared_age) else continue
     <g class="tag" transform="translate({x} {window_y(track)})">
       <rect x="-18" y="-8" width="36" height="16" rx="4"/>

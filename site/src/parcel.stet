@@ -1,7 +1,6 @@
 // The parcel in the yard, and the thread that it leaves behind.
 import ./layout { blend, window_y }
 import ./playback
-import ./reunion
 import ./route { Leg, Stop }
 import ./scene
 
@@ -36,5 +35,5 @@ pub fn position(leg: Leg) -> (F64, F64) {
 
 fn window_of(stop: Stop) -> (F64, F64) {
   x = scene.layout.window_x(stop.holder.birth_year(), stop.year)
-  (x, window_y(reunion.track_of(stop.holder)))
+  (x, window_y(scene.track_of(stop.holder)))
 }

@@ -19,6 +19,11 @@ pub view Railway() {
         if playback.leg is some(leg) { <Player leg={leg}/> }
         if reunion.trip is none {
           <span>"Add one more relative with known dates, and a story can set out."</span>
+        } else {
+          <label>
+            <input type="checkbox" role="switch" checked={scene.shows_only_the_chain} on.change={scene.show_only_the_chain(checked)}/>
+            "Only the chain"
+          </label>
         }
         <SlideControl/>
       </div>

@@ -25,7 +25,7 @@ pub live misdated = @family.misdated(@this_year)
 pub live trip = journey.through(@family, @this_year)
 pub live meetings = @trip?.meetings else []
 
-pub fn track_of(person: Person) -> Int {
+pub fn place_by_birth(person: Person) -> Int {
   @riders.find_where(rider => rider.person == person) else panic("a chain has only riders in it")
 }
 

@@ -4,6 +4,7 @@ import ./layout { Layout, blend }
 import ./motion
 import ./person { Person }
 import ./reunion
+import ./tracks
 
 // These match `main` in style.css, with some room for scroll bars.
 const phone_width = 700
@@ -17,18 +18,34 @@ var chosen_age = 30
 
 pub var frame_width = measure_frame()
 pub var slide = 0.0
+pub var shows_only_the_chain = false
 
-pub live spotlit = reunion.riders.first_where(rider => rider.person == @clicked)?.person
+// Whose train is on each track.
+pub live riders = match reunion.trip {
+  some(trip) if @shows_only_the_chain => tracks.of_chain(reunion.riders, trip)
+  else => reunion.riders
+}
+
+pub live spotlit = @riders.first_where(rider => rider.person == @clicked)?.person
 pub live layout = Layout(reunion.riders.map(rider => rider.life), @frame_width, @slide)
 pub live is_lined_up = @slide == 1.0
 pub live oldest_age = reunion.riders.map(rider => rider.life.last - rider.life.first).max() else 0
 pub live compared_age = min(@chosen_age, @oldest_age)
 
 // The glows of each track's train.
-pub live glows: List<List<Glow>> = reunion.riders.map(rider => match @spotlit {
+pub live glows: List<List<Glow>> = @riders.map(rider => match @spotlit {
   some(other) => glow.beside(rider.person, other, reunion.terms)
   none => glow.along_chain(rider.person, reunion.meetings)
 })
+
+pub fn track_of(person: Person) -> Int {
+  @riders.find_where(rider => rider.person == person) else panic("a chain has only riders in it")
+}
+
+pub fn show_only_the_chain(is_on: Bool) {
+  @shows_only_the_chain = is_on
+  if @spotlit is none { clear_spotlight() }
+}
 
 pub fn toggle_spotlight(person: Person) {
   @clicked = if @clicked == person { none } else { person }

@@ -2,13 +2,15 @@
 import ./family { Rider }
 import ./glow { Glow }
 import ./layout { Layout, window_y }
-import ./person { Terms }
+import ./person { Person, Terms }
+import ./reunion
 import ./span { Span }
 
 // style.css has a class for each livery.
 const livery_count = 5
 
-pub fn livery_of(track: Int) -> Int { track % livery_count }
+// A train keeps its color whichever others are shown.
+pub fn livery_of(person: Person) -> Int { reunion.place_by_birth(person) % livery_count }
 
 pub view Train(rider: Rider, track: Int, layout: Layout, terms: Terms, glows: [Glow]) {
   live born = rider.life.first
@@ -16,7 +18,7 @@ pub view Train(rider: Rider, track: Int, layout: Layout, terms: Terms, glows: [G
   live carriages = List.filled_by(@length.ceil_div(10), n => (n * 10, min(10, @length - n * 10)))
 
   <g
-    class="train livery-{livery_of(track)}"
+    class="train livery-{livery_of(rider.person)}"
     class.bystander={glows.is_empty()}
     data-track={track}
     transform="translate({layout.x(@born, @born)} {window_y(track)})"

@@ -20,7 +20,7 @@ pub view Yard() {
   var is_looking_around = false
 
   task follow_the_parcel {
-    restart on playback.progress, playback.is_playing
+    restart on playback.progress, playback.is_playing, scene.shows_only_the_chain
 
     if not @is_looking_around { scroll_to_parcel() }
     if not playback.is_playing { @is_looking_around = false }
@@ -41,7 +41,7 @@ pub view Yard() {
       <div class="tracks">
         <Drawing/>
         <div class="nameplates">
-          for track, rider in reunion.riders key track {
+          for track, rider in scene.riders key track {
             <Nameplate rider={rider} layout={scene.layout}/>
           }
         </div>
@@ -58,11 +58,11 @@ fn scroll_to_parcel() {
 }
 
 view Drawing() {
-  live height = F64(reunion.riders.size) * track_height + 10.0
+  live height = F64(scene.riders.size) * track_height + 10.0
 
   <svg width={scene.layout.width()} height={@height} role="img" aria-label="A train for each life">
     <Gridlines height={@height}/>
-    for track in 0..reunion.riders.size { <Rail y={window_y(track) + 12.0}/> }
+    for track in 0..scene.riders.size { <Rail y={window_y(track) + 12.0}/> }
     if scene.spotlit is none {
       if reunion.trip?.outcome is some(:gap(gap)) and scene.slide == 0.0 {
         <Silence gap={gap} layout={scene.layout} height={@height}/>
@@ -72,7 +72,7 @@ view Drawing() {
       }
       if playback.leg is some(leg) { <Trail leg={leg}/> }
     }
-    for track, rider in reunion.riders key track {
+    for track, rider in scene.riders key track {
       <Train
         rider={rider}
         track={track}
