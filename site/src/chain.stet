@@ -5,7 +5,8 @@ import ./handoff {
 import ./person { Person, Terms, can_take_part }
 import ./span { Span }
 
-// If the story can't arrive, `handoffs` takes it as far as it can go, or else to someone who could have told `missed` if the two had met.
+// If the story can't arrive, `handoffs` takes it as far as it can go, or else to someone who could
+// have told `missed` if the two had met.
 pub data Chain { handoffs: List<Handoff>, arrives: Bool, missed: Size? = none }
 
 // Until the holder can tell `to` themselves, they tell whoever will outlast them the longest.

@@ -24,7 +24,13 @@ pub spec fn is_chain(people: [Person], terms: Terms, from: Size, handoffs: [Hand
 }
 
 // A chain in which no marked pair hand the story to each other.
-pub spec fn is_allowed(people: [Person], terms: Terms, marks: [Mark], from: Size, handoffs: [Handoff]) -> Bool {
+pub spec fn is_allowed(
+  people: [Person],
+  terms: Terms,
+  marks: [Mark],
+  from: Size,
+  handoffs: [Handoff],
+) -> Bool {
   is_chain(people, terms, from, handoffs) and every step in handoffs {
     not are_marked(marks, people[step.teller], people[step.listener])
   }

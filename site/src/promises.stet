@@ -51,12 +51,14 @@ spec fn could_take_place_in(years: [Int], meetings: [Meeting], terms: Terms) -> 
 // A card offers all of its shared years, and they're all later than those of the card before.
 pub spec fn any_shared_year_would_do(meetings: [Meeting], terms: Terms) -> Bool {
   (every meeting in meetings {
-    every year: Int { meeting.offered.has(year) == are_both_there(meeting, terms, year) }
-  })
-    and every i in 1..meetings.size { meetings[i - 1].offered.last < meetings[i].offered.first }
+    every year: Int {
+      meeting.offered.has(year) == are_both_there(meeting, terms, year)
+    }
+  }) and every i in 1..meetings.size { meetings[i - 1].offered.last < meetings[i].offered.first }
 }
 
-// If any chain that keeps to the marks joins the two people whom the journey names, it arrives, and in no more handoffs.
+// If any chain that keeps to the marks joins the two people whom the journey names, it arrives, and
+// in no more handoffs.
 pub spec fn has_fewest_hands(trip: Journey, people: [Person], terms: Terms, marks: [Mark]) -> Bool {
   from = people.find(trip.ancestor) else return false
   to = people.find(trip.child) else return false
@@ -67,7 +69,8 @@ pub spec fn has_fewest_hands(trip: Journey, people: [Person], terms: Terms, mark
   }
 }
 
-// A count is given just when the story arrives and some chain that ignores the marks is shorter. It's the fewest that any takes.
+// A count is given just when the story arrives and some chain that ignores the marks is shorter.
+// It's the fewest that any takes.
 pub spec fn counts_the_cost_of_marks(trip: Journey, people: [Person], terms: Terms) -> Bool {
   from = people.find(trip.ancestor) else return false
   to = people.find(trip.child) else return false
@@ -78,12 +81,21 @@ pub spec fn counts_the_cost_of_marks(trip: Journey, people: [Person], terms: Ter
       is_chain(people, terms, from, rival) and ends_with(from, rival, to) and rival.size == fewest
     })
     and every rival: List<Handoff> {
-      if is_chain(people, terms, from, rival) and ends_with(from, rival, to) { fewest <= rival.size }
+      if is_chain(people, terms, from, rival) and ends_with(from, rival, to) {
+        fewest <= rival.size
+      }
     }
 }
 
-// The pair are marked, and no chain that keeps to the marks gets to the first in fewer handoffs. The second is the child, or outlives everyone whom such a chain reaches.
-pub spec fn is_in_the_way(miss: Miss, trip: Journey, people: [Person], terms: Terms, marks: [Mark]) -> Bool {
+// The pair are marked, and no chain that keeps to the marks gets to the first in fewer handoffs.
+// The second is the child, or outlives everyone whom such a chain reaches.
+pub spec fn is_in_the_way(
+  miss: Miss,
+  trip: Journey,
+  people: [Person],
+  terms: Terms,
+  marks: [Mark],
+) -> Bool {
   from = people.find(trip.ancestor) else return false
   are_marked(marks, miss.teller, miss.listener) and every rival: List<Handoff> {
     if is_allowed(people, terms, marks, from, rival) {
@@ -95,7 +107,9 @@ pub spec fn is_in_the_way(miss: Miss, trip: Journey, people: [Person], terms: Te
 }
 
 pub spec fn outlives(person: Person, other: Person, terms: Terms) -> Bool {
-  person.life(terms.this_year) is some(life) and other.life(terms.this_year) is some(shorter) and shorter.last < life.last
+  person.life(terms.this_year) is some(life)
+    and other.life(terms.this_year) is some(shorter)
+    and shorter.last < life.last
 }
 
 // Each case is what the ticket says in it. Wherever it says that someone died, they did.
@@ -117,7 +131,8 @@ pub spec fn has_true_outcome(trip: Journey, people: [Person], terms: Terms) -> B
   }
 }
 
-// The chain leaves the story with the first, in time to tell the second whichever year is taken from the last card.
+// The chain leaves the story with the first, in time to tell the second whichever year is taken
+// from the last card.
 spec fn has_it_in_time(miss: Miss, trip: Journey, terms: Terms) -> Bool {
   miss.teller == (trip.meetings.last()?.listener else trip.ancestor)
     and can_take_part(miss.teller, terms, miss.year)

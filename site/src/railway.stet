@@ -21,7 +21,12 @@ pub view Railway() {
           <span>"Add one more relative with known dates, and a story can set out."</span>
         } else {
           <label>
-            <input type="checkbox" role="switch" checked={scene.shows_only_the_chain} on.change={scene.show_only_the_chain(checked)}/>
+            <input
+              type="checkbox"
+              role="switch"
+              checked={scene.shows_only_the_chain}
+              on.change={scene.show_only_the_chain(checked)}
+            />
             "Only the chain"
           </label>
         }

@@ -88,7 +88,12 @@ pub fn replace_family(next: Family) -> Bool {
 
 fn may_replace(current: Family, next: Family) -> Bool {
   loses_someone = current.people.any(person => not next.people.has(person))
-  people_lost = if loses_someone and not samples.is_sample(current) { current.people.size } else { 0 }
+  people_lost = if loses_someone and not samples.is_sample(current) {
+    current.people.size
+  } else {
+    0
+  }
+
   marks_lost = current.marks.count(mark => not next.has_mark(mark))
   if people_lost == 0 and marks_lost == 0 { return true }
   await dialog.confirm(

@@ -17,14 +17,117 @@ pub spec fn are_fitting_years(offered: Span, shared: [Span], at: Int) -> Bool {
 }
 
 // A handoff has to wait until each earlier one could have been, and leave time for each later one.
+spec fn leaves_room(shared: [Span], at: Int, year: Int) -> Bool {
+  every i in 0..shared.size {
+    (if i <= at { shared[i].first <= year }) and if at <= i { year <= shared[i].last }
+  }
+}
+
 pub fn fitting_years(shared: [Span]) -> List<Span> {
   proved require any years: List<Int> { is_timetable(shared, years) }
+  claim never panics
   claim result.size == shared.size
   claim every at in 0..shared.size { are_fitting_years(result[at], shared, at) }
+  claim every at in 0..shared.size {
+    shared[at].has(result[at].first) and shared[at].has(result[at].last)
+  }
 
-  List.filled_by(shared.size, at => {
-    first = shared[..at + 1].map(years => years.first).max() else panic("it has its own years")
-    last = shared[at..].map(years => years.last).min() else panic("it has its own years")
-    Span { first, last }
+  claim every at in 1..shared.size {
+    result[at - 1].first <= result[at].first and result[at - 1].last <= result[at].last
+  }
+
+  claim if are_apart(shared) {
+    every at in 0..shared.size { result[at] == shared[at] }
+  }
+
+  List.filled_by(shared.size, at => room_for(shared, at))
+}
+
+pub spec fn are_apart(shared: [Span]) -> Bool {
+  every at in 1..shared.size { shared[at - 1].last < shared[at].first }
+}
+
+fn room_for(shared: [Span], at: Size) -> Span {
+  proved require at < shared.size and any years: List<Int> { is_timetable(shared, years) }
+  claim never panics
+  claim are_fitting_years(result, shared, at)
+  claim leaves_room(shared, at, result.first) and leaves_room(shared, at, result.last)
+  claim any i in 0..at + 1 { shared[i].first == result.first }
+  claim any i in at..shared.size { shared[i].last == result.last }
+  claim if are_apart(shared) { result == shared[at] }
+
+  first = shared[..at + 1].map(years => years.first).max() else panic("it has its own years")
+  last = shared[at..].map(years => years.last).min() else panic("it has its own years")
+  prove every year: Int { leaves_room(shared, at, year) == (first <= year <= last) }
+  prove every years: List<Int> {
+    if is_timetable(shared, years) { leaves_room(shared, at, years[at]) }
+  } by {
+    timetables_leave_room(shared, years, at)
+  }
+
+  prove every known: List<Int> {
+    every year: Int {
+      if is_timetable(shared, known) and first <= year <= last {
+        any years: List<Int> { is_timetable(shared, years) and years[at] == year }
+      }
+    }
+  } by {
+    room_is_enough(shared, known, at, year)
+  }
+
+  prove every i in 0..shared.size {
+    if are_apart(shared) {
+      (if i < at { shared[i].last < shared[at].first })
+        and if at < i { shared[at].last < shared[i].first }
+    }
+  } by {
+    stay_apart(shared, i, at)
+    stay_apart(shared, at, i)
+  }
+
+  Span { first, last }
+}
+
+proof fn stay_apart(shared: [Span], earlier: Int, later: Int) {
+  claim if are_apart(shared) and 0 <= earlier < later < shared.size {
+    shared[earlier].last < shared[later].first
+  }
+
+  if 0 <= earlier < later { stay_apart(shared, earlier, later - 1) }
+}
+
+proof fn stays_in_order(shared: [Span], years: [Int], earlier: Int, later: Int) {
+  claim if is_timetable(shared, years) and 0 <= earlier <= later < years.size {
+    years[earlier] <= years[later]
+  }
+
+  if 0 <= earlier < later { stays_in_order(shared, years, earlier, later - 1) }
+}
+
+proof fn timetables_leave_room(shared: [Span], years: [Int], at: Size) {
+  require is_timetable(shared, years) and at < shared.size
+  claim leaves_room(shared, at, years[at])
+
+  prove every i in 0..years.size {
+    if i <= at { years[i] <= years[at] } else { years[at] <= years[i] }
+  } by {
+    stays_in_order(shared, years, i, at)
+    stays_in_order(shared, years, at, i)
+  }
+}
+
+// Moving one handoff of a timetable to `year` pushes the others along only as far as that year.
+proof fn room_is_enough(shared: [Span], known: List<Int>, at: Size, year: Int) {
+  require is_timetable(shared, known) and at < shared.size and leaves_room(shared, at, year)
+  claim any years: List<Int> { is_timetable(shared, years) and years[at] == year }
+
+  moved = range_list(0, known.size).map(i => if i < at {
+    min(known[i], year)
+  } else if i > at {
+    max(known[i], year)
+  } else {
+    year
   })
+
+  prove is_timetable(shared, moved) and moved[at] == year
 }

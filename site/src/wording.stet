@@ -58,7 +58,8 @@ pub fn commentary(leg: Leg, has_ended: Bool, outcome: Outcome?, people: [Person]
   match (leg.is_handoff(), has_ended) {
     (true, true) => "The story reaches {listener.name_among(people)}, aged {listener.age_in(year)}."
     (true, false) => telling(teller, listener, year, people)
-    (false, true) if outcome is some(:missed(miss)) => "{teller.name_among(people)} never met {miss.listener.name_among(people)}."
+    (false, true) if outcome is some(:missed(miss)) =>
+      "{teller.name_among(people)} never met {miss.listener.name_among(people)}."
     (false, true) => "The story ends with {teller.name_among(people)}."
     (false, false) => "{with_age(teller, year, people)}, carries the story."
   }
@@ -96,8 +97,14 @@ pub fn part_in_story(person: Person, meetings: [Meeting], terms: Terms, people: 
 
 pub fn before_replacing(people_lost: Int, marks_lost: Int) -> Text {
   var lost = List<Text>()
-  if people_lost > 0 { lost.push("The {people_lost.with_noun("relative", "relatives")}") }
-  if marks_lost > 0 { lost.push(marks_lost.with_noun("“never met” mark", "“never met” marks")) }
+  if people_lost > 0 {
+    lost.push("The {people_lost.with_noun("relative", "relatives")}")
+  }
+
+  if marks_lost > 0 {
+    lost.push(marks_lost.with_noun("“never met” mark", "“never met” marks"))
+  }
+
   remedy = if marks_lost > 0 { "save a link to this family" } else { "download the list" }
   "{listed(lost)} on this page will be forgotten. To keep a copy, {remedy} first. {only_a_link_keeps_marks}"
 }
