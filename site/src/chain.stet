@@ -26,17 +26,7 @@ pub fn shortest(people: [Person], terms: Terms, from: Size, to: Size) -> Chain {
 
   claim if from == to { result.handoffs.is_empty() }
   claim needs_each_go_between(people, terms, result.handoffs)
-
-  // A story that sets out and doesn't arrive gets as far as any chain could take it.
-  spec keeper = holder_after(from, result.handoffs, result.handoffs.size)
-  claim match (people[from].story_years(terms), people[to].story_years(terms)) {
-    (some(tells), some(hears)) if tells.first <= hears.last => result.arrives
-      or (people[keeper].story_years(terms) is some(kept)
-        and kept.last < hears.first
-        and nobody_carries_past(people, terms, kept.last, kept.last)
-        and is_never_held_after(people, terms, from, kept.last))
-    else => result.handoffs.is_empty()
-  }
+  claim result.missed is none and goes_as_far_as_any(result, people, terms, from, to)
 
   var handoffs = List<Handoff>()
   if from == to { return Chain { handoffs, arrives: true } }
@@ -94,8 +84,29 @@ pub fn shortest(people: [Person], terms: Terms, from: Size, to: Size) -> Chain {
   Chain { handoffs, arrives: true }
 }
 
+// A story that sets out and doesn't arrive gets as far as any chain could take it.
+pub spec fn goes_as_far_as_any(
+  chain: Chain,
+  people: [Person],
+  terms: Terms,
+  from: Size,
+  to: Size,
+) -> Bool {
+  require from < people.size and to < people.size
+
+  keeper = holder_after(from, chain.handoffs, chain.handoffs.size)
+  match (people[from].story_years(terms), people[to].story_years(terms)) {
+    (some(tells), some(hears)) if tells.first <= hears.last => chain.arrives
+      or (people[keeper].story_years(terms) is some(kept)
+        and kept.last < hears.first
+        and nobody_carries_past(people, terms, kept.last, kept.last)
+        and is_never_held_after(people, terms, from, kept.last))
+    else => chain.handoffs.is_empty()
+  }
+}
+
 // Each teller is gone before the listener after next is old enough.
-spec fn needs_each_go_between(people: [Person], terms: Terms, handoffs: [Handoff]) -> Bool {
+pub spec fn needs_each_go_between(people: [Person], terms: Terms, handoffs: [Handoff]) -> Bool {
   every i in 1..handoffs.size {
     people.get(handoffs[i - 1].teller)?.story_years(terms) is some(earlier)
       and people.get(handoffs[i].listener)?.story_years(terms) is some(later)

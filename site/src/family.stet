@@ -94,6 +94,7 @@ pub fn Family.unmark(edit self, mark: Mark) {
 fn Family.mark_all(edit self, marks: [Mark]) {
   claim @people == old @people and @has_choices_of(old self)
   claim @has_gained(marks, old self)
+  claim never panics
 
   for mark in marks { @mark(mark) }
 }
@@ -177,7 +178,7 @@ pub proof fn undo_takes_back_a_removal(family: Family, person: Person) {
   prove below.filter(other => other != person) == below
 }
 
-spec fn removed_and_restored(family: Family, person: Person) -> Family {
+fn removed_and_restored(family: Family, person: Person) -> Family {
   var changed = copy family
   changed.remove(person)
   changed.restore(person, family, family.marks_of(person))

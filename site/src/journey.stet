@@ -2,7 +2,7 @@
 import ./chain
 import ./detour
 import ./family { Family }
-import ./handoff { Handoff, nobody_carries_past }
+import ./handoff { Handoff, is_chain, nobody_carries_past }
 import ./mark { Mark, are_marked }
 import ./person { Person, Terms, Year, has_train, is_dated }
 import ./promises
@@ -121,7 +121,7 @@ fn plan(people: [Person], terms: Terms, marks: [Mark], ancestor: Person, child: 
   from = people.find(ancestor) else panic("the ancestor is one of the family")
   to = people.find(child) else panic("the child is one of the family")
   found = detour.shortest(people, terms, marks, from, to)
-  meetings = arrange(people, terms, found.handoffs)
+  meetings = arrange(people, terms, from, found.handoffs)
   holder = meetings.last()?.listener else ancestor
   outcome: Outcome = if from == to {
     :same_person
@@ -138,6 +138,12 @@ fn plan(people: [Person], terms: Terms, marks: [Mark], ancestor: Person, child: 
     why_stuck(people, terms, holder, child)
   }
 
+  prove holder == people[handoff.holder_after(from, found.handoffs, found.handoffs.size)]
+  prove if outcome is :missed(miss) and meetings.last() is some(heard) {
+    person.can_take_part(heard.teller, terms, heard.offered.last)
+      and heard.offered.last <= miss.year
+  }
+
   usual_count = chain.shortest(people, terms, from, to).handoffs.size
   count_without_marks = if found.arrives and usual_count < meetings.size {
     some(usual_count)
@@ -149,15 +155,38 @@ fn plan(people: [Person], terms: Terms, marks: [Mark], ancestor: Person, child: 
 }
 
 // The middle year is likelier than a deathbed or a fifth birthday.
-fn arrange(people: [Person], terms: Terms, handoffs: [Handoff]) -> List<Meeting> {
+fn arrange(people: [Person], terms: Terms, from: Size, handoffs: [Handoff]) -> List<Meeting> {
+  proved require is_chain(people, terms, from, handoffs)
+  claim never panics
+  claim result.size == handoffs.size
+  claim every at in 0..result.size {
+    result[at].teller == people[handoffs[at].teller]
+      and result[at].listener == people[handoffs[at].listener]
+  }
+
+  claim every meeting in result { promises.could_meet(meeting, terms) }
+  claim every at in 1..result.size { result[at - 1].year <= result[at].year }
+  claim promises.offers_the_years_that_fit(result, terms)
+  claim if chain.needs_each_go_between(people, terms, handoffs) {
+    promises.any_shared_year_would_do(result, terms)
+  }
+
   shared = handoffs.map(step => years_together(people[step.teller], people[step.listener], terms))
+  prove timing.is_timetable(shared, handoffs.map(step => step.year))
+  prove if chain.needs_each_go_between(people, terms, handoffs) { timing.are_apart(shared) }
   offered = timing.fitting_years(shared)
-  List.filled_by(handoffs.size, at => Meeting {
+  meetings = List.filled_by(handoffs.size, at => Meeting {
     teller: people[handoffs[at].teller],
     listener: people[handoffs[at].listener],
     year: offered[at].middle(),
     offered: offered[at],
   })
+
+  prove every years: List<Int> {
+    promises.could_take_place_in(years, meetings, terms) == timing.is_timetable(shared, years)
+  }
+
+  meetings
 }
 
 fn years_together(teller: Person, listener: Person, terms: Terms) -> Span {

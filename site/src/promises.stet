@@ -20,11 +20,13 @@ spec fn is_passed_along(ancestor: Person, meetings: [Meeting]) -> Bool {
     }
 }
 
-// Both could take part in any year that's offered, and the one that's shown is among those.
-spec fn could_meet(meeting: Meeting, terms: Terms) -> Bool {
-  meeting.offered.has(meeting.year) and every year: Int {
-    if meeting.offered.has(year) { are_both_there(meeting, terms, year) }
-  }
+// Both could take part in any year that's offered, and the one that's shown is the middle one.
+pub spec fn could_meet(meeting: Meeting, terms: Terms) -> Bool {
+  meeting.year == meeting.offered.first + (meeting.offered.last - meeting.offered.first) / 2
+    and are_both_there(meeting, terms, meeting.year)
+    and every year: Int {
+      if meeting.offered.has(year) { are_both_there(meeting, terms, year) }
+    }
 }
 
 spec fn are_both_there(meeting: Meeting, terms: Terms, year: Int) -> Bool {
@@ -42,7 +44,7 @@ pub spec fn offers_the_years_that_fit(meetings: [Meeting], terms: Terms) -> Bool
   }
 }
 
-spec fn could_take_place_in(years: [Int], meetings: [Meeting], terms: Terms) -> Bool {
+pub spec fn could_take_place_in(years: [Int], meetings: [Meeting], terms: Terms) -> Bool {
   years.size == meetings.size
     and (every i in 0..years.size { are_both_there(meetings[i], terms, years[i]) })
     and every i in 1..years.size { years[i - 1] <= years[i] }

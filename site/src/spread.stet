@@ -85,7 +85,7 @@ pub spec fn is_sound(way: Way, people: [Person], terms: Terms, marks: [Mark], fr
     and people[way.holder].story_years(terms) is some(years)
     and years.last == way.held.last
     and years.first <= way.held.first
-    and if way.handoffs.last() is some(latest) { latest.year == way.held.first }
+    and way.held.first == (way.handoffs.last()?.year else years.first)
 }
 
 pub spec fn has_shortest_first(ways: [Way]) -> Bool {
