@@ -264,7 +264,7 @@ pub fn Family.make_way_for(edit self, next: Family, forgettable: Family) -> Bool
 
 pub fn Family.has_mark(self, mark: Mark) -> Bool { never_met(@marks, mark.one, mark.other) }
 
-spec fn Family.has_choices_of(self, other: Family) -> Bool {
+pub spec fn Family.has_choices_of(self, other: Family) -> Bool {
   @remembering_age == other.remembering_age
     and @chosen_ancestor == other.chosen_ancestor
     and @chosen_child == other.chosen_child

@@ -102,6 +102,20 @@ pub fn through(family: Family, this_year: Year) -> Journey? {
   plan(family.people, terms, family.marks, ancestor, child)
 }
 
+// Marks don't change who's on the ticket, and those that its chain doesn't use change nothing at
+// all.
+pub proof fn marks_only_matter_in_the_way(family: Family, unmarked: Family, this_year: Year) {
+  require family.people == unmarked.people and family.has_choices_of(unmarked)
+  require unmarked.marks.is_empty()
+  claim family.ends(this_year) == unmarked.ends(this_year)
+  claim if through(unmarked, this_year) is some(trip)
+      and (every meeting in trip.meetings {
+        not are_marked(family.marks, meeting.teller, meeting.listener)
+      }) {
+    through(family, this_year) == trip
+  }
+}
+
 fn plan(people: [Person], terms: Terms, marks: [Mark], ancestor: Person, child: Person) -> Journey {
   proved require people.has(ancestor) and has_train(ancestor, terms.this_year)
   proved require people.has(child) and has_train(child, terms.this_year)
