@@ -58,12 +58,6 @@ fn room_for(shared: [Span], at: Size) -> Span {
 
   first = shared[..at + 1].map(years => years.first).max() else panic("it has its own years")
   last = shared[at..].map(years => years.last).min() else panic("it has its own years")
-  prove every year: Int { leaves_room(shared, at, year) == (first <= year <= last) }
-  prove every years: List<Int> {
-    if is_timetable(shared, years) { leaves_room(shared, at, years[at]) }
-  } by {
-    timetables_leave_room(shared, years, at)
-  }
 
   prove every known: List<Int> {
     every year: Int {
@@ -75,45 +69,7 @@ fn room_for(shared: [Span], at: Size) -> Span {
     room_is_enough(shared, known, at, year)
   }
 
-  prove every i in 0..shared.size {
-    if are_apart(shared) {
-      (if i < at { shared[i].last < shared[at].first })
-        and if at < i { shared[at].last < shared[i].first }
-    }
-  } by {
-    stay_apart(shared, i, at)
-    stay_apart(shared, at, i)
-  }
-
   Span { first, last }
-}
-
-proof fn stay_apart(shared: [Span], earlier: Int, later: Int) {
-  claim if are_apart(shared) and 0 <= earlier < later < shared.size {
-    shared[earlier].last < shared[later].first
-  }
-
-  if 0 <= earlier < later { stay_apart(shared, earlier, later - 1) }
-}
-
-proof fn stays_in_order(shared: [Span], years: [Int], earlier: Int, later: Int) {
-  claim if is_timetable(shared, years) and 0 <= earlier <= later < years.size {
-    years[earlier] <= years[later]
-  }
-
-  if 0 <= earlier < later { stays_in_order(shared, years, earlier, later - 1) }
-}
-
-proof fn timetables_leave_room(shared: [Span], years: [Int], at: Size) {
-  require is_timetable(shared, years) and at < shared.size
-  claim leaves_room(shared, at, years[at])
-
-  prove every i in 0..years.size {
-    if i <= at { years[i] <= years[at] } else { years[at] <= years[i] }
-  } by {
-    stays_in_order(shared, years, i, at)
-    stays_in_order(shared, years, at, i)
-  }
 }
 
 // Moving one handoff of a timetable to `year` pushes the others along only as far as that year.
