@@ -1,11 +1,9 @@
 // The search for the chain with the fewest handoffs, of those that keep to the marks.
 import ./chain { Chain }
-import ./handoff {
-  Handoff, ends_with, holder_after, is_allowed, is_chain, is_never_held_after, nobody_carries_past,
-}
+import ./handoff { Handoff, ends_with, holder_after, is_allowed, is_chain, is_never_held_after }
 import ./mark { Mark, are_marked, never_met }
 import ./person { Person, Terms }
-import ./spread { Way }
+import ./spread
 
 pub fn shortest(people: [Person], terms: Terms, marks: [Mark], from: Size, to: Size) -> Chain {
   require from < people.size and to < people.size

@@ -5,6 +5,8 @@ import ./mark { Mark }
 import ./person { Person }
 import ./reunion
 
+live everyone = reunion.riders.map(rider => rider.person) + reunion.undated + reunion.misdated
+
 pub view NeverMetList() {
   <section class="never-met" tabindex="-1">
     <h2>"Never met"</h2>
@@ -85,10 +87,7 @@ view RelativePicker(id: HtmlName, label: Str, chosen: Person?, on.pick: Person) 
           <span class="muted">{label}</span>
         }
       }
-      for index, person in reunion.riders.map(rider => rider.person)
-            + reunion.undated
-            + reunion.misdated
-          key index {
+      for index, person in @everyone key index {
         <menus.Option selected={person == chosen} on.click={on.pick(person)}>
           "{person.name} " <small class="muted">{person.dates()}</small>
         </menus.Option>
