@@ -39,7 +39,7 @@
 .stub { position: relative; align-content: center; padding: 12px 24px; border-left: 2px dashed #c9b88f; outline: none }
 .stub h2 { color: #1f6157; font-size: 1.7rem; line-height: 1.2 }
 .stub p { margin-top: 2px; overflow-wrap: anywhere }
-.stub > :global(button) { margin-top: 8px; border-color: var(--input); background-color: var(--popover) }
+.stub > :global(button) { margin-top: 8px; border: 1px solid var(--input); background-color: var(--popover) }
 .stub .notice { margin-top: 6px; padding: 3px 10px; border-left: 3px solid #b9791a; border-radius: 4px; background: var(--accent); font-size: 14px }
 .stuck h2 { color: #9c3b3f }
 
