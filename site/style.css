@@ -53,6 +53,9 @@ main {
   isolation: isolate;
 }
 
+/* The look's shadow is black, and on top of its backdrop that would put out the night. */
+dialog { box-shadow: 0 16px 48px #020418 }
+
 h1 { font-size: clamp(1.6rem, 3vw, 2.2rem); font-weight: 600 }
 h2 { font: 600 1.5rem var(--font-heading) }
 
