@@ -99,3 +99,9 @@ pub fn window_range(tab: BrowserTab, track: Int, kind: Str) -> (Int, Int) {
   path = numbers(tab, "{train} .windows{kind}", "d")
   (axis_reading(tab, tail + path[0] * scale), axis_reading(tab, tail + path[path.size - 3] * scale))
 }
+
+pub fn commentary(tab: BrowserTab) -> Text { tab.texts(css(".player .year, .player p")).join(": ") }
+
+pub fn parcel_year(tab: BrowserTab) -> Int {
+  axis_reading(tab, numbers(tab, "#parcel", "transform")[0])
+}

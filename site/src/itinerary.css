@@ -23,8 +23,12 @@ ol {
 .words { padding: 10px 16px; overflow-wrap: anywhere }
 header { display: flex; align-items: center; justify-content: space-between }
 h3 { margin: 0; color: var(--tone); font: 600 1.6rem var(--font-heading) }
-button { margin-right: -8px; color: var(--dim) }
+header button { margin-right: -8px; color: var(--dim) }
 p { margin: 2px 0 }
 small { color: var(--dim) }
 .proviso { display: block }
 footer { margin-top: auto; padding: 0 16px 14px }
+
+.year-picker { display: flex; gap: 2px; align-items: center; margin-inline: -10px }
+.year-picker input { flex: 1; width: 0; height: 36px; --primary: var(--tone) }
+.year-picker button { flex: none; color: var(--dim); touch-action: manipulation }

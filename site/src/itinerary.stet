@@ -1,25 +1,28 @@
 // The chain, with a card for each handshake.
+import icons { Icon }
 import ./closeup { Closeup }
 import ./glow
 import ./journey { Meeting }
 import ./mark { Mark }
 import ./marking { PairButton }
+import ./picking
 import ./playback
 import ./reunion
 import ./scene
+import ./span { Span }
 import ./wording
 
 pub view Itinerary() {
   if not reunion.meetings.is_empty() {
     <ol aria-label="The handshakes" tabindex="-1">
-      for index, meeting in reunion.meetings key index {
+      for index, meeting in picking.meetings key index {
         <Handshake meeting={meeting} index={index}/>
       }
     </ol>
   }
 }
 
-view Handshake(meeting: Meeting, index: Int) {
+view Handshake(meeting: Meeting, index: Size) {
   // The parcel rides along a train before each handoff.
   live leg_start = F64(2 * index + 1)
   live crossed = (playback.progress - @leg_start).clamp(0.0, 1.0)
@@ -40,6 +43,9 @@ view Handshake(meeting: Meeting, index: Int) {
           "Show handshake {index + 1}"
         </button>
       </header>
+      if meeting.offered.year_count() > 1 {
+        <YearPicker card={index} year={meeting.year} offered={meeting.offered}/>
+      }
       <p>
         {wording.telling(meeting.teller, meeting.listener, meeting.year, reunion.family.people)}
       </p>
@@ -53,4 +59,38 @@ view Handshake(meeting: Meeting, index: Int) {
       <PairButton label="They never met" mark={@pair} on.press={marking.mark_and_say_so(@pair)}/>
     </footer>
   </li>
+}
+
+// A finger can't hit one year in a hundred on a slider, so there's a button on each side. The
+// keyboard has the slider's arrow keys instead.
+view YearPicker(card: Size, year: Int, offered: Span) {
+  <div class="year-picker">
+    <button
+      class="ghost icon"
+      tabindex="-1"
+      aria-label="A year earlier for handshake {card + 1}"
+      disabled={year == offered.first}
+      on.click={picking.pick(card, year - 1)}
+    >
+      <Icon name={icons.minus}/>
+    </button>
+    <input
+      type="range"
+      aria-label="Year of handshake {card + 1}"
+      aria-valuetext="{year}"
+      min={offered.first}
+      max={offered.last}
+      value={year}
+      on.input={picking.pick(card, value)}
+    />
+    <button
+      class="ghost icon"
+      tabindex="-1"
+      aria-label="A year later for handshake {card + 1}"
+      disabled={year == offered.last}
+      on.click={picking.pick(card, year + 1)}
+    >
+      <Icon name={icons.plus}/>
+    </button>
+  </div>
 }

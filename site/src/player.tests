@@ -1,13 +1,9 @@
 import test_tabs { BrowserTab, css, open_blank_tab, open_tab, wait }
-import ./helpers { ada, axis_reading, ben, choose, cleo, marked, numbers, open_family, open_with }
+import ./helpers {
+  ada, ben, choose, cleo, commentary, marked, numbers, open_family, open_with, parcel_year,
+}
 
 with test_tabs
-
-fn commentary(tab: BrowserTab) -> Text { tab.texts(css(".player .year, .player p")).join(": ") }
-
-fn parcel_year(tab: BrowserTab) -> Int {
-  axis_reading(tab, numbers(tab, "#parcel", "transform")[0])
-}
 
 fn is_on_track(tab: BrowserTab, track: Int) -> Bool {
   numbers(tab, "#parcel", "transform")[1] == numbers(tab, "[data-track='{track}']", "transform")[1]

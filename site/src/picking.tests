@@ -1,0 +1,161 @@
+import test_tabs { BrowserTab, css, open_blank_tab, open_tab, wait }
+import ./family { Family }
+import ./helpers {
+  ada, axis_reading, ben, cleo, commentary, dot, fay, gus, marked, numbers, open_between,
+  parcel_year, stub, window_range,
+}
+import ./person { Person }
+
+with test_tabs
+
+const progress = "The parcel's progress"
+
+fn slider(card: Int) -> Text { "Year of handshake {card}" }
+
+fn pick_year(tab: BrowserTab, card: Int, year: Int) { tab.type(slider(card), "{year}") }
+
+fn years(tab: BrowserTab) -> Text { tab.texts(css(".handshake h3")).join(" ") }
+
+fn tellings(tab: BrowserTab) -> List<Text> { tab.texts(css(".handshake p")) }
+
+// What the axis says where the dotted line leaves one train, and where it joins the next.
+fn handoff_in_the_yard(tab: BrowserTab, card: Int) -> (Int, Int) {
+  points = numbers(tab, ".trail", "points")
+  (axis_reading(tab, points[4 * card - 2]), axis_reading(tab, points[4 * card]))
+}
+
+test "a picked year is on the card, in the yard and in the commentary, and nothing else changes" {
+  tab = open_tab("/")
+  unmoved = css(".stub, .handshake small, .passengers tbody tr")
+  at_first = tab.texts(unmoved)
+  expect tab.value(slider(1)) == "1893"
+  pick_year(tab, 1, 1897)
+  expect tellings(tab)[0] == "Eliza Marsh, 79, tells Hattie Quinn, 13."
+  expect years(tab) == "1897 1956 1994 2024" and tab.texts(unmoved) == at_first
+  expect at_first.has("Any of 9 years would do, from 1889 to 1897.")
+  expect window_range(tab, 0, ".tone-0") == (1889, 1897)
+  tab.click("Show handshake 1")
+  expect commentary(tab) == "1897: Eliza Marsh, 79, tells Hattie Quinn, 13."
+  expect parcel_year(tab) == 1897 and handoff_in_the_yard(tab, 1) == (1897, 1897)
+
+  pick_year(tab, 1, 1889)
+  expect tellings(tab)[0] == "Eliza Marsh, 71, tells Hattie Quinn, 5."
+  expect commentary(tab) == "1889: Eliza Marsh, 71, tells Hattie Quinn, 5."
+  expect parcel_year(tab) == 1889 and tab.is_visible("Carry on")
+}
+
+test "neither the keys nor the buttons go past the years on offer" {
+  tab = open_tab("/")
+  (end, outward, inward, onward, back, year, next) = each(
+    ("home", "left", "right", "earlier", "later", 1889, 1890),
+    ("end", "right", "left", "later", "earlier", 1897, 1896),
+  )
+
+  tab.press_in(slider(1), end)
+  tab.press(outward)
+  expect years(tab) == "{year} 1956 1994 2024"
+  expect tab.is_disabled("A year {onward} for handshake 1")
+  tab.click("A year {back} for handshake 1")
+  expect years(tab) == "{next} 1956 1994 2024" and tab.value(slider(1)) == "{next}"
+  tab.press_in(slider(1), inward)
+  expect years(tab) == "{2 * next - year} 1956 1994 2024"
+}
+
+test "a year that's picked by the keyboard ends the parcel's run, by year and by age" {
+  tab = open_tab("/")
+  tab.set_frame_rate(4)
+  tab.focus("Show handshake 4")
+  for key in ["tab", "left", "left", "left"] { tab.press(key) }
+
+  wait(12s)
+  expect commentary(tab) == "2021: The story reaches Mia Reyes, aged 5."
+  expect parcel_year(tab) == 2021
+  tab.click("Line up by age")
+  wait(2s)
+  expect handoff_in_the_yard(tab, 4) == (50, 5) and parcel_year(tab) == 5
+}
+
+test "picking leaves the parcel running, or at its end" {
+  tab = open_between(ada, cleo, Family([ada, ben, cleo]))
+  tab.set_frame_rate(4)
+  wait(3s)
+  before = tab.value(progress)
+  pick_year(tab, 1, 1930)
+  expect before != "0" and tab.value(progress) == before and tab.is_visible("Pause")
+  wait(3s)
+  pick_year(tab, 2, 1990)
+  expect commentary(tab) == "1990: The story reaches Cleo, aged 5." and tab.is_visible("Send again")
+}
+
+test "a close call has no control, and a card's picture follows its pick" {
+  short_lived = Person { ..ada, fate: :died(1915) }
+  tab = open_between(short_lived, cleo, Family([short_lived, ben, cleo]))
+  expect years(tab) == "1915 1994"
+  expect [1, 2].map(card => tab.count(css(".handshake:nth-child({card}) .year-picker"))) == [0, 1]
+  listener = ".tone-1 [transform='scale(-1 1)'] .figure > path:first-child"
+  height_at_nine = numbers(tab, listener, "transform")[2]
+  pick_year(tab, 2, 1999)
+  expect tellings(tab) == ["Ada, 65, tells Ben, 5.", "Ben, 89, tells Cleo, 14."]
+  expect numbers(tab, listener, "transform")[2] > height_at_nine
+}
+
+test "a lost story's card can be picked, and it's lost in the same year" {
+  tab = open_between(ada, dot, Family([ada, ben, dot]))
+  expect years(tab) == "1922"
+  pick_year(tab, 1, 1930)
+  expect tellings(tab) == ["Ada, 80, tells Ben, 20."]
+  expect stub(tab)[0] == "The story is lost in 1999"
+  tab.type(progress, "60")
+  expect commentary(tab) == "1999: The story ends with Ben." and parcel_year(tab) == 1999
+  expect handoff_in_the_yard(tab, 1) == (1930, 1930)
+}
+
+test "a missed connection's card can be picked, and the parcel waits in the same year" {
+  tab = open_between(ada, dot, marked([ada, ben, cleo, dot], [(ben, cleo)]))
+  pick_year(tab, 1, 1915)
+  expect tellings(tab) == ["Ada, 65, tells Ben, 5."] and stub(tab)[0] == "A missed connection"
+  tab.type(progress, "60")
+  expect commentary(tab) == "1994: Ben never met Cleo." and parcel_year(tab) == 1994
+}
+
+test "on a detour, the next card makes way for a pick, so that the parcel never runs backward" {
+  tab = open_between(ada, fay, marked([ada, fay, gus], [(ada, fay)]))
+  pick_year(tab, 1, 1899)
+  expect tellings(tab) == ["Ada, 49, tells Gus, 29.", "Gus, 29, tells Fay, 19."]
+  expect tab.value(slider(2)) == "1899"
+  tab.type(progress, "50")
+  expect commentary(tab) == "1899: Gus, 29, carries the story."
+  pick_year(tab, 2, 1885)
+  tab.type(progress, "80")
+  expect years(tab) == "1885 1885" and tab.value(slider(1)) == "1885"
+  expect [1, 2].map(card => handoff_in_the_yard(tab, card)) == [(1885, 1885), (1885, 1885)]
+}
+
+test "a mouse or a finger drags the slider, and nothing moves under it" {
+  set_time_limit(120s)
+  is_phone = each(false, true)
+  tab = open_blank_tab()
+  if is_phone { tab.add_touch_screen() }
+  tab.visit("/")
+  tab.resize(if is_phone { 340 } else { 1280 }, 700)
+  tab.type(progress, "70")
+  tab.focus(slider(2))
+  (box, yard) = (tab.bounding_box(slider(2)), tab.bounding_box(css(".extent")))
+  (middle, level) = (box.width / 2.0, box.height / 2.0)
+  if is_phone {
+    tab.finger_down(slider(2), middle, level)
+    tab.finger_move(slider(2), 1.0, level)
+    tab.finger_up()
+    tab.tap("A year later for handshake 2")
+  } else {
+    tab.point_at(slider(2), middle, level)
+    tab.pointer_down()
+    tab.point_at(slider(2), 1.0, level)
+    tab.pointer_up()
+    tab.click("A year later for handshake 2")
+  }
+
+  expect years(tab) == "1893 1952 1994 2024" and parcel_year(tab) == 1952
+  expect tab.bounding_box(slider(2)) == box and tab.bounding_box(css(".extent")) == yard
+  expect not tab.overflows_horizontally(css("html"))
+}
