@@ -1,4 +1,5 @@
 // Ways to open the page and to read its drawing back, which the page tests share.
+import clock { FakeClock }
 import json
 import test_tabs { BrowserTab, css, open_tab, role }
 import time
@@ -104,4 +105,9 @@ pub fn commentary(tab: BrowserTab) -> Text { tab.texts(css(".player .year, .play
 
 pub fn parcel_year(tab: BrowserTab) -> Int {
   axis_reading(tab, numbers(tab, "#parcel", "transform")[0])
+}
+
+pub fn new_years_eve() -> FakeClock {
+  moment = time.parse("2027-12-31T23:55:00Z") else panic("that's a valid time")
+  FakeClock { ms: moment.ms() }
 }

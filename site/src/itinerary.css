@@ -1,3 +1,6 @@
+.itinerary { outline: none }
+.back { margin-top: 16px }
+
 ol {
   display: grid;
   grid-template-columns: repeat(auto-fill, minmax(min(17rem, 100%), 1fr));

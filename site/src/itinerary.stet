@@ -14,11 +14,19 @@ import ./wording
 
 pub view Itinerary() {
   if not reunion.meetings.is_empty() {
-    <ol aria-label="The handshakes" tabindex="-1">
-      for index, meeting in picking.meetings key index {
-        <Handshake meeting={meeting} index={index}/>
+    <div class="itinerary" tabindex="-1">
+      <ol aria-label="The handshakes" tabindex="-1">
+        for index, meeting in picking.meetings key index {
+          <Handshake meeting={meeting} index={index}/>
+        }
+      </ol>
+      // Above the cards, this would push a slider out from under the finger that's moving it.
+      if picking.has_picks {
+        <button class="back" on.click={picking.forget()}>
+          <Icon name={icons.rotate_ccw}/>"Back to the middle years"
+        </button>
       }
-    </ol>
+    </div>
   }
 }
 

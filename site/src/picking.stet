@@ -7,5 +7,15 @@ var picked = Picks()
 // Whatever shows a handshake's year reads it from here.
 pub live trip = reunion.trip.map(usual => @picked.applied_to(usual))
 pub live meetings = @trip?.meetings else []
+pub live has_picks = not @picked.made_on(reunion.meetings).is_empty()
 
 pub fn pick(card: Size, year: Int) { @picked.add(reunion.meetings, Pick { card, year }) }
+
+pub fn forget() { @picked = Picks() }
+
+// Otherwise the picks would come back if their cards did.
+task forget_when_the_cards_change {
+  restart on reunion.meetings
+
+  forget()
+}

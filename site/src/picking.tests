@@ -1,14 +1,16 @@
 import test_tabs { BrowserTab, css, open_blank_tab, open_tab, wait }
 import ./family { Family }
 import ./helpers {
-  ada, axis_reading, ben, cleo, commentary, dot, fay, gus, marked, numbers, open_between,
-  parcel_year, stub, window_range,
+  ada, add_relative, axis_reading, ben, choose, cleo, commentary, copied_link, dot, edit_relative,
+  fay, gus, marked, new_years_eve, numbers, open_between, parcel_year, stub, window_range,
 }
 import ./person { Person }
+import ./samples
 
 with test_tabs
 
 const progress = "The parcel's progress"
+const back_button = "Back to the middle years"
 
 fn slider(card: Int) -> Text { "Year of handshake {card}" }
 
@@ -158,4 +160,113 @@ test "a mouse or a finger drags the slider, and nothing moves under it" {
   expect years(tab) == "1893 1952 1994 2024" and parcel_year(tab) == 1952
   expect tab.bounding_box(slider(2)) == box and tab.bounding_box(css(".extent")) == yard
   expect not tab.overflows_horizontally(css("html"))
+}
+
+test "a button forgets all the picks, and leaves the parcel where it is in its run" {
+  tab = open_tab("/")
+  expect not tab.is_visible(back_button)
+  pick_year(tab, 1, 1889)
+  pick_year(tab, 4, 2021)
+  tab.click("Show handshake 1")
+  tab.click(back_button)
+  expect years(tab) == "1893 1956 1994 2024" and tab.value(slider(1)) == "1893"
+  expect commentary(tab) == "1893: Eliza Marsh, 75, tells Hattie Quinn, 9."
+  expect not tab.is_visible(back_button) and tab.is_focused(css(".itinerary"))
+}
+
+test "picks outlast changes that leave the cards alone, and once forgotten don't come back" {
+  [_, thomas, nora, ..] = samples.invented.people else panic("the example has twelve")
+  tab = open_tab("/")
+  pick_year(tab, 2, 1951)
+  pick_year(tab, 3, 1980)
+  tab.click("Only the chain")
+  tab.click("Add relatives")
+  add_relative(tab, "Zed", "1900", "1910")
+  choose(tab, "One relative", thomas)
+  choose(tab, "Another relative", nora)
+  tab.click("Mark them")
+  edit_relative(tab, "Zed", "Died", "1911")
+  tab.click(css(".nameplate b", text: "Walter Lind"))
+  tab.type("Slide the trains to a common start", "100")
+  expect years(tab) == "1893 1951 1980 2024" and tab.is_visible(back_button)
+  for age in ["6", "5"] {
+    tab.type("Remembers from age", age)
+    expect years(tab) == "1893 1956 1994 2024" and not tab.is_visible(back_button)
+  }
+}
+
+test "picks stay in their own tab, and go when the chain changes" {
+  tab = open_tab("/")
+  pick_year(tab, 4, 2027)
+  (second, linked) = (open_tab("/"), open_tab(copied_link(tab)))
+  expect years(tab) == "1893 1956 1994 2027"
+  tab.reload()
+  for shown in [second, linked, tab] { expect years(shown) == "1893 1956 1994 2024" }
+
+  pick_year(tab, 4, 2027)
+  tab.click("They never met: Eliza Marsh and Hattie Quinn")
+  expect years(tab) == "1879 1910 1977 2024" and not tab.is_visible(back_button)
+}
+
+test "correcting someone in the chain forgets every pick, though the same years are on offer" {
+  tab = open_between(ada, cleo, Family([ada, ben, cleo]))
+  (field, typed) = each(("Name", "Clio"), ("Died", "2021"))
+  pick_year(tab, 1, 1930)
+  edit_relative(tab, "Cleo", field, typed)
+  expect years(tab) == "1922 1994" and not tab.is_visible(back_button)
+}
+
+test "each tab has its own picks, which a change in another forgets even while it's hidden" {
+  first = open_between(ada, cleo, Family([ada, ben, cleo]))
+  second = open_tab("/")
+  pick_year(first, 1, 1930)
+  pick_year(second, 2, 1990)
+  expect [first, second].map(years) == ["1930 1994", "1922 1990"]
+  first.hide()
+  second.type("Remembers from age", "6")
+  second.type("Remembers from age", "5")
+  first.show()
+  expect [first, second].map(years) == ["1922 1994", "1922 1994"]
+}
+
+test "a lost story keeps its picks when another child is chosen, if its cards stay the same" {
+  pip = Person { ..dot, name: "Pip" }
+  tab = open_between(ada, dot, Family([ada, ben, dot, pip]))
+  pick_year(tab, 1, 1930)
+  choose(tab, "To the child", pip)
+  expect years(tab) == "1930"
+}
+
+test "New Year forgets the picks only if it gives a card another year"
+    with test_tabs, Clock = new_years_eve() {
+  gran = Person { name: "Gran", born: 1990, fate: :living }
+  (ancestor, shown) = each((cleo, "2015"), (gran, "2021"))
+  tab = open_between(ancestor, dot, Family([ancestor, dot]))
+  tab.set_frame_rate(1)
+  pick_year(tab, 1, 2015)
+  wait(11m)
+  expect years(tab) == shown
+}
+
+// A browser holds a slider's value within its ends, so the order in which they change could matter.
+test "a slider shows its card's year after the chain moves to other years" {
+  set_time_limit(120s)
+  tab = open_between(ada, cleo, Family([ada, ben, cleo]))
+  expect tab.bounding_box(slider(1)).width > 100.0
+  pick_year(tab, 1, 1930)
+  for (ancestor, year) in [(ben, "1994"), (ada, "1922")] {
+    choose(tab, "From the ancestor", ancestor)
+    expect tab.value(slider(1)) == year
+  }
+}
+
+test "going back to the middle years doesn't scroll a phone" {
+  set_time_limit(120s)
+  tab = open_tab("/")
+  tab.resize(390, 700)
+  pick_year(tab, 4, 2027)
+  tab.focus(back_button)
+  box = tab.bounding_box(slider(4))
+  tab.tap(back_button)
+  expect years(tab) == "1893 1956 1994 2024" and tab.bounding_box(slider(4)) == box
 }

@@ -1,9 +1,7 @@
 // The proofs stop at the rules' answers. These check what the page asks them, and what it shows.
-import clock { FakeClock }
 import json
 import test_tabs { css, open_blank_tab, wait }
-import time
-import ./helpers { open_with, train_names }
+import ./helpers { new_years_eve, open_with, train_names }
 
 // Dates go in steps of five years, so that lives often touch, tie and just miss each other.
 type Step = Int where 0 <= it <= 7
@@ -83,11 +81,6 @@ test "the ticket and the cards agree with living through every year" (
         "Any of {shared.size} years would do, from {first} to {last}."
       }
   }
-}
-
-fn new_years_eve() -> FakeClock {
-  moment = time.parse("2027-12-31T23:55:00Z") else panic("that's a valid time")
-  FakeClock { ms: moment.ms() }
 }
 
 test "at New Year a child comes of age, and someone still living at 126 leaves their train"
