@@ -11,6 +11,7 @@ import ./reunion
 import ./scene
 import ./span { Span }
 import ./wording
+import ./yard
 
 pub view Itinerary() {
   if not reunion.meetings.is_empty() {
@@ -39,6 +40,9 @@ view Handshake(meeting: Meeting, index: Size) {
   fn show_in_the_yard() {
     scene.clear_spotlight()
     playback.pause_at(@leg_start + 0.5)
+
+    // The yard follows the parcel's progress, but not a pick, which may have moved it out of view.
+    yard.scroll_to_parcel()
     Window.scroll_into_view("yard")
   }
 

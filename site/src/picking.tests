@@ -270,3 +270,16 @@ test "going back to the middle years doesn't scroll a phone" {
   tab.tap(back_button)
   expect years(tab) == "1893 1956 1994 2024" and tab.bounding_box(slider(4)) == box
 }
+
+test "showing a handshake again finds a parcel that a pick has taken off a phone's screen" {
+  set_time_limit(120s)
+  elder = Person { name: "Elder", born: 1800, fate: :died(1900) }
+  twin = Person { ..elder, name: "Twin" }
+  tab = open_between(elder, twin, Family([elder, twin, dot]))
+  tab.resize(390, 800)
+  for year in [1805, 1900] {
+    pick_year(tab, 1, year)
+    tab.click("Show handshake 1")
+    expect 0.0 < tab.bounding_box(css("#parcel")).x < 370.0
+  }
+}

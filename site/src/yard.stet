@@ -50,7 +50,7 @@ pub view Yard() {
   </div>
 }
 
-fn scroll_to_parcel() {
+pub fn scroll_to_parcel() {
   (x, y) = parcel.position(playback.leg else return)
   left = x - scene.frame_width / 2.0
   top = y - F64(Window.size().1) / 3.0
