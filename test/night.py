@@ -92,8 +92,9 @@ def first_gray_patch(path):
     return None
 
 
-take_pictures()
-patches = [patch for name in SCENES if (patch := first_gray_patch(picture_of(name)))]
-if patches:
-    sys.exit("The night stops short.\n" + "\n".join(patches))
-print(f"It's night all over, in {len(SCENES)} scenes.")
+if __name__ == "__main__":
+    take_pictures()
+    patches = [patch for name in SCENES if (patch := first_gray_patch(picture_of(name)))]
+    if patches:
+        sys.exit("The night stops short.\n" + "\n".join(patches))
+    print(f"It's night all over, in {len(SCENES)} scenes.")

@@ -12,6 +12,16 @@
   white-space: nowrap;
 }
 
+/* The dotted line passes behind this. It's no taller than the letters, so that the parcel shows round it. */
+.nameplate > span::before {
+  content: "";
+  position: absolute;
+  inset: 3px -4px 2px;
+  z-index: -1;
+  border-radius: 5px;
+  background: var(--yard);
+}
+
 .nameplate b { max-width: min(40vw, 18rem); overflow: hidden; font-weight: 600; text-overflow: ellipsis }
 .nameplate small { color: var(--dim); font-size: 12px; line-height: inherit }
 .nameplate em { color: var(--gold); font-size: 12px; font-style: normal }

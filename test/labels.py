@@ -1,0 +1,64 @@
+#!/usr/bin/env python3
+"""Checks that the dotted line and the parcel leave Ben's label alone, by the pixels of screenshots.
+
+Each scene is pictured before the parcel sets out, and again later. Between the two, the letters
+have to stay the same while the rows round them change, which shows that something did cross there.
+"""
+import re
+import subprocess
+import sys
+from itertools import islice
+from pathlib import Path
+
+sys.dont_write_bytecode = True
+from night import read_rows
+
+# Each scene is the steps to take first, and the parcel's progress in the second picture.
+SCENES = {
+    "dates": ([], 60),
+    "name": (["pick_year(tab, 1, 1915)"], 60),
+    "parcel": ([], 30),
+    "by-age": (["pick_year(tab, 1, 1915)", 'tab.type("Slide the trains to a common start", "100")'], 60),
+}
+
+
+def picture_of(scene, progress):
+    return Path(f"tmp/screenshots/label-{scene}-{progress}.png")
+
+
+def line_for(scene, steps, progress):
+    line = ["tab = open_between(ada, dot, Family([ada, ben, dot]))", "tab.set_frame_rate(2)"]
+    line += ["tab.resize(1280, 1200)", *steps, "wait(1s)"]
+    for notch in (0, progress):
+        picture_of(scene, notch).unlink(missing_ok=True)
+        line += [f'tab.type(progress, "{notch}")', f'tab.screenshot("label-{scene}-{notch}")']
+    line.append('tab.bounding_box(css(".track:nth-child(2) .nameplate > span"))')
+    return "; ".join(line)
+
+
+def take_pictures():
+    """Returns where the label is in each scene."""
+    lines = [line_for(scene, steps, progress) for scene, (steps, progress) in SCENES.items()]
+    command = ["stet", "eval", "site/src/picking.tests"]
+    run = subprocess.run(command, input="\n".join(lines), text=True, capture_output=True, timeout=300)
+    boxes = re.findall(r"BoundingBox \{ x: (.+?), y: (.+?), width: (.+?), height: (.+?) \}", run.stdout)
+    if run.returncode != 0 or len(boxes) != len(SCENES):
+        sys.exit(f"The pictures couldn't be taken.\n{run.stdout}{run.stderr}")
+    return [[round(float(number)) for number in box] for box in boxes]
+
+
+def patch(path, left, right, top, bottom):
+    return [list(row)[left:right] for row in islice(read_rows(path), top, bottom)]
+
+
+for (scene, (_, progress)), (x, y, width, height) in zip(SCENES.items(), take_pictures()):
+    before, after = (
+        patch(picture_of(scene, notch), x, x + width, y - 8, y + height) for notch in (0, progress)
+    )
+
+    # The letters leave 4 rows free at the top of the label's box, and 3 at the bottom.
+    if before[12:-3] != after[12:-3]:
+        sys.exit(f"Something cuts through Ben's label in {picture_of(scene, progress)}.")
+    if before[:12] + before[-3:] == after[:12] + after[-3:]:
+        sys.exit(f"Nothing comes near Ben's label in {picture_of(scene, progress)}.")
+print(f"The label is left alone, in {len(SCENES)} scenes.")
