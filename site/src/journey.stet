@@ -53,6 +53,10 @@ pub fn through(family: Family, this_year: Year) -> Journey? {
   }
 
   claim if result is some(trip) {
+    promises.shows_the_middle_years(trip.meetings) and promises.are_in_step(trip.meetings)
+  }
+
+  claim if result is some(trip) {
     promises.counts_the_cost_of_marks(trip, family.people, chosen_terms)
   }
 
@@ -124,6 +128,7 @@ fn plan(people: [Person], terms: Terms, marks: [Mark], ancestor: Person, child: 
   claim promises.has_true_outcome(result, people, terms)
   claim promises.has_fewest_hands(result, people, terms, marks)
   claim promises.offers_the_years_that_fit(result.meetings, terms)
+  claim promises.shows_the_middle_years(result.meetings) and promises.are_in_step(result.meetings)
   claim promises.counts_the_cost_of_marks(result, people, terms)
   claim if result.outcome is :missed(miss) {
     promises.is_in_the_way(miss, result, people, terms, marks)
@@ -180,6 +185,7 @@ fn arrange(people: [Person], terms: Terms, from: Size, handoffs: [Handoff]) -> L
 
   claim every meeting in result { promises.could_meet(meeting, terms) }
   claim every at in 1..result.size { result[at - 1].year <= result[at].year }
+  claim promises.shows_the_middle_years(result) and promises.are_in_step(result)
   claim promises.offers_the_years_that_fit(result, terms)
   claim if chain.needs_each_go_between(people, terms, handoffs) {
     promises.any_shared_year_would_do(result, terms)

@@ -20,13 +20,33 @@ spec fn is_passed_along(ancestor: Person, meetings: [Meeting]) -> Bool {
     }
 }
 
-// Both could take part in any year that's offered, and the one that's shown is the middle one.
+// Both could take part in any year that's offered, and the one that's shown is among those.
 pub spec fn could_meet(meeting: Meeting, terms: Terms) -> Bool {
-  meeting.year == meeting.offered.first + (meeting.offered.last - meeting.offered.first) / 2
+  meeting.offered.has(meeting.year)
     and are_both_there(meeting, terms, meeting.year)
     and every year: Int {
       if meeting.offered.has(year) { are_both_there(meeting, terms, year) }
     }
+}
+
+pub spec fn shows_the_middle_years(meetings: [Meeting]) -> Bool {
+  every meeting in meetings {
+    meeting.year == meeting.offered.first + (meeting.offered.last - meeting.offered.first) / 2
+  }
+}
+
+// Each card shows a year that it offers. None shows, starts or stops offering one before an earlier
+// card does.
+pub spec fn are_in_step(meetings: [Meeting]) -> Bool {
+  every later in 0..meetings.size {
+    told = meetings[later]
+    told.offered.has(told.year) and every earlier in 0..later {
+      heard = meetings[earlier]
+      heard.year <= told.year
+        and heard.offered.first <= told.offered.first
+        and heard.offered.last <= told.offered.last
+    }
+  }
 }
 
 spec fn are_both_there(meeting: Meeting, terms: Terms, year: Int) -> Bool {

@@ -1,9 +1,10 @@
 // The parcel's way through the yard. From one stop to the next, it either rides along one train or
 // passes to another within the same year.
 import ./family { Family }
-import ./journey { Journey }
+import ./journey { Journey, Meeting }
 import ./layout { blend }
 import ./person { Person, Terms, Year, can_take_part }
+import ./picks { Picks }
 import ./promises
 
 pub data Stop { holder: Person, year: Int }
@@ -19,6 +20,7 @@ pub fn stops(trip: Journey, terms: Terms) -> List<Stop> {
   }
 
   claim if is_sound { keeps_the_rules(result, terms) and has_ends_of(result, trip) }
+  claim if is_sound { crosses_as_the_cards_say(result, trip.meetings) }
 
   if trip.outcome is not (:arrived | :gap(_) | :missed(_)) { return [] }
   start = trip.ancestor.story_years(terms) else return []
@@ -47,6 +49,15 @@ spec fn keeps_the_rules(way: [Stop], terms: Terms) -> Bool {
   }
 }
 
+// After the first stop, each card has two, in the year that it shows.
+spec fn crosses_as_the_cards_say(way: [Stop], meetings: [Meeting]) -> Bool {
+  every card in 0..meetings.size {
+    Meeting { teller, listener, year, .. } = meetings[card]
+    way.get(2 * card + 1) == Stop { holder: teller, year }
+      and way.get(2 * card + 2) == Stop { holder: listener, year }
+  }
+}
+
 spec fn has_ends_of(way: [Stop], trip: Journey) -> Bool {
   sets_out = way.first()?.holder == trip.ancestor
   match trip.outcome {
@@ -57,12 +68,17 @@ spec fn has_ends_of(way: [Stop], trip: Journey) -> Bool {
   }
 }
 
-pub proof fn parcel_follows_every_journey(family: Family, this_year: Year) {
+pub proof fn parcel_follows_every_journey(family: Family, this_year: Year, picked: Picks) {
   spec terms = Terms { remembering_age: family.remembering_age, this_year }
   claim if journey.through(family, this_year) is some(trip) {
-    way = stops(trip, terms)
-    keeps_the_rules(way, terms) and has_ends_of(way, trip)
+    shown = picked.applied_to(trip)
+    way = stops(shown, terms)
+    keeps_the_rules(way, terms)
+      and has_ends_of(way, trip)
+      and crosses_as_the_cards_say(way, shown.meetings)
   }
+
+  picks.no_pick_spoils_a_journey(family, this_year, picked)
 }
 
 // `progress` counts legs, so 1.5 is halfway from the second stop to the third.

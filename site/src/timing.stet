@@ -32,8 +32,10 @@ pub fn fitting_years(shared: [Span]) -> List<Span> {
     shared[at].has(result[at].first) and shared[at].has(result[at].last)
   }
 
-  claim every at in 1..shared.size {
-    result[at - 1].first <= result[at].first and result[at - 1].last <= result[at].last
+  claim every later in 0..shared.size {
+    every earlier in 0..later {
+      result[earlier].first <= result[later].first and result[earlier].last <= result[later].last
+    }
   }
 
   claim if are_apart(shared) {
