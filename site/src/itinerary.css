@@ -33,5 +33,5 @@ small { color: var(--dim) }
 footer { margin-top: auto; padding: 0 16px 14px }
 
 .year-picker { display: flex; gap: 2px; align-items: center; margin-inline: -10px }
-.year-picker input { flex: 1; width: 0; height: 36px; --primary: var(--tone) }
+.year-picker input { flex: 1; width: 0; height: 36px }
 .year-picker button { flex: none; color: var(--dim); touch-action: manipulation }
