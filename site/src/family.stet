@@ -47,6 +47,7 @@ pub fn Rider.year_at_age(self, age: Int) -> Int? {
 
 pub fn Family.new(people: [Person] = []) -> Family {
   claim every person: Person { result.people.has(person) == people.has(person) }
+  claim if people.all_distinct(person => person) { result.people == people }
 
   var family = Family {}
   for person in people { family.add(person) }
@@ -128,61 +129,22 @@ pub fn Family.remove(edit self, person: Person) {
   if @chosen_child == person { @chosen_child = none }
 }
 
-// Takes back a removal, and keeps whatever else has changed since `earlier`. `dropped` is the marks
-// that went with them.
-pub fn Family.restore(edit self, person: Person, earlier: Family, dropped: [Mark]) {
-  claim @has_gained(dropped, old self)
-  claim every other: Person {
-    @people.has(other) == (other == person or (old @people).has(other))
-  }
-
-  claim @remembering_age == old @remembering_age
-  claim if old @chosen_ancestor is not none { @chosen_ancestor == old @chosen_ancestor }
-  claim if old @chosen_child is not none { @chosen_child == old @chosen_child }
-
-  // Nobody gets a part on the ticket that they didn't have.
-  claim @chosen_ancestor == old @chosen_ancestor
-    or (@chosen_ancestor == person and earlier.chosen_ancestor == person)
-  claim @chosen_child == old @chosen_child
-    or (@chosen_child == person and earlier.chosen_child == person)
-
-  // They go back to their old place, since the list's order settles ties between chains.
-  if not @people.has(person) {
-    @people.insert(min(earlier.people.find(person) else @people.size, @people.size), person)
-  }
-
-  if @chosen_ancestor is none and earlier.chosen_ancestor == person { @chosen_ancestor = person }
-  if @chosen_child is none and earlier.chosen_child == person { @chosen_child = person }
-  @mark_all(dropped)
-}
-
-pub fn Family.marks_of(self, person: Person) -> List<Mark> {
-  @marks.filter(mark => mark.has(person))
-}
-
-pub proof fn undo_takes_back_a_removal(family: Family, person: Person) {
-  require family.people.has(person)
-
-  spec undone = removed_and_restored(family, person)
-  claim undone.people == family.people
-  claim undone.has_choices_of(family)
+// Takes these people and marks in place of its own, as an Undo has worked them out.
+pub fn Family.refill(edit self, people: [Person], marks: [Mark]) {
+  claim @has_choices_of(old self)
+  claim every person: Person { @people.has(person) == people.has(person) }
   claim every one: Person {
     every other: Person {
-      are_marked(undone.marks, one, other) == are_marked(family.marks, one, other)
+      are_marked(@marks, one, other) == (are_marked(marks, one, other) and @has_both(one, other))
     }
   }
 
-  at = family.people.find(person) else return
-  (above, below) = (family.people[..at], family.people[at + 1..])
-  prove above.filter(other => other != person) == above
-  prove below.filter(other => other != person) == below
-}
+  // The order is kept too, since it settles ties between chains.
+  claim if people.all_distinct(person => person) { @people == people }
 
-fn removed_and_restored(family: Family, person: Person) -> Family {
-  var changed = copy family
-  changed.remove(person)
-  changed.restore(person, family, family.marks_of(person))
-  changed
+  @marks.clear()
+  @people = Family(people).people
+  @mark_all(marks)
 }
 
 // A corrected relative keeps their marks, and their part as the ancestor or the child. Returns

@@ -1,5 +1,6 @@
 import ./helpers { marked }
 import ./person { Fate }
+import ./removals { Removals }
 
 const ada = Person { name: "Ada", born: 1850, fate: :died(1930) }
 const ben = Person { name: "Ben", born: 1910, fate: :died(1999) }
@@ -105,13 +106,13 @@ test "a correction that makes one relative of two leaves no mark twice, and none
 }
 
 test "a removal drops its marks, and Undo brings back those whose other person is still listed" {
-  earlier = marked([ada, ben, cleo, silas], [(ada, ben), (ben, cleo), (ada, silas)])
-  var family = copy earlier
-  family.remove(ben)
+  var family = marked([ada, ben, cleo, silas], [(ada, ben), (ben, cleo), (ada, silas)])
+  var removals = Removals()
+  removals.remove(edit family, ben)
   expect family.marks == [Mark { one: ada, other: silas }]
   family.remove(cleo)
   family.unmark(Mark { one: ada, other: silas })
-  family.restore(ben, earlier, earlier.marks_of(ben))
+  removals.undo(edit family, ben, 0)
   expect family.marks == [Mark { one: ada, other: ben }]
 }
 

@@ -7,13 +7,14 @@ import ./family { Family }
 import ./journey
 import ./mark { Mark }
 import ./person { Person, RememberingAge, Terms, Year }
+import ./removals { Removals }
 import ./samples
 import ./wording
 
 live saved = storage.slot("family", samples.invented)
 
-// The marks that went with each removal in this tab, for Undo to bring back.
-var dropped_marks = List<List<Mark>>()
+// Each tab keeps its own removals, for Undo to take back.
+var removals = Removals()
 var people_last_seen = List<Person>()
 
 pub var this_year = current_year()
@@ -52,22 +53,32 @@ pub fn unmark(pair: Mark) { @saved.change(it => it.unmark(pair)) }
 pub action remove(person: Person) {
   overlap if running
 
-  earlier = copy @family
-  removal = @dropped_marks.size
-  @dropped_marks.push(earlier.marks_of(person))
-  @saved.change(it => it.remove(person))
-  if await toasts.show_with_button("{person.name} was removed.", "Undo") {
-    marks = copy @dropped_marks[removal]
-    @saved.change(it => it.restore(person, earlier, marks))
-  }
+  removal = @removals.count
+  earlier = copy @removals
+  @removals = @saved.change(it => {
+    var later = copy earlier
+    later.remove(edit it, person)
+    later
+  })
+
+  if await toasts.show_with_button("{person.name} was removed.", "Undo") { undo(person, removal) }
+}
+
+fn undo(person: Person, removal: Int) {
+  earlier = copy @removals
+  @removals = @saved.change(it => {
+    var later = copy earlier
+    later.undo(edit it, person, removal)
+    later
+  })
 }
 
 // This watches the list, so that it also sees the corrections that other tabs make.
-task correct_dropped_marks {
+task follow_corrections {
   restart on @family.people
 
   if @family.correction_since(@people_last_seen) is some((before, after)) {
-    for edit marks in @dropped_marks { marks = marks.map(pair => pair.corrected(before, after)) }
+    @removals.correct(before, after)
   }
 
   @people_last_seen = @family.people

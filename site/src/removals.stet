@@ -1,0 +1,515 @@
+// What Undo needs: the family as it would be without its removals, each of which only hides what it
+// took. So they can be taken back in any order.
+import ./family { Family }
+import ./mark { Mark, are_marked }
+import ./person { Person }
+
+// While they're removed, the removal's number tells them from anyone who's typed in afresh.
+data Relative { person: Person, removal: Int? = none }
+data Pair { one: Relative, other: Relative }
+
+// What isn't hidden here may be out of date, so a removal and an Undo both begin by catching up.
+pub type Removals {
+  relatives: List<Relative> = [],
+  marks: List<Pair> = [],
+  ancestor: Relative? = none,
+  child: Relative? = none,
+  pub readonly count: Int = 0,
+}
+  // The next removal's number is on nothing yet.
+  claim every relative in @relatives { not relative.was_removed_since(@count) }
+  claim every pair in @marks {
+    not pair.one.was_removed_since(@count) and not pair.other.was_removed_since(@count)
+  }
+  claim if @ancestor is some(relative) { not relative.was_removed_since(@count) }
+  claim if @child is some(relative) { not relative.was_removed_since(@count) }
+
+pub fn Removals.new() -> Removals { Removals {} }
+
+spec fn Removals.can_undo(self, person: Person, removal: Int) -> Bool {
+  @relatives.has(Relative { person, removal })
+}
+
+// The removal's number is the count before it.
+pub fn Removals.remove(edit self, edit family: Family, person: Person) {
+  claim family.people == (old family).people.filter(other => other != person)
+  claim every one: Person {
+    every other: Person {
+      are_marked(family.marks, one, other)
+        == (one != person and other != person and are_marked((old family).marks, one, other))
+    }
+  }
+
+  claim every other: Person {
+    every removal: Int {
+      @can_undo(other, removal)
+        == if removal == old @count {
+          other == person and (old family).people.has(person)
+        } else {
+          (old self).can_undo(other, removal)
+        }
+    }
+  }
+
+  @catch_up(family)
+  @count += 1
+  @swap(Relative { person }, Relative { person, removal: @count - 1 })
+  family.remove(person)
+}
+
+pub fn Removals.undo(edit self, edit family: Family, person: Person, removal: Int) {
+  spec is_due = (old self).can_undo(person, removal)
+  claim if not is_due { identical(family, old family) }
+
+  // It adds the relative who was removed and nobody else, loses nobody, and uses up no other Undo.
+  claim every other: Person {
+    family.people.has(other) == ((is_due and other == person) or (old family).people.has(other))
+  }
+
+  claim every other: Person {
+    every number: Int {
+      @can_undo(other, number)
+        == ((old self).can_undo(other, number) and not (other == person and number == removal))
+    }
+  }
+
+  // It loses no mark, and any that it adds is theirs.
+  claim every one: Person {
+    every other: Person {
+      if are_marked((old family).marks, one, other) {
+        are_marked(family.marks, one, other)
+      } else if are_marked(family.marks, one, other) {
+        one == person or other == person
+      }
+    }
+  }
+
+  // It overrides no choice, and gives nobody a part on the ticket that they didn't have.
+  spec before = old family
+  spec had = Relative { person, removal }
+  claim family.remembering_age == before.remembering_age
+  claim family.chosen_ancestor == before.chosen_ancestor
+    or (before.chosen_ancestor is none
+      and old @ancestor == had
+      and family.chosen_ancestor == person)
+  claim family.chosen_child == before.chosen_child
+    or (before.chosen_child is none and old @child == had and family.chosen_child == person)
+
+  removed = Relative { person, removal }
+  if not @relatives.has(removed) { return }
+  @catch_up(family)
+
+  // The same name and dates are one relative, so if they've been typed in again, they stay there.
+  if family.people.has(person) { @relatives.retain(relative => relative != removed) }
+  @swap(removed, Relative { person })
+
+  family.refill(shown_people(@relatives), @shown_marks())
+  (family.chosen_ancestor, family.chosen_child) = (shown(@ancestor), shown(@child))
+}
+
+// A hidden mark follows a correction to its other person.
+pub fn Removals.correct(edit self, before: Person, after: Person) {
+  @swap(Relative { person: before }, Relative { person: after })
+}
+
+fn Removals.swap(edit self, before: Relative, after: Relative) {
+  proved require not after.was_removed_since(@count)
+
+  @relatives = all_swapped(@relatives, before, after)
+  @marks = pairs_swapped(@marks, before, after)
+  if @ancestor == before { @ancestor = after }
+  if @child == before { @child = after }
+}
+
+fn all_swapped(relatives: [Relative], before: Relative, after: Relative) -> List<Relative> {
+  claim every relative: Relative {
+    result.has(relative)
+      == ((relative != before and relatives.has(relative))
+        or (relative == after and relatives.has(before)))
+  }
+
+  relatives.map(relative => relative.swapped(before, after))
+}
+
+fn pairs_swapped(pairs: [Pair], before: Relative, after: Relative) -> List<Pair> {
+  claim every one: Relative {
+    every other: Relative {
+      are_paired(result, one, other)
+        == if before == after {
+          are_paired(pairs, one, other)
+        } else {
+          one != before
+            and other != before
+            and (are_paired(pairs, one, other)
+              or (one == after and are_paired(pairs, before, other))
+              or (other == after and are_paired(pairs, one, before))
+              or (one == after and other == after and are_paired(pairs, before, before)))
+        }
+    }
+  }
+
+  pairs.map(pair => pair.swapped(before, after))
+}
+
+fn Removals.catch_up(edit self, family: Family) {
+  claim every relative: Relative {
+    @relatives.has(relative)
+      == if relative.is_hidden() {
+        (old @relatives).has(relative)
+      } else {
+        family.people.has(relative.person)
+      }
+  }
+
+  claim every one: Relative {
+    every other: Relative {
+      are_paired(@marks, one, other)
+        == if one.is_hidden() or other.is_hidden() {
+          are_paired(old @marks, one, other)
+        } else {
+          are_marked(family.marks, one.person, other.person)
+        }
+    }
+  }
+
+  claim shown_people(@relatives) == family.people
+  claim if shown_people(old @relatives) == family.people { @relatives == old @relatives }
+  claim @ancestor == latest_choice(family.chosen_ancestor, old @ancestor)
+  claim @child == latest_choice(family.chosen_child, old @child)
+  claim @count == old @count
+
+  relatives = family.people.map(person => Relative { person })
+  marks = family.marks.map(mark => Pair {
+    one: Relative { person: mark.one },
+    other: Relative { person: mark.other },
+  })
+
+  @relatives = with_hidden(relatives, @relatives, relative => relative.is_hidden())
+  @marks = with_hidden(marks, @marks, pair => pair.is_hidden())
+  @ancestor = latest_choice(family.chosen_ancestor, @ancestor)
+  @child = latest_choice(family.chosen_child, @child)
+}
+
+// Gives `current`, with each hidden item of `earlier` in its old place. The place matters, since
+// the list's order settles ties between chains.
+fn with_hidden<T: Equal + Copy>(current: [T], earlier: [T], is_hidden: fn(T) -> Bool) -> List<T> {
+  proved require every item in current { not is_hidden(item) }
+  claim every item: T {
+    result.has(item) == (current.has(item) or (is_hidden(item) and earlier.has(item)))
+  }
+
+  claim result.filter(item => not is_hidden(item)) == current
+  claim if current == earlier.filter(item => not is_hidden(item)) { result == earlier }
+
+  var all = List<T>(), used = 0
+  for at, item in earlier {
+    invariant 0 <= used <= current.size
+    invariant all.filter(kept => not is_hidden(kept)) == current[..used]
+    invariant every kept: T {
+      all.has(kept) == (current[..used].has(kept) or (is_hidden(kept) and earlier[..at].has(kept)))
+    }
+
+    invariant if current == earlier.filter(kept => not is_hidden(kept)) { all == earlier[..at] }
+
+    proof filter_join(earlier[..at], earlier[at..], kept => not is_hidden(kept))
+    if is_hidden(item) {
+      all.push(item)
+    } else if used < current.size and current.has(item) {
+      all.push(current[used])
+      used += 1
+    }
+  }
+
+  all + current[used..]
+}
+
+// A removed relative keeps their part on the ticket until someone else is chosen for it.
+fn latest_choice(chosen: Person?, earlier: Relative?) -> Relative? {
+  if chosen is some(person) { return Relative { person } }
+  if earlier is some(relative) and relative.is_hidden() { relative } else { none }
+}
+
+fn shown_people(relatives: [Relative]) -> List<Person> {
+  claim every person: Person { result.has(person) == relatives.has(Relative { person }) }
+
+  relatives.filter(relative => not relative.is_hidden()).map(relative => relative.person)
+}
+
+fn Removals.shown_marks(self) -> List<Mark> {
+  claim every one: Person {
+    every other: Person {
+      are_marked(result, one, other)
+        == are_paired(@marks, Relative { person: one }, Relative { person: other })
+    }
+  }
+
+  @marks.filter(pair => not pair.is_hidden()).map(pair => pair.mark())
+}
+
+spec fn are_paired(pairs: [Pair], one: Relative, other: Relative) -> Bool {
+  pairs.has(Pair { one, other }) or pairs.has(Pair { one: other, other: one })
+}
+
+fn shown(choice: Relative?) -> Person? {
+  if choice is some(relative) and not relative.is_hidden() { relative.person } else { none }
+}
+
+fn Relative.is_hidden(self) -> Bool { @removal is not none }
+
+spec fn Relative.was_removed_since(self, since: Int) -> Bool {
+  @removal is some(number) and number >= since
+}
+
+fn Relative.swapped(self, before: Relative, after: Relative) -> Relative {
+  if self == before { after } else { self }
+}
+
+fn Pair.is_hidden(self) -> Bool { @one.is_hidden() or @other.is_hidden() }
+
+fn Pair.swapped(self, before: Relative, after: Relative) -> Pair {
+  Pair { one: @one.swapped(before, after), other: @other.swapped(before, after) }
+}
+
+fn Pair.mark(self) -> Mark { Mark { one: @one.person, other: @other.person } }
+
+// The rest proves that removals and their Undos, mixed in any order, leave the family as it was.
+
+type Press = remove(Person) | undo(Person, Int)
+
+data Tab { family: Family, removals: Removals }
+
+// `earlier` has any removals from before, whose Undos aren't pressed.
+pub proof fn any_order_gives_it_all_back(family: Family, earlier: Removals, presses: [Press]) {
+  spec undone = after_all(family, earlier, presses).family
+  claim if every person in family.people { undone.people.has(person) } {
+    undone.people == family.people and undone.has_choices_of(family) and every one: Person {
+      every other: Person {
+        are_marked(undone.marks, one, other) == are_marked(family.marks, one, other)
+      }
+    }
+  }
+
+  tab = after_all(family, earlier, presses)
+  if tab.family != family and every person in family.people { undone.people.has(person) } {
+    nothing_is_left_hidden(tab, family, earlier.count)
+  }
+}
+
+fn after_all(family: Family, earlier: Removals, presses: [Press]) -> Tab {
+  claim result.family == family or result.stands_for(family, earlier.count)
+
+  var tab = Tab { family, removals: earlier }.caught_up()
+  for press in presses {
+    invariant tab.stands_for(family, earlier.count)
+
+    match press {
+      :remove(person) if tab.family.people.has(person) => {
+        proof a_removal_only_hides(tab, family, earlier.count, person)
+        tab = tab.removed(person)
+      }
+      :undo(person, removal) if removal >= earlier.count => {
+        proof an_undo_only_shows(tab, family, earlier.count, person, removal)
+        tab = tab.undone(person, removal)
+      }
+      else => {}
+    }
+  }
+
+  tab
+}
+
+fn Tab.caught_up(take self) -> Tab {
+  @removals.catch_up(@family)
+  self
+}
+
+fn Tab.removed(take self, person: Person) -> Tab {
+  @removals.remove(edit @family, person)
+  self
+}
+
+fn Tab.undone(take self, person: Person, removal: Int) -> Tab {
+  @removals.undo(edit @family, person, removal)
+  self
+}
+
+// The tab's family is what isn't hidden, and `whole` is that with what the removals from `since` on
+// have hidden.
+spec fn Tab.stands_for(self, whole: Family, since: Int) -> Bool {
+  since <= @removals.count
+    and @family.remembering_age == whole.remembering_age
+    and shown_people(@removals.relatives) == @family.people
+    and people_there(@removals.relatives, since) == whole.people
+    and @shows_marks()
+    and @removals.holds_marks(whole, since)
+    and shown(@removals.ancestor) == @family.chosen_ancestor
+    and shown(@removals.child) == @family.chosen_child
+    and @removals.holds_choice(@removals.ancestor, whole.chosen_ancestor, since)
+    and @removals.holds_choice(@removals.child, whole.chosen_child, since)
+}
+
+spec fn Relative.is_there(self, since: Int) -> Bool {
+  not @is_hidden() or @was_removed_since(since)
+}
+
+spec fn people_there(relatives: [Relative], since: Int) -> [Person] {
+  relatives.filter(relative => relative.is_there(since)).map(relative => relative.person)
+}
+
+spec fn Tab.shows_marks(self) -> Bool {
+  every one: Person {
+    every other: Person {
+      are_marked(@family.marks, one, other)
+        == are_paired(@removals.marks, Relative { person: one }, Relative { person: other })
+    }
+  }
+}
+
+spec fn Removals.holds_marks(self, whole: Family, since: Int) -> Bool {
+  every one: Relative {
+    every other: Relative {
+      if one.is_there(since) and other.is_there(since) {
+        are_paired(@marks, one, other)
+          == (@relatives.has(one)
+            and @relatives.has(other)
+            and are_marked(whole.marks, one.person, other.person))
+      }
+    }
+  }
+}
+
+spec fn Removals.holds_choice(self, choice: Relative?, chosen: Person?, since: Int) -> Bool {
+  relative = choice else return chosen is none
+  if not relative.is_there(since) { return chosen is none }
+  chosen == relative.person and if relative.is_hidden() { @relatives.has(relative) }
+}
+
+proof fn a_removal_only_hides(tab: Tab, whole: Family, since: Int, person: Person) {
+  require tab.stands_for(whole, since) and tab.family.people.has(person)
+  claim tab.removed(person).stands_for(whole, since)
+
+  (before, after) = (Relative { person }, Relative { person, removal: tab.removals.count })
+  nobody_is_there_twice(tab.removals.relatives, whole, since)
+  a_swap_moves_nobody(tab.removals.relatives, before, after, since)
+  hiding_is_removing(tab.removals.relatives, person, tab.removals.count)
+  next = tab.removed(person)
+  prove next.removals.relatives == all_swapped(tab.removals.relatives, before, after)
+  prove shown_people(next.removals.relatives) == next.family.people
+  prove people_there(next.removals.relatives, since) == whole.people
+  prove shown(next.removals.ancestor) == next.family.chosen_ancestor
+  prove shown(next.removals.child) == next.family.chosen_child
+  prove next.removals.holds_choice(next.removals.ancestor, whole.chosen_ancestor, since)
+  prove next.removals.holds_choice(next.removals.child, whole.chosen_child, since)
+  caught_up = tab.caught_up().removals
+  prove every one: Relative {
+    every other: Relative {
+      are_paired(caught_up.marks, one, other) == are_paired(tab.removals.marks, one, other)
+    }
+  }
+
+  prove every other: Relative {
+    not are_paired(tab.removals.marks, after, other)
+      and not are_paired(tab.removals.marks, other, after)
+  }
+
+  prove not tab.removals.relatives.has(after) and tab.removals.relatives.has(before)
+  prove next.removals.marks == pairs_swapped(caught_up.marks, before, after)
+  prove next.shows_marks()
+  prove every one: Relative {
+    every other: Relative {
+      are_paired(next.removals.marks, one, other)
+        == (one != before
+          and other != before
+          and are_paired(
+            tab.removals.marks,
+            one.swapped(after, before),
+            other.swapped(after, before),
+          ))
+    }
+  }
+
+  prove every one: Relative {
+    next.removals.relatives.has(one)
+      == (one != before and tab.removals.relatives.has(one.swapped(after, before)))
+  }
+
+  prove next.removals.holds_marks(whole, since)
+}
+
+proof fn an_undo_only_shows(tab: Tab, whole: Family, since: Int, person: Person, removal: Int) {
+  require tab.stands_for(whole, since) and removal >= since
+  claim tab.undone(person, removal).stands_for(whole, since)
+
+  (before, after) = (Relative { person, removal }, Relative { person })
+  if not tab.removals.relatives.has(before) { return }
+  nobody_is_there_twice(tab.removals.relatives, whole, since)
+  a_swap_moves_nobody(tab.removals.relatives, before, after, since)
+  nobody_is_there_twice(all_swapped(tab.removals.relatives, before, after), whole, since)
+  next = tab.undone(person, removal)
+  prove not tab.family.people.has(person)
+  prove next.removals.relatives == all_swapped(tab.removals.relatives, before, after)
+  prove shown_people(next.removals.relatives) == next.family.people
+  prove people_there(next.removals.relatives, since) == whole.people
+  prove next.removals.holds_choice(next.removals.ancestor, whole.chosen_ancestor, since)
+  prove next.removals.holds_choice(next.removals.child, whole.chosen_child, since)
+  prove next.removals.holds_marks(whole, since)
+  prove next.shows_marks()
+}
+
+proof fn nothing_is_left_hidden(tab: Tab, whole: Family, since: Int) {
+  require tab.stands_for(whole, since)
+  require every person in whole.people { tab.family.people.has(person) }
+  claim tab.family.people == whole.people
+  claim tab.family.has_choices_of(whole)
+  claim every one: Person {
+    every other: Person {
+      are_marked(tab.family.marks, one, other) == are_marked(whole.marks, one, other)
+    }
+  }
+
+  nobody_is_there_twice(tab.removals.relatives, whole, since)
+  prove every relative in tab.removals.relatives {
+    relative.is_there(since) == not relative.is_hidden()
+  }
+
+  filter_same(
+    tab.removals.relatives,
+    relative => relative.is_there(since),
+    relative => not relative.is_hidden(),
+  )
+}
+
+proof fn nobody_is_there_twice(relatives: [Relative], whole: Family, since: Int) {
+  require people_there(relatives, since) == whole.people
+  claim every one in relatives {
+    every other in relatives {
+      if one.is_there(since) and other.is_there(since) and one.person == other.person {
+        one == other
+      }
+    }
+  }
+
+  claim every relative in relatives {
+    if relative.is_there(since) { whole.people.has(relative.person) }
+  }
+
+  claim shown_people(relatives).all_distinct(person => person)
+}
+
+proof fn a_swap_moves_nobody(relatives: [Relative], before: Relative, after: Relative, since: Int) {
+  require before.person == after.person and before.is_there(since) and after.is_there(since)
+  claim people_there(all_swapped(relatives, before, after), since) == people_there(relatives, since)
+
+  if relatives.size > 0 {
+    a_swap_moves_nobody(relatives[..relatives.size - 1], before, after, since)
+  }
+}
+
+proof fn hiding_is_removing(relatives: [Relative], person: Person, removal: Int) {
+  claim shown_people(all_swapped(relatives, Relative { person }, Relative { person, removal }))
+    == shown_people(relatives).filter(other => other != person)
+
+  if relatives.size > 0 {
+    hiding_is_removing(relatives[..relatives.size - 1], person, removal)
+  }
+}
