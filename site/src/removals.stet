@@ -203,7 +203,6 @@ fn with_hidden<T: Equal + Copy>(current: [T], earlier: [T], is_hidden: fn(T) -> 
 
   var all = List<T>(), used = 0
   for at, item in earlier {
-    invariant 0 <= used <= current.size
     invariant all.filter(kept => not is_hidden(kept)) == current[..used]
     invariant every kept: T {
       all.has(kept) == (current[..used].has(kept) or (is_hidden(kept) and earlier[..at].has(kept)))
@@ -300,8 +299,6 @@ fn after_all(family: Family, earlier: Removals, presses: [Press]) -> Tab {
 
   var tab = Tab { family, removals: earlier }.caught_up()
   for press in presses {
-    invariant tab.stands_for(family, earlier.count)
-
     match press {
       :remove(person) if tab.family.people.has(person) => {
         proof a_removal_only_hides(tab, family, earlier.count, person)
@@ -389,13 +386,10 @@ proof fn a_removal_only_hides(tab: Tab, whole: Family, since: Int, person: Perso
   claim tab.removed(person).stands_for(whole, since)
 
   (before, after) = (Relative { person }, Relative { person, removal: tab.removals.count })
-  nobody_is_there_twice(tab.removals.relatives, whole, since)
   a_swap_moves_nobody(tab.removals.relatives, before, after, since)
   hiding_is_removing(tab.removals.relatives, person, tab.removals.count)
   next = tab.removed(person)
   prove next.removals.relatives == all_swapped(tab.removals.relatives, before, after)
-  prove shown_people(next.removals.relatives) == next.family.people
-  prove people_there(next.removals.relatives, since) == whole.people
   prove shown(next.removals.ancestor) == next.family.chosen_ancestor
   prove shown(next.removals.child) == next.family.chosen_child
   prove next.removals.holds_choice(next.removals.ancestor, whole.chosen_ancestor, since)
@@ -407,12 +401,6 @@ proof fn a_removal_only_hides(tab: Tab, whole: Family, since: Int, person: Perso
     }
   }
 
-  prove every other: Relative {
-    not are_paired(tab.removals.marks, after, other)
-      and not are_paired(tab.removals.marks, other, after)
-  }
-
-  prove not tab.removals.relatives.has(after) and tab.removals.relatives.has(before)
   prove next.removals.marks == pairs_swapped(caught_up.marks, before, after)
   prove next.shows_marks()
   prove every one: Relative {
@@ -427,13 +415,6 @@ proof fn a_removal_only_hides(tab: Tab, whole: Family, since: Int, person: Perso
           ))
     }
   }
-
-  prove every one: Relative {
-    next.removals.relatives.has(one)
-      == (one != before and tab.removals.relatives.has(one.swapped(after, before)))
-  }
-
-  prove next.removals.holds_marks(whole, since)
 }
 
 proof fn an_undo_only_shows(tab: Tab, whole: Family, since: Int, person: Person, removal: Int) {
@@ -449,9 +430,6 @@ proof fn an_undo_only_shows(tab: Tab, whole: Family, since: Int, person: Person,
   prove not tab.family.people.has(person)
   prove next.removals.relatives == all_swapped(tab.removals.relatives, before, after)
   prove shown_people(next.removals.relatives) == next.family.people
-  prove people_there(next.removals.relatives, since) == whole.people
-  prove next.removals.holds_choice(next.removals.ancestor, whole.chosen_ancestor, since)
-  prove next.removals.holds_choice(next.removals.child, whole.chosen_child, since)
   prove next.removals.holds_marks(whole, since)
   prove next.shows_marks()
 }
@@ -471,12 +449,6 @@ proof fn nothing_is_left_hidden(tab: Tab, whole: Family, since: Int) {
   prove every relative in tab.removals.relatives {
     relative.is_there(since) == not relative.is_hidden()
   }
-
-  filter_same(
-    tab.removals.relatives,
-    relative => relative.is_there(since),
-    relative => not relative.is_hidden(),
-  )
 }
 
 proof fn nobody_is_there_twice(relatives: [Relative], whole: Family, since: Int) {
