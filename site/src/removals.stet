@@ -1,19 +1,19 @@
 // What Undo needs: the family as it would be without its removals, each of which only hides what it
-// took. So they can be taken back in any order.
+// took. So they can be taken back in any order, as any_order.stet proves.
 import ./family { Family }
 import ./mark { Mark, are_marked }
 import ./person { Person }
 
 // While they're removed, the removal's number tells them from anyone who's typed in afresh.
-data Relative { person: Person, removal: Int? = none }
-data Pair { one: Relative, other: Relative }
+pub data Relative { person: Person, removal: Int? = none }
+pub data Pair { one: Relative, other: Relative }
 
 // What isn't hidden here may be out of date, so a removal and an Undo both begin by catching up.
 pub type Removals {
-  relatives: List<Relative> = [],
-  marks: List<Pair> = [],
-  ancestor: Relative? = none,
-  child: Relative? = none,
+  pub readonly relatives: List<Relative> = [],
+  pub readonly marks: List<Pair> = [],
+  pub readonly ancestor: Relative? = none,
+  pub readonly child: Relative? = none,
   pub readonly count: Int = 0,
 }
   // The next removal's number is on nothing yet.
@@ -121,7 +121,7 @@ fn Removals.swap(edit self, before: Relative, after: Relative) {
   if @child == before { @child = after }
 }
 
-fn all_swapped(relatives: [Relative], before: Relative, after: Relative) -> List<Relative> {
+pub fn all_swapped(relatives: [Relative], before: Relative, after: Relative) -> List<Relative> {
   claim every relative: Relative {
     result.has(relative)
       == ((relative != before and relatives.has(relative))
@@ -131,7 +131,7 @@ fn all_swapped(relatives: [Relative], before: Relative, after: Relative) -> List
   relatives.map(relative => relative.swapped(before, after))
 }
 
-fn pairs_swapped(pairs: [Pair], before: Relative, after: Relative) -> List<Pair> {
+pub fn pairs_swapped(pairs: [Pair], before: Relative, after: Relative) -> List<Pair> {
   claim every one: Relative {
     every other: Relative {
       are_paired(result, one, other)
@@ -151,7 +151,7 @@ fn pairs_swapped(pairs: [Pair], before: Relative, after: Relative) -> List<Pair>
   pairs.map(pair => pair.swapped(before, after))
 }
 
-fn Removals.catch_up(edit self, family: Family) {
+pub fn Removals.catch_up(edit self, family: Family) {
   claim every relative: Relative {
     @relatives.has(relative)
       == if relative.is_hidden() {
@@ -228,7 +228,7 @@ fn latest_choice(chosen: Person?, earlier: Relative?) -> Relative? {
   if earlier is some(relative) and relative.is_hidden() { relative } else { none }
 }
 
-fn shown_people(relatives: [Relative]) -> List<Person> {
+pub fn shown_people(relatives: [Relative]) -> List<Person> {
   claim every person: Person { result.has(person) == relatives.has(Relative { person }) }
 
   relatives.filter(relative => not relative.is_hidden()).map(relative => relative.person)
@@ -245,21 +245,21 @@ fn Removals.shown_marks(self) -> List<Mark> {
   @marks.filter(pair => not pair.is_hidden()).map(pair => pair.mark())
 }
 
-spec fn are_paired(pairs: [Pair], one: Relative, other: Relative) -> Bool {
+pub spec fn are_paired(pairs: [Pair], one: Relative, other: Relative) -> Bool {
   pairs.has(Pair { one, other }) or pairs.has(Pair { one: other, other: one })
 }
 
-fn shown(choice: Relative?) -> Person? {
+pub fn shown(choice: Relative?) -> Person? {
   if choice is some(relative) and not relative.is_hidden() { relative.person } else { none }
 }
 
-fn Relative.is_hidden(self) -> Bool { @removal is not none }
+pub fn Relative.is_hidden(self) -> Bool { @removal is not none }
 
-spec fn Relative.was_removed_since(self, since: Int) -> Bool {
+pub spec fn Relative.was_removed_since(self, since: Int) -> Bool {
   @removal is some(number) and number >= since
 }
 
-fn Relative.swapped(self, before: Relative, after: Relative) -> Relative {
+pub fn Relative.swapped(self, before: Relative, after: Relative) -> Relative {
   if self == before { after } else { self }
 }
 
@@ -270,218 +270,3 @@ fn Pair.swapped(self, before: Relative, after: Relative) -> Pair {
 }
 
 fn Pair.mark(self) -> Mark { Mark { one: @one.person, other: @other.person } }
-
-// The rest proves that removals and their Undos, mixed in any order, leave the family as it was.
-
-type Press = remove(Person) | undo(Person, Int)
-
-data Tab { family: Family, removals: Removals }
-
-// `earlier` has any removals from before, whose Undos aren't pressed.
-pub proof fn any_order_gives_it_all_back(family: Family, earlier: Removals, presses: [Press]) {
-  spec undone = after_all(family, earlier, presses).family
-  claim if every person in family.people { undone.people.has(person) } {
-    undone.people == family.people and undone.has_choices_of(family) and every one: Person {
-      every other: Person {
-        are_marked(undone.marks, one, other) == are_marked(family.marks, one, other)
-      }
-    }
-  }
-
-  tab = after_all(family, earlier, presses)
-  if tab.family != family and every person in family.people { undone.people.has(person) } {
-    nothing_is_left_hidden(tab, family, earlier.count)
-  }
-}
-
-fn after_all(family: Family, earlier: Removals, presses: [Press]) -> Tab {
-  claim result.family == family or result.stands_for(family, earlier.count)
-
-  var tab = Tab { family, removals: earlier }.caught_up()
-  for press in presses {
-    match press {
-      :remove(person) if tab.family.people.has(person) => {
-        proof a_removal_only_hides(tab, family, earlier.count, person)
-        tab = tab.removed(person)
-      }
-      :undo(person, removal) if removal >= earlier.count => {
-        proof an_undo_only_shows(tab, family, earlier.count, person, removal)
-        tab = tab.undone(person, removal)
-      }
-      else => {}
-    }
-  }
-
-  tab
-}
-
-fn Tab.caught_up(take self) -> Tab {
-  @removals.catch_up(@family)
-  self
-}
-
-fn Tab.removed(take self, person: Person) -> Tab {
-  @removals.remove(edit @family, person)
-  self
-}
-
-fn Tab.undone(take self, person: Person, removal: Int) -> Tab {
-  @removals.undo(edit @family, person, removal)
-  self
-}
-
-// The tab's family is what isn't hidden, and `whole` is that with what the removals from `since` on
-// have hidden.
-spec fn Tab.stands_for(self, whole: Family, since: Int) -> Bool {
-  since <= @removals.count
-    and @family.remembering_age == whole.remembering_age
-    and shown_people(@removals.relatives) == @family.people
-    and people_there(@removals.relatives, since) == whole.people
-    and @shows_marks()
-    and @removals.holds_marks(whole, since)
-    and shown(@removals.ancestor) == @family.chosen_ancestor
-    and shown(@removals.child) == @family.chosen_child
-    and @removals.holds_choice(@removals.ancestor, whole.chosen_ancestor, since)
-    and @removals.holds_choice(@removals.child, whole.chosen_child, since)
-}
-
-spec fn Relative.is_there(self, since: Int) -> Bool {
-  not @is_hidden() or @was_removed_since(since)
-}
-
-spec fn people_there(relatives: [Relative], since: Int) -> [Person] {
-  relatives.filter(relative => relative.is_there(since)).map(relative => relative.person)
-}
-
-spec fn Tab.shows_marks(self) -> Bool {
-  every one: Person {
-    every other: Person {
-      are_marked(@family.marks, one, other)
-        == are_paired(@removals.marks, Relative { person: one }, Relative { person: other })
-    }
-  }
-}
-
-spec fn Removals.holds_marks(self, whole: Family, since: Int) -> Bool {
-  every one: Relative {
-    every other: Relative {
-      if one.is_there(since) and other.is_there(since) {
-        are_paired(@marks, one, other)
-          == (@relatives.has(one)
-            and @relatives.has(other)
-            and are_marked(whole.marks, one.person, other.person))
-      }
-    }
-  }
-}
-
-spec fn Removals.holds_choice(self, choice: Relative?, chosen: Person?, since: Int) -> Bool {
-  relative = choice else return chosen is none
-  if not relative.is_there(since) { return chosen is none }
-  chosen == relative.person and if relative.is_hidden() { @relatives.has(relative) }
-}
-
-proof fn a_removal_only_hides(tab: Tab, whole: Family, since: Int, person: Person) {
-  require tab.stands_for(whole, since) and tab.family.people.has(person)
-  claim tab.removed(person).stands_for(whole, since)
-
-  (before, after) = (Relative { person }, Relative { person, removal: tab.removals.count })
-  a_swap_moves_nobody(tab.removals.relatives, before, after, since)
-  hiding_is_removing(tab.removals.relatives, person, tab.removals.count)
-  next = tab.removed(person)
-  prove next.removals.relatives == all_swapped(tab.removals.relatives, before, after)
-  prove shown(next.removals.ancestor) == next.family.chosen_ancestor
-  prove shown(next.removals.child) == next.family.chosen_child
-  prove next.removals.holds_choice(next.removals.ancestor, whole.chosen_ancestor, since)
-  prove next.removals.holds_choice(next.removals.child, whole.chosen_child, since)
-  caught_up = tab.caught_up().removals
-  prove every one: Relative {
-    every other: Relative {
-      are_paired(caught_up.marks, one, other) == are_paired(tab.removals.marks, one, other)
-    }
-  }
-
-  prove next.removals.marks == pairs_swapped(caught_up.marks, before, after)
-  prove next.shows_marks()
-  prove every one: Relative {
-    every other: Relative {
-      are_paired(next.removals.marks, one, other)
-        == (one != before
-          and other != before
-          and are_paired(
-            tab.removals.marks,
-            one.swapped(after, before),
-            other.swapped(after, before),
-          ))
-    }
-  }
-}
-
-proof fn an_undo_only_shows(tab: Tab, whole: Family, since: Int, person: Person, removal: Int) {
-  require tab.stands_for(whole, since) and removal >= since
-  claim tab.undone(person, removal).stands_for(whole, since)
-
-  (before, after) = (Relative { person, removal }, Relative { person })
-  if not tab.removals.relatives.has(before) { return }
-  nobody_is_there_twice(tab.removals.relatives, whole, since)
-  a_swap_moves_nobody(tab.removals.relatives, before, after, since)
-  nobody_is_there_twice(all_swapped(tab.removals.relatives, before, after), whole, since)
-  next = tab.undone(person, removal)
-  prove not tab.family.people.has(person)
-  prove next.removals.relatives == all_swapped(tab.removals.relatives, before, after)
-  prove shown_people(next.removals.relatives) == next.family.people
-  prove next.removals.holds_marks(whole, since)
-  prove next.shows_marks()
-}
-
-proof fn nothing_is_left_hidden(tab: Tab, whole: Family, since: Int) {
-  require tab.stands_for(whole, since)
-  require every person in whole.people { tab.family.people.has(person) }
-  claim tab.family.people == whole.people
-  claim tab.family.has_choices_of(whole)
-  claim every one: Person {
-    every other: Person {
-      are_marked(tab.family.marks, one, other) == are_marked(whole.marks, one, other)
-    }
-  }
-
-  nobody_is_there_twice(tab.removals.relatives, whole, since)
-  prove every relative in tab.removals.relatives {
-    relative.is_there(since) == not relative.is_hidden()
-  }
-}
-
-proof fn nobody_is_there_twice(relatives: [Relative], whole: Family, since: Int) {
-  require people_there(relatives, since) == whole.people
-  claim every one in relatives {
-    every other in relatives {
-      if one.is_there(since) and other.is_there(since) and one.person == other.person {
-        one == other
-      }
-    }
-  }
-
-  claim every relative in relatives {
-    if relative.is_there(since) { whole.people.has(relative.person) }
-  }
-
-  claim shown_people(relatives).all_distinct(person => person)
-}
-
-proof fn a_swap_moves_nobody(relatives: [Relative], before: Relative, after: Relative, since: Int) {
-  require before.person == after.person and before.is_there(since) and after.is_there(since)
-  claim people_there(all_swapped(relatives, before, after), since) == people_there(relatives, since)
-
-  if relatives.size > 0 {
-    a_swap_moves_nobody(relatives[..relatives.size - 1], before, after, since)
-  }
-}
-
-proof fn hiding_is_removing(relatives: [Relative], person: Person, removal: Int) {
-  claim shown_people(all_swapped(relatives, Relative { person }, Relative { person, removal }))
-    == shown_people(relatives).filter(other => other != person)
-
-  if relatives.size > 0 {
-    hiding_is_removing(relatives[..relatives.size - 1], person, removal)
-  }
-}
