@@ -1,8 +1,10 @@
 import json
-import test_tabs { css, open_tab, role }
+import test_tabs { BrowserTab, css, open_blank_tab, open_tab, role }
 import ./helpers {
-  ada, add_relative, ben, cleo, marked, open_family, open_with, pick_from_menu, train_names,
+  ada, add_relative, ben, cleo, copied_link, dot, marked, open_family, open_with, pick_from_menu,
+  stub, train_names,
 }
+import ./person { Person }
 
 with test_tabs
 
@@ -64,14 +66,38 @@ test "a family that couldn't be saved can still be replaced, after one yes" {
   expect train_names(tab)[0] == "Eliza Marsh"
 }
 
-test "Undo stays on offer when another tab replaces the family" {
-  first = open_with([ada, ben, cleo])
-  first.click("Remove Ben")
-  second = open_tab("/")
-  pick_from_menu(second, "Start a new family")
+fn without_ben() -> BrowserTab {
+  tab = open_family(marked([ada, ben, cleo], [(ben, cleo)]))
+  tab.click("Remove Ben")
+  tab
+}
+
+fn link_to(people: [Person]) -> Text {
+  tab = open_blank_tab(browser: "cousin")
+  tab.store(:local, "family", json.encode(Family(people)))
+  tab.visit("/")
+  copied_link(tab)
+}
+
+test "Undo is withdrawn when another tab replaces the family" {
+  link = link_to([ada, dot])
+  first = without_ben()
+  second = open_tab(link)
+  expect first.is_visible("Undo")
   second.click("Replace them")
+  for tab in [first, second] {
+    expect not tab.is_visible("Undo") and train_names(tab) == ["Ada", "Dot"]
+    expect tab.count(css(".never-met li")) == 0 and stub(tab)[0] == "The story is lost in 1930"
+  }
+}
+
+test "Undo stays on offer when another tab keeps the family" {
+  link = link_to([ada, dot])
+  first = without_ben()
+  open_tab(link).click("Keep them")
   first.click("Undo")
-  expect train_names(second) == ["Ben"]
+  expect train_names(first) == ["Ada", "Ben", "Cleo"]
+  expect first.texts(css(".never-met li b")) == ["Ben and Cleo"]
 }
 
 test "the question says what would be lost, and that only a link keeps marks" {
