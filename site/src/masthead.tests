@@ -1,8 +1,8 @@
 import json
 import test_tabs { BrowserTab, css, open_blank_tab, open_tab, role }
 import ./helpers {
-  ada, add_relative, ben, cleo, copied_link, dot, marked, open_family, open_with, pick_from_menu,
-  stub, train_names,
+  ada, add_relative, ben, choose, cleo, copied_link, dot, edit_relative, eve, gus, marked,
+  open_family, open_with, pick_from_menu, stub, train_names,
 }
 import ./person { Person }
 
@@ -98,6 +98,87 @@ test "Undo stays on offer when another tab keeps the family" {
   first.click("Undo")
   expect train_names(first) == ["Ada", "Ben", "Cleo"]
   expect first.texts(css(".never-met li b")) == ["Ben and Cleo"]
+}
+
+// Ben has been removed, which leaves Ada and Cleo. Some replacements look just like another change.
+table Change                | replaces: Bool {
+  link_to_strangers         | true
+  link_that_differs_in_one  | true
+  link_with_one_more        | true
+  link_to_the_same_family   | true
+  example                   | true
+  new_start                 | true
+  new_start_and_a_link_back | true
+  declined_new_start        | false
+  damaged_link              | false
+  reload                    | false
+  addition                  | false
+  correction                | false
+  removal_of_everyone       | false
+  choice                    | false
+}
+
+fn make(change: Change, tab: BrowserTab) {
+  match change {
+    :link_to_strangers => tab.visit(link_to([dot, eve, gus]))
+    :link_that_differs_in_one => tab.visit(link_to([ada, dot]))
+    :link_with_one_more => tab.visit(link_to([ada, cleo, dot]))
+    :link_to_the_same_family => tab.visit(copied_link(tab))
+    :example => pick_from_menu(tab, "Example: an invented family")
+    :new_start => pick_from_menu(tab, "Start a new family")
+    :new_start_and_a_link_back => {
+      link = copied_link(tab)
+      make(:new_start, tab)
+      tab.visit(link)
+    }
+    :declined_new_start => {
+      pick_from_menu(tab, "Start a new family")
+      tab.click("Keep them")
+    }
+    :damaged_link => tab.visit("/#family=e")
+    :reload => tab.reload()
+    :addition => {
+      tab.click("Add relatives")
+      add_relative(tab, "Gus", "1870", "1950")
+    }
+    :correction => edit_relative(tab, "Cleo", "Name", "Dot")
+    :removal_of_everyone => for name in ["Ada", "Cleo"] { tab.click("Remove {name}") }
+    :choice => choose(tab, "From the ancestor", cleo)
+  }
+
+  if tab.is_visible("Replace them") { tab.click("Replace them") }
+}
+
+test "whatever another tab does, Undo is withdrawn just when the family is replaced" {
+  change = each(Change.all)
+  first = without_ben()
+  make(change, open_tab("/"))
+  expect first.is_visible("Undo") == not change.replaces
+  if change.replaces { return }
+  first.click("Undo")
+  expect train_names(first).has("Ben")
+}
+
+test "a tab that slept through the change puts nothing into a family that has replaced its own" {
+  change = each(Change.all)
+  first = without_ben()
+  second = open_blank_tab(browser: "awake")
+  second.store(:local, "family", first.stored(:local, "family"))
+  second.visit("/")
+  make(change, second)
+  changed = second.stored(:local, "family")
+  first.store(:local, "family", changed, is_heard: false)
+  first.click("Undo")
+  expect (first.stored(:local, "family") == changed) == change.replaces
+  expect train_names(first).has("Ben") == not change.replaces
+}
+
+test "a removal from the new family can be undone, and brings back nothing of the old" {
+  first = without_ben()
+  make(:link_with_one_more, open_tab("/"))
+  first.click("Remove Cleo")
+  first.click("Undo")
+  expect train_names(first) == ["Ada", "Cleo", "Dot"] and first.count(css(".never-met li")) == 0
 }
 
 test "the question says what would be lost, and that only a link keeps marks" {
