@@ -1,4 +1,5 @@
-// The proof that removals and their Undos, mixed in any order, leave the family as it was.
+// The proof that removals and their Undos, mixed in any order, leave the family as it was, and
+// that none reaches into a family that has replaced it.
 import ./family { Family }
 import ./mark { are_marked }
 import ./person { Person }
@@ -27,6 +28,20 @@ pub proof fn any_order_gives_it_all_back(family: Family, earlier: Removals, pres
   }
 }
 
+// `next` may be any family at all, even the one that it replaces.
+pub proof fn no_undo_reaches_the_next_family(
+  family: Family,
+  earlier: Removals,
+  person: Person,
+  next: Family,
+) {
+  spec tab = Tab { family, removals: earlier }.removed(person).replaced_by(next)
+  claim tab.family.without_edition() == next.without_edition()
+  claim every other: Person {
+    every removal: Int { identical(tab.undone(other, removal).family, tab.family) }
+  }
+}
+
 fn after_all(family: Family, earlier: Removals, presses: [Press]) -> Tab {
   claim result.family == family or result.stands_for(family, earlier.count)
 
@@ -49,6 +64,7 @@ fn after_all(family: Family, earlier: Removals, presses: [Press]) -> Tab {
 }
 
 fn Tab.caught_up(take self) -> Tab {
+  @removals.forget_if_replaced(@family)
   @removals.catch_up(@family)
   self
 }
@@ -63,10 +79,16 @@ fn Tab.undone(take self, person: Person, removal: Int) -> Tab {
   self
 }
 
+fn Tab.replaced_by(take self, next: Family) -> Tab {
+  _ = @family.make_way_for(next, copy @family)
+  self
+}
+
 // The tab's family is what isn't hidden, and `whole` is that with what the removals from `since` on
 // have hidden.
 spec fn Tab.stands_for(self, whole: Family, since: Int) -> Bool {
   since <= @removals.count
+    and @removals.edition == @family.edition
     and @family.remembering_age == whole.remembering_age
     and shown_people(@removals.relatives) == @family.people
     and people_there(@removals.relatives, since) == whole.people

@@ -16,6 +16,9 @@ pub type Family {
   pub chosen_ancestor: Person? = none,
   pub chosen_child: Person? = none,
   pub readonly marks: List<Mark> = [],
+  // Each replacement in this browser has the next number, by which every tab can tell it from an
+  // edit.
+  pub readonly edition: Int? = none,
 }
   // allow(slow-guard): a family has hundreds of people at most.
   claim every later in 0..@people.size {
@@ -131,7 +134,7 @@ pub fn Family.remove(edit self, person: Person) {
 
 // Takes these people and marks in place of its own, as an Undo has worked them out.
 pub fn Family.refill(edit self, people: [Person], marks: [Mark]) {
-  claim @has_choices_of(old self)
+  claim @has_choices_of(old self) and @edition == old @edition
   claim every person: Person { @people.has(person) == people.has(person) }
   claim every one: Person {
     every other: Person {
@@ -205,7 +208,8 @@ pub fn Family.correction_since(self, earlier: [Person]) -> (Person, Person)? {
 
 // `forgettable` is the family that the user has agreed to lose. Returns whether it went ahead.
 pub fn Family.make_way_for(edit self, next: Family, forgettable: Family) -> Bool {
-  claim identical(self, if result { next } else { old self })
+  claim identical(self, if result { Family { ..next, edition: @edition } } else { old self })
+  claim if result { @edition == (old @edition else 0) + 1 }
   claim if (old @people) == forgettable.people and (old @marks) == forgettable.marks { result }
 
   // Nobody is lost without that agreement, and nor is any mark.
@@ -220,9 +224,11 @@ pub fn Family.make_way_for(edit self, next: Family, forgettable: Family) -> Bool
 
   if @marks.any(mark => not next.has_mark(mark) and not forgettable.has_mark(mark)) { return false }
 
-  self = next
+  self = Family { ..next, edition: (@edition else 0) + 1 }
   true
 }
+
+pub fn Family.without_edition(self) -> Family { Family { ..self, edition: none } }
 
 pub fn Family.has_mark(self, mark: Mark) -> Bool { never_met(@marks, mark.one, mark.other) }
 

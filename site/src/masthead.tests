@@ -159,15 +159,20 @@ test "whatever another tab does, Undo is withdrawn just when the family is repla
   expect train_names(first).has("Ben")
 }
 
+// The change is made in another browser, since a tab of this one would always be heard.
+fn store_after(change: Change, tab: BrowserTab, is_heard: Bool) {
+  other = open_blank_tab(browser: "other")
+  other.store(:local, "family", tab.stored(:local, "family"))
+  other.visit("/")
+  make(change, other)
+  tab.store(:local, "family", other.stored(:local, "family"), is_heard)
+}
+
 test "a tab that slept through the change puts nothing into a family that has replaced its own" {
   change = each(Change.all)
   first = without_ben()
-  second = open_blank_tab(browser: "awake")
-  second.store(:local, "family", first.stored(:local, "family"))
-  second.visit("/")
-  make(change, second)
-  changed = second.stored(:local, "family")
-  first.store(:local, "family", changed, is_heard: false)
+  store_after(change, first, is_heard: false)
+  changed = first.stored(:local, "family")
   first.click("Undo")
   expect (first.stored(:local, "family") == changed) == change.replaces
   expect train_names(first).has("Ben") == not change.replaces
@@ -175,7 +180,7 @@ test "a tab that slept through the change puts nothing into a family that has re
 
 test "a removal from the new family can be undone, and brings back nothing of the old" {
   first = without_ben()
-  make(:link_with_one_more, open_tab("/"))
+  store_after(:link_with_one_more, first, is_heard: each(true, false))
   first.click("Remove Cleo")
   first.click("Undo")
   expect train_names(first) == ["Ada", "Cleo", "Dot"] and first.count(css(".never-met li")) == 0

@@ -15,6 +15,7 @@ pub type Removals {
   pub readonly ancestor: Relative? = none,
   pub readonly child: Relative? = none,
   pub readonly count: Int = 0,
+  pub readonly edition: Int? = none,
 }
   // The next removal's number is on nothing yet.
   claim every relative in @relatives { not relative.was_removed_since(@count) }
@@ -26,8 +27,8 @@ pub type Removals {
 
 pub fn Removals.new() -> Removals { Removals {} }
 
-spec fn Removals.can_undo(self, person: Person, removal: Int) -> Bool {
-  @relatives.has(Relative { person, removal })
+spec fn Removals.can_undo(self, family: Family, person: Person, removal: Int) -> Bool {
+  @edition == family.edition and @relatives.has(Relative { person, removal })
 }
 
 // The removal's number is the count before it.
@@ -42,15 +43,16 @@ pub fn Removals.remove(edit self, edit family: Family, person: Person) {
 
   claim every other: Person {
     every removal: Int {
-      @can_undo(other, removal)
+      @can_undo(family, other, removal)
         == if removal == old @count {
           other == person and (old family).people.has(person)
         } else {
-          (old self).can_undo(other, removal)
+          (old self).can_undo(old family, other, removal)
         }
     }
   }
 
+  @forget_if_replaced(family)
   @catch_up(family)
   @count += 1
   @swap(Relative { person }, Relative { person, removal: @count - 1 })
@@ -58,7 +60,7 @@ pub fn Removals.remove(edit self, edit family: Family, person: Person) {
 }
 
 pub fn Removals.undo(edit self, edit family: Family, person: Person, removal: Int) {
-  spec is_due = (old self).can_undo(person, removal)
+  spec is_due = (old self).can_undo(old family, person, removal)
   claim if not is_due { identical(family, old family) }
 
   // It adds the relative who was removed and nobody else, loses nobody, and uses up no other Undo.
@@ -68,8 +70,9 @@ pub fn Removals.undo(edit self, edit family: Family, person: Person, removal: In
 
   claim every other: Person {
     every number: Int {
-      @can_undo(other, number)
-        == ((old self).can_undo(other, number) and not (other == person and number == removal))
+      @can_undo(family, other, number)
+        == ((old self).can_undo(old family, other, number)
+          and not (other == person and number == removal))
     }
   }
 
@@ -96,7 +99,7 @@ pub fn Removals.undo(edit self, edit family: Family, person: Person, removal: In
     or (before.chosen_child is none and old @child == had and family.chosen_child == person)
 
   removed = Relative { person, removal }
-  if not @relatives.has(removed) { return }
+  if @edition != family.edition or not @relatives.has(removed) { return }
   @catch_up(family)
 
   // The same name and dates are one relative, so if they've been typed in again, they stay there.
@@ -110,6 +113,10 @@ pub fn Removals.undo(edit self, edit family: Family, person: Person, removal: In
 // A hidden mark follows a correction to its other person.
 pub fn Removals.correct(edit self, before: Person, after: Person) {
   @swap(Relative { person: before }, Relative { person: after })
+}
+
+pub fn Removals.forget_if_replaced(edit self, family: Family) {
+  if @edition != family.edition { self = Removals { count: @count, edition: family.edition } }
 }
 
 fn Removals.swap(edit self, before: Relative, after: Relative) {
@@ -176,7 +183,7 @@ pub fn Removals.catch_up(edit self, family: Family) {
   claim if shown_people(old @relatives) == family.people { @relatives == old @relatives }
   claim @ancestor == latest_choice(family.chosen_ancestor, old @ancestor)
   claim @child == latest_choice(family.chosen_child, old @child)
-  claim @count == old @count
+  claim @count == old @count and @edition == old @edition
 
   relatives = family.people.map(person => Relative { person })
   marks = family.marks.map(mark => Pair {

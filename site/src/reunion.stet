@@ -50,10 +50,7 @@ pub fn mark(pair: Mark) { @saved.change(it => it.mark(pair)) }
 
 pub fn unmark(pair: Mark) { @saved.change(it => it.unmark(pair)) }
 
-pub action remove(person: Person) {
-  overlap if running
-
-  removal = @removals.count
+pub fn remove(person: Person) {
   earlier = copy @removals
   @removals = @saved.change(it => {
     var later = copy earlier
@@ -61,16 +58,28 @@ pub action remove(person: Person) {
     later
   })
 
-  if await toasts.show_with_button("{person.name} was removed.", "Undo") { undo(person, removal) }
+  // A tab that was asleep may only now have seen that the family was replaced.
+  if @removals.edition != earlier.edition { offer_undo.stop() }
+  offer_undo(person, earlier.count)
 }
 
-fn undo(person: Person, removal: Int) {
+action offer_undo(person: Person, removal: Int) {
+  overlap if running
+
+  if not await toasts.show_with_button("{person.name} was removed.", "Undo") { return }
   earlier = copy @removals
   @removals = @saved.change(it => {
     var later = copy earlier
     later.undo(edit it, person, removal)
     later
   })
+}
+
+// This watches the edition, so that it also sees another tab replace the family.
+task withdraw_every_undo {
+  run while @removals.edition != @family.edition
+
+  offer_undo.stop()
 }
 
 // This watches the list, so that it also sees the corrections that other tabs make.
@@ -90,10 +99,7 @@ pub fn replace_family(next: Family) -> Bool {
   loop {
     asked_about = copy @family
     if not await may_replace(asked_about, next) { return false }
-    if @saved.change(it => it.make_way_for(next, asked_about)) {
-      remove.stop()
-      return true
-    }
+    if @saved.change(it => it.make_way_for(next, asked_about)) { return true }
   }
 }
 

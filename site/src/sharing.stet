@@ -14,7 +14,7 @@ const marker = "family="
 pub action copy_link() {
   skip if running
 
-  packed = codec.base64_url(json.encode(reunion.family))
+  packed = codec.base64_url(json.encode(reunion.family.without_edition()))
   if await Clipboard.write("{window.origin}{router.url.cut('#').0}#{marker}{packed}") {
     held = if reunion.family.marks.is_empty() {
       "names and years"

@@ -42,6 +42,11 @@ test "a link that loses nobody opens without asking" {
   expect train_names(tab) == ["Ada", "Ben", "Cleo"]
 }
 
+test "a link doesn't say how often the family was replaced" {
+  tab = open_tab(link_to([ada, ben]))
+  expect copied_link(tab) == link_to([ada, ben])
+}
+
 test "a link that was cut short changes nothing" {
   tab = open_with([ada, ben])
   tab.visit(copied_link(tab).first_bytes(60))
