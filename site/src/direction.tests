@@ -1,0 +1,114 @@
+// test/direction.py checks how some sentences are drawn. These check that no name is left out.
+import codec
+import json
+import test_tabs { BrowserTab, css, role }
+import ./family { Family }
+import ./helpers {
+  ada, add_relative, ben, cleo, copied_link, marked, open_with, pick_from_menu, silas,
+}
+import ./person { Person }
+
+with test_tabs
+
+// Every name here begins with this letter, which is how it's found on the page.
+const alef = 'א'
+
+fn in_hebrew(person: Person) -> Person { Person { ..person, name: "{alef}{person.name}" } }
+
+// A name is on its own if it's between Unicode's isolates, or is all that an isolating element has.
+fn expect_every_name_on_its_own(tab: BrowserTab) {
+  page = tab.texts(css("body"))[0]
+  var outside = 0, rest = page[..]
+  while rest.cut_text("{alef}") is (before, some(after)) {
+    if before.ends_with("\u{2068}") {
+      expect after.cut_text("\u{2069}") is (name, some(_)) and not name.has(' ')
+    } else {
+      outside += 1
+    }
+
+    rest = after
+  }
+
+  elements = tab.texts(css("bdi, [dir=auto]")).filter(text => text.starts_with("{alef}"))
+  expect page.contains("{alef}") and outside == elements.size
+  expect elements.all(text => not text.has(' '))
+}
+
+// Between them, these give a journey every outcome, and the ticket both kinds of notice.
+const relatives = [
+  Person { name: "Pip", born: 1690, fate: :died(1692) },
+  Person { name: "Old", born: 1700, fate: :died(1750) },
+  ada,
+  ben,
+  cleo,
+  Person { name: "Ada", born: 2010, fate: :living },
+  Person { name: "Baby", born: 2025, fate: :living },
+  silas,
+].map(in_hebrew)
+
+test "whatever the journey, every name on the page is on its own" {
+  set_time_limit(5m)
+  from = each(relatives)
+  var family = marked(relatives, [(relatives[4], relatives[5])])
+  tab = open_with([])
+  for to in relatives {
+    (family.chosen_ancestor, family.chosen_child) = (from, to)
+    tab.store(:local, "family", json.encode(family))
+    expect_every_name_on_its_own(tab)
+    if tab.count(css(".player")) == 0 { continue }
+    for notch in ["30", tab.attribute("The parcel's progress", "max") else "0"] {
+      tab.type("The parcel's progress", notch)
+      expect_every_name_on_its_own(tab)
+    }
+  }
+}
+
+test "so is every name in a menu, a toast, the legend or a complaint" {
+  set_time_limit(120s)
+  people = [ada, ben, cleo].map(in_hebrew)
+  tab = open_with(people)
+  tab.click(css(".nameplate b", text: "אBen"))
+  for picker in ["From the ancestor", "One relative"] {
+    tab.click(picker)
+    expect_every_name_on_its_own(tab)
+    tab.click(role(:option, "אAda 1850–1930"))
+  }
+
+  tab.click("Add relatives")
+  for (born, died) in [("1900", "1950"), ("1900", ""), ("", "1950"), ("אDot", "")] {
+    add_relative(tab, "אGus", born, died)
+    expect_every_name_on_its_own(tab)
+  }
+
+  tab.click("Remove אCleo")
+  tab.click("Edit אBen")
+  tab.store(:local, "family", json.encode(Family([people[0]])))
+  expect tab.is_visible("Add as a new relative")
+  expect_every_name_on_its_own(tab)
+  expect tab.count(css("label.name input")) == tab.count(css("label.name input[dir=auto]"))
+  tab.click("Cancel")
+
+  pick_from_menu(tab, "Add a list")
+  for row in ["אRex, 1900, 1850", "1850, אRex, 1900", "אRex, 1, 70"] {
+    tab.type(css("#list"), row)
+    tab.click("Add everyone")
+    expect tab.has_text(css("dialog [role=alert]"), "אRex")
+    expect_every_name_on_its_own(tab)
+  }
+}
+
+test "saving, searching, a link and a download have the name just as it was typed" {
+  name = each("שרה", "مريم")
+  tab = open_with([ada, ben])
+  tab.click("Add relatives")
+  add_relative(tab, name, "1860", "1930")
+  saved = json.encode(Family([ada, ben, Person { name, born: 1860, fate: :died(1930) }]))
+  expect tab.stored(:local, "family") == saved
+  expect copied_link(tab) == "/#family={codec.base64_url(saved)}"
+  pick_from_menu(tab, "Download the list")
+  expect tab.downloads()[0].text().ends_with("\r\n{name},1860,1930\r\n")
+  tab.type("Search", name)
+  expect tab.texts(css(".passengers tbody b")) == [name]
+  tab.click("From the ancestor")
+  expect tab.texts(role(:option))[1] == "{name} 1860–1930"
+}
