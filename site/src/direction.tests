@@ -56,8 +56,9 @@ test "whatever the journey, every name on the page is on its own" {
     tab.store(:local, "family", json.encode(family))
     expect_every_name_on_its_own(tab)
     if tab.count(css(".player")) == 0 { continue }
-    for notch in ["30", tab.attribute("The parcel's progress", "max") else "0"] {
-      tab.type("The parcel's progress", notch)
+    end = tab.attribute("The parcel's progress", "max")?.to_int() else panic("a slider has an end")
+    for notch in [min(30, end), end] {
+      tab.type("The parcel's progress", "{notch}")
       expect_every_name_on_its_own(tab)
     }
   }
@@ -95,6 +96,14 @@ test "so is every name in a menu, a toast, the legend or a complaint" {
     expect tab.has_text(css("dialog [role=alert]"), "אRex")
     expect_every_name_on_its_own(tab)
   }
+}
+
+test "a name from any right-to-left script is set apart, and others are left as they are" {
+  for name in ["שרה", "مريم", "ܡܪܝܡ", "ޢަލީ", "ߊߟߌ", "𞤀𞤤𞤭", "ﻣﺮﻳﻢ", "Sarah (שרה)"] {
+    expect isolated(name) == "\u{2068}{name}\u{2069}"
+  }
+
+  for name in ["Ada", "Zoë O’Neil", "Nguyễn", "Ольга", "李"] { expect isolated(name) == name }
 }
 
 test "saving, searching, a link and a download have the name just as it was typed" {

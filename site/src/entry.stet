@@ -1,5 +1,6 @@
 // A relative as they're typed in, and the slips that are caught on the way.
 import unicode
+import ./direction { isolated }
 import ./person { Fate, Flaw, Person, Year, has_possible_dates }
 
 const first_full_year = 100
@@ -17,7 +18,7 @@ pub type Slip =
 pub fn Slip.message(self) -> Text {
   match self {
     :no_name => "Give this relative a name."
-    :not_a_year(text) => "“{text}” isn't a year. Write one such as 1921, or leave it blank."
+    :not_a_year(text) => "“{isolated(text)}” isn't a year. Write one such as 1921, or leave it blank."
     :short_years(years, none) => ask_in_full(years)
     :short_years(years, some(flaw)) => "{flaw.message()} {ask_in_full(years)}"
     :impossible(flaw) => flaw.message()

@@ -85,7 +85,7 @@ view CorrectionForm(person: Person) {
       on.waive={if @is_gone { add_as_new(even_short: true) } else { save(even_short: true) }}
     />
     if @is_gone {
-      <p class="advice danger" role="alert">"Another tab has changed or removed {person.name}."</p>
+      <p class="advice danger" role="alert">"Another tab has changed or removed {person.shown_name()}."</p>
     }
     <div class="row">
       <button class="primary" disabled={@is_gone}>"Save"</button>
@@ -99,7 +99,7 @@ view CorrectionForm(person: Person) {
 
 view Fields(edit entry: Entry, name_id: HtmlName) {
   <label class="name">
-    "Name" <input id={name_id} autocomplete="off" value={edit @entry.name}/>
+    "Name" <input id={name_id} dir="auto" autocomplete="off" value={edit @entry.name}/>
   </label>
   <label class="year">
     "Born" <input inputmode="numeric" placeholder="Year" value={edit @entry.born}/>
@@ -139,10 +139,10 @@ fn read_entry(entry: Entry, replacing: Person?, even_short: Bool) -> Person fail
 
 fn whereabouts(person: Person) -> Text {
   if person.born is none {
-    "{person.name} waits on the platform until you give a year of birth."
+    "{person.shown_name()} waits on the platform until you give a year of birth."
   } else if person.fate is :unknown {
-    "{person.name} waits on the platform until you give a year of death or tick “Still living”."
+    "{person.shown_name()} waits on the platform until you give a year of death or tick “Still living”."
   } else {
-    "{person.name} is aboard."
+    "{person.shown_name()} is aboard."
   }
 }

@@ -82,14 +82,14 @@ view RelativePicker(id: HtmlName, label: Str, chosen: Person?, on.pick: Person) 
     <menus.Select id={id} type="button" aria-label={label}>
       view label() {
         if chosen is some(person) {
-          <b>{person.name}</b><small class="muted">{person.dates()}</small>
+          <b dir="auto">{person.name}</b><small class="muted">{person.dates()}</small>
         } else {
           <span class="muted">{label}</span>
         }
       }
       for index, person in @everyone key index {
         <menus.Option selected={person == chosen} on.click={on.pick(person)}>
-          "{person.name} " <small class="muted">{person.dates()}</small>
+          <bdi>{person.name}</bdi> " " <small class="muted">{person.dates()}</small>
         </menus.Option>
       }
     </menus.Select>

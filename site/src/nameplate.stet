@@ -17,7 +17,7 @@ pub view Nameplate(rider: Rider, layout: Layout) {
       on.click={pick(rider.person)}
     >
       <span>
-        <b>{rider.person.name}</b>
+        <b dir="auto">{rider.person.name}</b>
         " "
         <small>{rider.person.dates()}</small>
         if years_with_spotlit(rider.person) is some(count) {

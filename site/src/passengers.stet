@@ -52,7 +52,7 @@ fn passenger(person: Person, place: Int) -> Passenger {
 
 view Cell(row: Passenger, person: Person, field: Str) {
   match field {
-    "name" => <b>{row.name}</b>
+    "name" => <b dir="auto">{row.name}</b>
     "born" => "{number_or(row.born, "unknown")}"
     "died" => "{number_or(row.died, if person.fate is :living { "living" } else { "unknown" })}"
     "age" => "{number_or(row.age, "")}"

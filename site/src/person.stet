@@ -1,5 +1,6 @@
 // A relative, and the years in which they could hear or tell a story.
 import json { Json }
+import ./direction { isolated }
 import ./span { Span }
 
 pub const oldest_remembering_age = 18
@@ -147,7 +148,10 @@ pub fn Person.has_namesake(self, people: [Person]) -> Bool {
   people.any(other => other.name == @name and other != self)
 }
 
+// A sentence never has the bare name, which could reorder the words round it.
+pub fn Person.shown_name(self) -> Text { isolated(@name) }
+
 // What a sentence calls them.
 pub fn Person.name_among(self, people: [Person]) -> Text {
-  if @has_namesake(people) { "{@name} ({@dates()})" } else { @name }
+  if @has_namesake(people) { "{@shown_name()} ({@dates()})" } else { @shown_name() }
 }

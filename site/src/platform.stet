@@ -22,7 +22,7 @@ view Bench(people: [Person], reason: Str, remedy: Str, ...div) {
         for index, person in people key index {
           <li>
             <Icon name={icons.luggage}/>
-            <b>{person.name}</b>
+            <b dir="auto">{person.name}</b>
             <small>{person.dates()}</small>
             if person.flaw(reunion.this_year) is some(flaw) {
               <span class="flaw danger">{flaw.message()}</span>

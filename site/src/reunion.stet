@@ -66,7 +66,7 @@ pub fn remove(person: Person) {
 action offer_undo(person: Person, removal: Int) {
   overlap if running
 
-  if not await toasts.show_with_button("{person.name} was removed.", "Undo") { return }
+  if not await toasts.show_with_button("{person.shown_name()} was removed.", "Undo") { return }
   earlier = copy @removals
   @removals = @saved.change(it => {
     var later = copy earlier

@@ -1,5 +1,6 @@
 // The family as a list for a spreadsheet, with a name and two years in each row.
 import csv
+import ./direction { isolated }
 import ./entry { Entry, ask_in_full, has_full_years, short_years }
 import ./person { Person, Year, has_possible_dates }
 
@@ -66,7 +67,7 @@ fn first_misdated(people: [Person], this_year: Year) -> BadRow? {
 }
 
 fn bad_row(cells: [Text], reason: Str) -> BadRow {
-  BadRow { message: "In “{cells.join(", ")}”: {reason}" }
+  BadRow { message: "In “{cells.map(cell => isolated(cell)).join(", ")}”: {reason}" }
 }
 
 // One may come partway down, since each file that's opened is put above what's already there.
