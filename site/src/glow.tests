@@ -1,5 +1,7 @@
 import test_tabs { BrowserTab, css }
-import ./helpers { ada, axis_reading, ben, choose, cleo, numbers, open_with, window_range }
+import ./helpers {
+  ada, axis_reading, ben, choose, cleo, marked, numbers, open_family, open_with, window_range,
+}
 
 with test_tabs
 
@@ -39,6 +41,28 @@ test "picking a train lights the years that it shares with everyone, until it's 
   expect tab.count(css(".beam")) == 0 and tab.is_visible("Carry on")
   pick_train(tab, "Dot")
   expect tab.count(css(".beam")) == 2 and tab.count(css(".nameplate em")) == 0
+}
+
+test "beside a picked train, those who never met its person say so, and still glow" {
+  child = helpers.dot
+  tab = open_family(marked([ada, ben, cleo, child], [(ben, cleo), (ben, child)]))
+  pick_train(tab, "Ben")
+  expect tab.texts(css(".legend span:has(.glowing)")) == ["shared with Ben"]
+  expect tab.texts(css(".nameplate")) == [
+    "Ada 1850–1930 16 shared years",
+    "Ben 1910–1999",
+    "Cleo 1985–2020 10 shared years, never met",
+    "Dot b. 2010 never met",
+  ]
+  expect window_range(tab, 2, ".glowing") == (1990, 1999)
+
+  pick_train(tab, "Cleo")
+  expect tab.texts(css(".nameplate em")) == ["10 shared years, never met", "6 shared years"]
+
+  // This makes a new chain, which takes over from the picked train.
+  tab.click("Take back: Ben and Cleo")
+  pick_train(tab, "Cleo")
+  expect tab.texts(css(".nameplate em")) == ["10 shared years", "6 shared years"]
 }
 
 test "a new chain takes over from a picked train" {
