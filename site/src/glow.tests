@@ -1,6 +1,7 @@
+import json
 import test_tabs { BrowserTab, css }
 import ./helpers {
-  ada, axis_reading, ben, choose, cleo, marked, numbers, open_family, open_with, window_range,
+  ada, axis_reading, ben, choose, cleo, marked, numbers, open_family, open_with, stub, window_range,
 }
 
 with test_tabs
@@ -63,6 +64,45 @@ test "beside a picked train, those who never met its person say so, and still gl
   tab.click("Take back: Ben and Cleo")
   pick_train(tab, "Cleo")
   expect tab.texts(css(".nameplate em")) == ["10 shared years", "6 shared years"]
+}
+
+// Eve shares just one year with Ada, and Pip has none to share.
+test "whichever train is picked, every label follows the marks as they change" {
+  set_time_limit(120s)
+  eve = Person { name: "Eve", born: 1925, fate: :died(1940) }
+  pip = Person { name: "Pip", born: 1950, fate: :died(1952) }
+  people = [ada, ben, eve, pip, cleo]
+  picked = each(people)
+  tab = open_with(people)
+  pick_train(tab, picked.name)
+  for one in people {
+    for other in people.filter(person => person != one) {
+      chain = stub(tab)
+      tab.store(:local, "family", json.encode(marked(people, [(one, other)])))
+      if stub(tab) != chain { pick_train(tab, picked.name) }
+      expect tab.texts(css(".nameplate")) == people.map(person => {
+        never_met = (person, picked) == (one, other) or (picked, person) == (one, other)
+        expected_label(person, picked, never_met)
+      })
+    }
+  }
+}
+
+fn is_old_enough(person: Person, year: Int) -> Bool {
+  person.fate is :died(died) and person.birth_year() + 5 <= year <= died
+}
+
+fn expected_label(person: Person, picked: Person, never_met: Bool) -> Text {
+  years = List.filled_by(200, n => 1850 + n)
+  shared = years.count(year => is_old_enough(person, year) and is_old_enough(picked, year))
+  "{person.name} {person.dates()}" + match (if person == picked { 0 } else { shared }, never_met) {
+    (0, false) => ""
+    (0, true) => " never met"
+    (1, false) => " 1 shared year"
+    (1, true) => " 1 shared year, never met"
+    (count, false) => " {count} shared years"
+    (count, true) => " {count} shared years, never met"
+  }
 }
 
 test "a new chain takes over from a picked train" {
