@@ -6,7 +6,7 @@ pub view Legend() {
     <span><i class="unlit"></i>"too young"</span>
     <span><i class="lit"></i>"old enough"</span>
     if scene.spotlit is some(person) {
-      <span><i class="glowing"></i>"could swap stories with {person.shown_name()}"</span>
+      <span><i class="glowing"></i>"shared with {person.shown_name()}"</span>
       <button class="link hint" on.click={scene.clear_spotlight()}>"Back to the chain"</button>
     } else {
       <span><i class="glowing"></i>"shared along the chain"</span>

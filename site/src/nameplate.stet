@@ -2,10 +2,12 @@
 // scrolled.
 import ./family { Rider }
 import ./layout { Layout, track_height }
+import ./mark { Mark }
 import ./person { Person }
 import ./playback
 import ./reunion
 import ./scene
+import ./wording
 
 pub view Nameplate(rider: Rider, layout: Layout) {
   <div class="track" style.height="{track_height}px">
@@ -20,9 +22,9 @@ pub view Nameplate(rider: Rider, layout: Layout) {
         <b dir="auto">{rider.person.name}</b>
         " "
         <small>{rider.person.dates()}</small>
-        if years_with_spotlit(rider.person) is some(count) {
+        if beside_spotlit(rider.person) is some(label) {
           " "
-          <em>{count.with_noun("shared year", "shared years")}</em>
+          <em>{label}</em>
         }
       </span>
     </button>
@@ -35,7 +37,9 @@ fn pick(person: Person) {
   scene.toggle_spotlight(person)
 }
 
-fn years_with_spotlit(person: Person) -> Int? {
-  if scene.spotlit == person { return none }
-  person.years_shared_with(try scene.spotlit, reunion.terms)?.year_count()
+fn beside_spotlit(person: Person) -> Text? {
+  other = try scene.spotlit
+  if other == person { return none }
+  never_met = reunion.family.has_mark(Mark { one: person, other })
+  wording.in_common(person.years_shared_with(other, reunion.terms), never_met)
 }

@@ -80,6 +80,13 @@ pub fn proviso(heard: Meeting, told: Meeting, people: [Person]) -> Text? {
   "{told.teller.name_among(people)} must have heard it first."
 }
 
+// A train's label, beside the one that's picked.
+pub fn in_common(shared: Span?, never_met: Bool) -> Text? {
+  years = shared else return if never_met { "never met" } else { none }
+  count = years.year_count().with_noun("shared year", "shared years")
+  if never_met { "{count}, never met" } else { count }
+}
+
 pub fn part_in_story(person: Person, meetings: [Meeting], terms: Terms, people: [Person]) -> Text {
   if person.lacks_a_date() { return "Left out: dates unknown" }
   if person.flaw(terms.this_year) is not none { return "Left out: dates can't be right" }
