@@ -72,6 +72,30 @@ test "a typed line's years aren't lost when a file with tabs is opened above it"
   expect not tab.is_visible("Add them anyway")
 }
 
+test "a heading that names other columns adds nobody, and can't be overruled" {
+  heading =
+    each("Name, Born, Age at death", "Name, Birthplace, Died", "Name, Age at first birth, Death")
+  list = "{heading}\n{each("Bea, ?, 101", "Ada, 1850, 80")}"
+  tab = open_with([])
+  pick_from_menu(tab, "Add a list")
+  tab.type(css("#list"), list)
+  tab.click("Add everyone")
+  expect tab.texts(css("dialog [role=alert]"))
+    == ["In “{heading}”: The columns have to be Name, Born and Died, in that order."]
+  expect tab.count(css(".passengers")) == 0 and tab.value(css("#list")) == list
+  expect not tab.is_visible("Add them anyway")
+}
+
+test "a heading with known titles is passed over, with no warning" {
+  heading =
+    each("Name, Born, Died", "NAME, Year of birth, Death", "Name, Date of birth, Date of death")
+  tab = open_with([])
+  pick_from_menu(tab, "Add a list")
+  tab.type(css("#list"), "{heading}\nAda, 1850, 1930")
+  tab.click("Add everyone")
+  expect tab.texts(css(".nameplate")) == ["Ada 1850–1930"] and tab.is_visible("Added 1 relative.")
+}
+
 test "a half-typed list outlasts a reload, until it's added" {
   tab = open_with([ada])
   pick_from_menu(tab, "Add a list")
