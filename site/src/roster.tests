@@ -38,6 +38,66 @@ test "a heading that names other columns is refused" {
   }
 }
 
+// A title for either year is made of these, with words for birth or for death put in.
+const known_titles = [
+  "VERB", "NOUN", "Year VERB", "Year of NOUN", "NOUN year", "Date of NOUN", "NOUN date",
+]
+
+const title_words = [
+  "VERB", "NOUN", "Year", "Date", "year", "date", "of", "at", "Age", "Place", "NOUNplace", "in",
+]
+
+fn for_birth(title: Str) -> Text { title.replace("VERB", "Born").replace("NOUN", "birth") }
+
+fn for_death(title: Str) -> Text { title.replace("VERB", "Died").replace("NOUN", "death") }
+
+fn expect_heading(heading: Str, is_known: Bool) {
+  for written in [heading, heading.upper_ascii(), heading.lower_ascii()] {
+    list = "{written}\nAda, 1850, 1930"
+    if is_known {
+      expect read(list) == [ada]
+    } else {
+      message = "In “{written}”: The columns have to be Name, Born and Died, in that order."
+      expect (read(list).map(person => person.name).join("") catch bad { bad.message }) == message
+    }
+  }
+}
+
+test "a heading is accepted just when each of its titles is a known one, whole" {
+  first = each(title_words)
+  var titles: List<Text> = [first]
+  for second in title_words {
+    titles += ["{first} {second}"] + title_words.map(third => "{first} {second} {third}")
+  }
+
+  for title in titles {
+    is_known = known_titles.any(known => known.equals_no_case_ascii(title))
+    expect_heading("Name, {for_birth(title)}, Died", is_known)
+    expect_heading("Name, Born, {for_death(title)}", is_known)
+    expect_heading("Name, {for_death(title)}, {for_birth(title)}", false)
+  }
+}
+
+test "a heading has no other columns, and starts with the name" {
+  expect_heading("Name, Born, Died, , ", true)
+  for heading in [
+    "Name, Born, Died, Notes", "Name, Age, Born, Died", "Name, Born, Age in 2020",
+    "Full name, Born, Died", "Born, Died, Name", "Who, Birthplace, Age at death",
+  ] {
+    expect_heading(heading, false)
+  }
+}
+
+test "a slip in a relative's row isn't taken for a heading" {
+  (row, slip) = each(
+    ("Max Born, 1882, died", "died"),
+    ("Bea, ?, died young", "died young"),
+    ("Ada, Ben, Cleo", "Ben"),
+  )
+  expect (read(row).map(person => person.name).join("") catch bad { bad.message })
+    == "In “{row}”: “{slip}” isn't a year. Write one such as 1921, or leave it blank."
+}
+
 test "what's written reads back, whatever is in a name" {
   name = each("Smith, Jr.", `"Pip" O'Neil`, "=Zoë", "a;b;c;d", "'t Hooft", "李")
   people = [
