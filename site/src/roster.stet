@@ -6,6 +6,15 @@ import ./person { Person, Year, has_possible_dates }
 
 const still_living = "living"
 
+// README.md lists these. Only a whole title will do, since "Age at death" is no year.
+const born_titles = [
+  "born", "birth", "year born", "year of birth", "birth year", "date of birth", "birth date",
+]
+
+const died_titles = [
+  "died", "death", "year died", "year of death", "death year", "date of death", "death date",
+]
+
 pub data BadRow { message: Text }
 
 pub fn write(people: [Person]) -> Text {
@@ -75,8 +84,25 @@ fn is_heading(cells: [Text]) -> Bool {
   titles = cells.map(cell => cell.lower_ascii())
   (born, died) = (titles.get(1) else "born", titles.get(2) else "died")
   titles[0] == "name"
-    and (born.contains("born") or born.contains("birth"))
-    and (died.contains("died") or died.contains("death"))
+    and born_titles.has(born)
+    and died_titles.has(died)
+    and not has_more_columns(cells)
+}
+
+fn has_more_columns(cells: [Text]) -> Bool {
+  cells[min(cells.size, 3)..].any(cell => not cell.is_empty())
+}
+
+// A row that can't be read may be some other heading, and then it's the columns that are wrong.
+fn refusal(cells: [Text], reason: Str) -> BadRow {
+  row = cells.join(" ").lower_ascii()
+  has_titles = row.words().any(word => word is "name" | "born" | "birth" | "died" | "death")
+  has_years = row.bytes.any(byte => byte.is_digit() or byte == '?')
+  if cells[0].lower_ascii() == "name" or (has_titles and not has_years) {
+    return bad_row(cells, "The columns have to be Name, Born and Died, in that order.")
+  }
+
+  bad_row(cells, reason)
 }
 
 // A list has one separator, so a line that uses another is left in one piece.
@@ -88,8 +114,8 @@ fn has_run_together(cells: [Text]) -> Bool {
 }
 
 fn read_row(cells: [Text]) -> Person fails BadRow {
-  if cells[min(cells.size, 3)..].any(cell => not cell.is_empty()) {
-    fail bad_row(cells, "There's more here than a name and two years.")
+  if has_more_columns(cells) {
+    fail refusal(cells, "There's more here than a name and two years.")
   }
 
   if has_run_together(cells) {
@@ -108,11 +134,5 @@ fn read_row(cells: [Text]) -> Person fails BadRow {
     is_living: died.lower_ascii() == still_living,
   }
 
-  entry.as_written() catch slip {
-    if entry.name.lower_ascii() == "name" {
-      fail bad_row(cells, "The columns have to be Name, Born and Died, in that order.")
-    }
-
-    fail bad_row(cells, slip.message())
-  }
+  entry.as_written() catch slip { fail refusal(cells, slip.message()) }
 }
