@@ -1,6 +1,6 @@
 import json
 import random
-import test_tabs { BrowserTab, css }
+import test_tabs { BrowserTab, css, open_tab }
 import ./helpers {
   ada, add_relative, ben, choose, cleo, dot, edit_relative, marked, open_family, open_with,
   pick_from_menu, stub,
@@ -76,6 +76,16 @@ test "an Undo doesn't take the ticket from someone who was chosen later, and rem
   for name in each(["Ben", "Cleo"], ["Cleo", "Ben"]) { undo(tab, name) }
 
   expect tab.texts(css(".picker b")) == ["Cleo", "Dot"]
+}
+
+test "two tabs that each remove someone get everything back, if the later one undoes first" {
+  family = marked([ada, ben, cleo, dot], [(ben, cleo)])
+  (first, second) = (open_family(family), open_tab("/"))
+  first.click("Remove Ben")
+  second.click("Remove Cleo")
+  second.click("Undo")
+  first.click("Undo")
+  expect first.stored(:local, "family") == json.encode(family)
 }
 
 // Names are few and the dates all alike, so that what's typed is often someone who was removed.
