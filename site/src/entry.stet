@@ -18,7 +18,8 @@ pub type Slip =
 pub fn Slip.message(self) -> Text {
   match self {
     :no_name => "Give this relative a name."
-    :not_a_year(text) => "“{isolated(text)}” isn't a year. Write one such as 1921, or leave it blank."
+    :not_a_year(text) =>
+      "“{isolated(text)}” isn't a year. Write one such as 1921, or leave it blank."
     :short_years(years, none) => ask_in_full(years)
     :short_years(years, some(flaw)) => "{flaw.message()} {ask_in_full(years)}"
     :impossible(flaw) => flaw.message()

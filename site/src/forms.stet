@@ -85,7 +85,9 @@ view CorrectionForm(person: Person) {
       on.waive={if @is_gone { add_as_new(even_short: true) } else { save(even_short: true) }}
     />
     if @is_gone {
-      <p class="advice danger" role="alert">"Another tab has changed or removed {person.shown_name()}."</p>
+      <p class="advice danger" role="alert">
+        "Another tab has changed or removed {person.shown_name()}."
+      </p>
     }
     <div class="row">
       <button class="primary" disabled={@is_gone}>"Save"</button>

@@ -57,7 +57,9 @@ view Picker(label: Str, chosen: Person, on.pick: Person) {
   <div class="picker" class.namesake={chosen.has_namesake(reunion.family.people)}>
     <span class="field-name">{label}</span>
     <menus.Select aria-label={label}>
-      view label() { <b dir="auto">{chosen.name}</b><small>{chosen.dates()}</small> }
+      view label() {
+        <b dir="auto">{chosen.name}</b><small>{chosen.dates()}</small>
+      }
       for index, rider in reunion.riders key index {
         <menus.Option selected={rider.person == chosen} on.click={on.pick(rider.person)}>
           <bdi>{rider.person.name}</bdi> " " <small class="muted">{rider.person.dates()}</small>
