@@ -1,5 +1,5 @@
 import test_tabs { css, role }
-import ./helpers { ada, add_relative, ben, cleo, edit_relative, open_with, silas, train_names }
+import ./helpers { ada, add_relative, ben, cleo, dot, edit_relative, open_with, silas, train_names }
 
 with test_tabs
 
@@ -133,4 +133,17 @@ test "a short year that makes the dates impossible is named, and a form can't go
       + "The year 99 is in the first century. If you meant a later one, write it in full.",
   ]
   expect not tab.is_visible("Add as written")
+}
+
+test "the page says where each new relative has gone, and takes nobody without a name" {
+  tab = open_with([ada, ben, cleo, dot])
+  tab.click("Add relatives")
+  add_relative(tab, "Bea", "UNKNOWN", "1940")
+  expect tab.is_visible("Bea waits on the platform until you give a year of birth.")
+  expect tab.texts(css(".platform li b, .platform li small")) == ["Bea", "?–1940"]
+  add_relative(tab, " ", "1900", "1950")
+  expect tab.texts(css(".advice")) == ["Give this relative a name."]
+  add_relative(tab, "Gus", "1870", "1950")
+  expect tab.is_visible("Gus is aboard.")
+  expect train_names(tab) == ["Ada", "Gus", "Ben", "Cleo", "Dot"]
 }

@@ -1,5 +1,5 @@
 import test_tabs { BrowserTab, css }
-import ./helpers { ada, ben, open_with, pick_from_menu, silas, train_names }
+import ./helpers { ada, ben, cleo, dot, open_with, pick_from_menu, silas, train_names }
 import ./person { Person }
 
 with test_tabs
@@ -155,4 +155,47 @@ test "a warning about impossible dates doesn't hide one about a short year" {
   ]
   tab.click("Add them anyway")
   expect tab.texts(css(".platform li small")) == ["1–?", "1900–1850"]
+}
+
+test "a heading alone adds nobody" {
+  tab = open_with([ada, ben, cleo, dot])
+  pick_from_menu(tab, "Add a list")
+  tab.type(css("#list"), "Name, Born, Died")
+  tab.click("Add everyone")
+  expect tab.is_visible("Added 0 relatives.") and tab.count(css(".passengers tbody tr")) == 4
+}
+
+test "each kind of bad list adds nobody, and gets its own message" {
+  (list, message) = each(
+    ("Born, Died", "In “Born, Died”: The columns have to be Name, Born and Died, in that order."),
+    (
+      "Name Born Died\nGus, 1870, 1950",
+      "In “Name Born Died”: A year seems to be part of the name. "
+        + "Give every line three columns, with the same mark between them, such as a comma.",
+    ),
+    (
+      "Gus, 1870, 1950, Leeds",
+      "In “Gus, 1870, 1950, Leeds”: There's more here than a name and two years.",
+    ),
+    (`"Gus, 1870, 1950`, "Line 1 can't be read. Check its quotation marks."),
+  )
+
+  tab = open_with([ada, ben, cleo, dot])
+  pick_from_menu(tab, "Add a list")
+  tab.type(css("#list"), list)
+  tab.click("Add everyone")
+  expect tab.texts(css("dialog [role=alert]")) == [message]
+  expect tab.count(css(".passengers tbody tr")) == 4
+}
+
+test "a file that isn't UTF-8 is refused, and what was typed stays" {
+  zoe_in_latin_1 = concat(["Zo", [0xeb], ",1900"])
+  tab = open_with([ada, ben, cleo, dot])
+  pick_from_menu(tab, "Add a list")
+  tab.type(css("#list"), "Gus, 1870, 1950")
+  tab.add_file("cousins.csv", "text/csv", zoe_in_latin_1)
+  tab.type(css("input[type=file]"), "cousins.csv")
+  expect tab.texts(css("dialog [role=alert]"))
+    == ["That file isn't plain text. Save it as “CSV UTF-8”, and try again."]
+  expect tab.value(css("#list")) == "Gus, 1870, 1950"
 }

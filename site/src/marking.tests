@@ -2,7 +2,7 @@ import test_tabs { BrowserTab, css, open_tab }
 import ./family { Family }
 import ./helpers {
   ada, add_relative, ben, choose, cleo, copied_link, dot, edit_relative, eve, gus, marked,
-  open_between, open_family, open_with, silas, stub,
+  open_between, open_family, open_with, pick_from_menu, silas, stub,
 }
 import ./samples
 
@@ -159,4 +159,21 @@ test "long names in a mark don't push the page off a phone" {
   tab.resize(340, 700)
   choose(tab, "One relative", wolfe)
   expect not tab.overflows_horizontally(css("html"))
+}
+
+test "a mark's menu offers the trains and then the platform, and the ticket's just the trains" {
+  tab = open_with([ada, ben, cleo, dot])
+  pick_from_menu(tab, "Add a list")
+  tab.type(css("#list"), "Rex, 1900, 1850")
+  tab.click("Add everyone")
+  tab.click("Add them anyway")
+  tab.click("Add relatives")
+  add_relative(tab, "Silas", "1800", "")
+  trains: List<Text> = ["Ada 1850–1930", "Ben 1910–1999", "Cleo 1985–2020", "Dot b. 2010"]
+  tab.click("One relative")
+  expect tab.texts(css("[role=listbox] [role=option]"))
+    == trains + ["Silas 1800–?", "Rex 1900–1850"]
+  tab.press("escape")
+  tab.click("To the child")
+  expect tab.texts(css("[role=listbox] [role=option]")) == trains
 }

@@ -2,7 +2,8 @@ import test_tabs { BrowserTab, css, open_blank_tab, open_tab, wait }
 import ./family { Family }
 import ./helpers {
   ada, add_relative, axis_reading, ben, choose, cleo, commentary, copied_link, dot, edit_relative,
-  fay, gus, marked, new_years_eve, numbers, open_between, parcel_year, stub, window_range,
+  fay, gus, marked, new_years_eve, numbers, open_between, open_with, parcel_year, stub,
+  window_range,
 }
 import ./person { Person }
 import ./samples
@@ -282,4 +283,16 @@ test "showing a handshake again finds a parcel that a pick has taken off a phone
     tab.click("Show handshake 1")
     expect 0.0 < tab.bounding_box(css("#parcel")).x < 370.0
   }
+}
+
+test "going back to the chain from a train keeps the picks, and the parcel waits" {
+  tab = open_with([ada, ben, cleo, dot])
+  expect tab.is_visible("Pause")
+  pick_year(tab, 1, 1930)
+  tab.click(css(".nameplate b", text: "Cleo"))
+  expect tab.count(css(".nameplate em")) == 2 and tab.count(css(".beam")) == 0
+  tab.click("Back to the chain")
+  expect tab.texts(css(".legend span:has(.glowing)")) == ["shared along the chain"]
+  expect tab.count(css(".nameplate em")) == 0 and tab.count(css(".beam")) == 3
+  expect years(tab) == "1930 1994 2017" and tab.texts(css(".player button")) == ["Carry on"]
 }

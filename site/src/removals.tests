@@ -1,6 +1,6 @@
 import json
 import random
-import test_tabs { BrowserTab, css, open_tab }
+import test_tabs { BrowserTab, css, open_tab, wait }
 import ./helpers {
   ada, add_relative, ben, choose, cleo, dot, edit_relative, marked, open_family, open_with,
   pick_from_menu, stub,
@@ -86,6 +86,51 @@ test "two tabs that each remove someone get everything back, if the later one un
   second.click("Undo")
   first.click("Undo")
   expect first.stored(:local, "family") == json.encode(family)
+}
+
+test "the compared age drops while the longest life is removed, and Undo gives it back" {
+  compared = css(".comparison b, .comparison p, .tag text")
+  at_85: List<Text> = ["Everyone at age 85", "Reached by 1 of 4, in the years on the tags.", "1995"]
+  tab = open_with([ada, ben, cleo, dot])
+  tab.click("Line up by age")
+  wait(2s)
+  tab.type("Age to compare", "85")
+  expect tab.texts(compared) == at_85
+  tab.click("Remove Ben")
+  expect tab.texts(compared)
+    == ["Everyone at age 80", "Reached by 1 of 3, in the years on the tags.", "1930"]
+  tab.click("Undo")
+  expect tab.texts(compared) == at_85
+}
+
+test "Undo doesn't bring back the picks that a removal forgot" {
+  tab = open_with([ada, ben, cleo, dot])
+  tab.type("Year of handshake 1", "1930")
+  expect tab.is_visible("Back to the middle years")
+  tab.click("Remove Cleo")
+  expect stub(tab)[0] == "The story is lost in 1999" and tab.texts(css(".handshake h3")) == ["1922"]
+  tab.click("Undo")
+  expect stub(tab)[0] == "3 handshakes" and not tab.is_visible("Back to the middle years")
+  expect tab.texts(css(".handshake h3")) == ["1922", "1994", "2017"]
+}
+
+test "Undo puts a chosen child back on the platform, with their mark and their notice" {
+  shown = css(".notice, .never-met li b, .platform li b, .platform li small")
+  at_first: List<Text> = [
+    "Cleo was chosen as the child, but their dates are unknown, so Dot stands in.",
+    "Ada and Cleo",
+    "Cleo",
+    "1985–?",
+  ]
+
+  tab = open_family(marked([ada, ben, cleo, dot], [(ada, cleo)]))
+  choose(tab, "To the child", cleo)
+  edit_relative(tab, "Cleo", "Died", "unknown")
+  expect tab.texts(shown) == at_first
+  tab.click("Remove Cleo")
+  expect tab.texts(shown).is_empty()
+  tab.click("Undo")
+  expect tab.texts(shown) == at_first
 }
 
 // Names are few and the dates all alike, so that what's typed is often someone who was removed.
