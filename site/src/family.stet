@@ -197,15 +197,6 @@ pub fn Family.correct(edit self, before: Person, after: Person) -> Bool {
   true
 }
 
-// A correction leaves a relative in their place, so it shows as a list that differs in just one.
-// This gives them as they were, and as they are.
-pub fn Family.correction_since(self, earlier: [Person]) -> (Person, Person)? {
-  if earlier.size != @people.size { return none }
-  places = List.filled_by(earlier.size, place => (earlier[place], @people[place]))
-  [changed] = places.filter(((before, after)) => before != after) else return none
-  changed
-}
-
 // `forgettable` is the family that the user has agreed to lose. Returns whether it went ahead.
 pub fn Family.make_way_for(edit self, next: Family, forgettable: Family) -> Bool {
   claim identical(self, if result { Family { ..next, edition: @edition } } else { old self })

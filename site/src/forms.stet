@@ -1,6 +1,7 @@
 // The forms for adding a relative and for correcting one.
 import widgets/dialog
 import widgets/toasts
+import ./calendar
 import ./entry { Entry, Slip }
 import ./person { Person }
 import ./reunion
@@ -134,7 +135,7 @@ view Advice(slip: Slip?, verb: Str, on.waive) {
 }
 
 fn read_entry(entry: Entry, replacing: Person?, even_short: Bool) -> Person fails Slip {
-  person = entry.to_person(reunion.this_year, replacing, even_short)
+  person = entry.to_person(calendar.this_year, replacing, even_short)
   if person != replacing and reunion.family.people.has(person) { fail Slip.already_entered }
   person
 }

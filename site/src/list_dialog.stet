@@ -3,6 +3,7 @@ import storage
 import uploads
 import widgets/dialog
 import widgets/toasts
+import ./calendar
 import ./reunion
 import ./roster
 
@@ -88,7 +89,7 @@ fn add_everyone(as_written: Bool = false) {
     return
   }
 
-  warnings = roster.warnings(people, reunion.this_year)
+  warnings = roster.warnings(people, calendar.this_year)
   if not as_written and not warnings.is_empty() {
     @problem = Problem { messages: warnings.map(warning => warning.message), can_be_waived: true }
     return

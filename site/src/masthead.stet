@@ -5,6 +5,7 @@ import widgets/menus
 import ./family { Family }
 import ./forms
 import ./list_dialog
+import ./replacing
 import ./reunion
 import ./roster
 import ./samples
@@ -49,13 +50,13 @@ fn download() {
 action start_afresh() {
   skip if running
 
-  if await reunion.replace_family(Family()) { forms.start_adding() }
+  if await replacing.replace_family(Family()) { forms.start_adding() }
 }
 
 action show(sample: Family) {
   skip if running
 
-  _ = await reunion.replace_family(sample)
+  _ = await replacing.replace_family(sample)
 }
 
 // Stepping by primes scatters the stars without any pattern that the eye picks up.

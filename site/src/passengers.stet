@@ -2,9 +2,11 @@
 import fields
 import icons { Icon }
 import extra/data_table { DataTable }
+import ./calendar
 import ./forms
 import ./person { Person }
 import ./reunion
+import ./undo
 import ./wording
 
 pub data Passenger { place: Int, name: Text, born: Int?, died: Int?, age: Int?, part: Text }
@@ -45,7 +47,7 @@ fn passenger(person: Person, place: Int) -> Passenger {
     name: person.name,
     born: person.born,
     died: if person.fate is :died(year) { year } else { none },
-    age: person.life(reunion.this_year).map(life => life.last - life.first),
+    age: person.life(calendar.this_year).map(life => life.last - life.first),
     part: wording.part_in_story(person, reunion.meetings, reunion.terms, reunion.family.people),
   }
 }
@@ -70,7 +72,7 @@ view Cell(row: Passenger, person: Person, field: Str) {
         class="ghost icon"
         aria-label="Remove {row.name}"
         data-tip="Remove"
-        on.click={reunion.remove(person)}
+        on.click={undo.remove_and_offer(person)}
       >
         <Icon name={icons.trash_2}/>
       </button>

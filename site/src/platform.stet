@@ -1,5 +1,6 @@
 // The people who have no train.
 import icons { Icon }
+import ./calendar
 import ./forms
 import ./person { Person }
 import ./reunion
@@ -24,7 +25,7 @@ view Bench(people: [Person], reason: Str, remedy: Str, ...div) {
             <Icon name={icons.luggage}/>
             <b dir="auto">{person.name}</b>
             <small>{person.dates()}</small>
-            if person.flaw(reunion.this_year) is some(flaw) {
+            if person.flaw(calendar.this_year) is some(flaw) {
               <span class="flaw danger">{flaw.message()}</span>
             }
             <button

@@ -115,6 +115,15 @@ pub fn Removals.correct(edit self, before: Person, after: Person) {
   @swap(Relative { person: before }, Relative { person: after })
 }
 
+// A correction leaves a relative in their place, so it shows as a list that differs in just one.
+// This gives them as they were, and as they are.
+pub fn correction_between(earlier: [Person], later: [Person]) -> (Person, Person)? {
+  if earlier.size != later.size { return none }
+  places = List.filled_by(earlier.size, place => (earlier[place], later[place]))
+  [changed] = places.filter(((before, after)) => before != after) else return none
+  changed
+}
+
 pub fn Removals.forget_if_replaced(edit self, family: Family) {
   if @edition != family.edition { self = Removals { count: @count, edition: family.edition } }
 }

@@ -2,6 +2,7 @@
 import json
 import test_tabs { css, open_blank_tab, wait }
 import ./helpers { new_years_eve, open_with, train_names }
+import ./person { Year }
 
 // Dates go in steps of five years, so that lives often touch, tie and just miss each other.
 type Step = Int where 0 <= it <= 7

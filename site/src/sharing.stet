@@ -6,6 +6,7 @@ import router
 import unicode
 import widgets/toasts
 import ./family { Family }
+import ./replacing
 import ./reunion
 import ./wording
 
@@ -41,7 +42,7 @@ task open_shared_family {
   // So let that event finish first.
   await sleep(0s)
   if unpack(packed) is some(shared) {
-    _ = await reunion.replace_family(shared)
+    _ = await replacing.replace_family(shared)
   } else {
     toasts.show("That link is damaged or cut short. Ask for it again.", kind: :error)
   }

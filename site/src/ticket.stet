@@ -1,6 +1,7 @@
 // Where the ancestor, the child and the age are chosen, with the answer on its stub.
 import icons { Icon }
 import widgets/menus
+import ./calendar
 import ./journey { Journey }
 import ./mark { Mark }
 import ./marking { PairButton }
@@ -12,7 +13,7 @@ import ./wording
 pub view Ticket(trip: Journey) {
   live age = reunion.terms.remembering_age
   live people = reunion.family.people
-  live stand_ins = notice.for_ticket(reunion.family, reunion.this_year)
+  live stand_ins = notice.for_ticket(reunion.family, calendar.this_year)
 
   <section class="ticket light" aria-label="The story's ticket">
     <div class="choices">
