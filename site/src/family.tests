@@ -1,6 +1,5 @@
 import ./helpers { marked }
 import ./person { Fate }
-import ./removals { Removals }
 
 const ada = Person { name: "Ada", born: 1850, fate: :died(1930) }
 const ben = Person { name: "Ben", born: 1910, fate: :died(1999) }
@@ -103,17 +102,6 @@ test "a correction that makes one relative of two leaves no mark twice, and none
   var family = marked([ada, ben, cleo], [(ada, ben), (ben, cleo), (cleo, ada)])
   expect family.correct(ben, cleo)
   expect family.marks == [Mark { one: ada, other: cleo }]
-}
-
-test "a removal drops its marks, and Undo brings back those whose other person is still listed" {
-  var family = marked([ada, ben, cleo, silas], [(ada, ben), (ben, cleo), (ada, silas)])
-  var removals = Removals()
-  removals.remove(edit family, ben)
-  expect family.marks == [Mark { one: ada, other: silas }]
-  family.remove(cleo)
-  family.unmark(Mark { one: ada, other: silas })
-  removals.undo(edit family, ben, 0)
-  expect family.marks == [Mark { one: ada, other: ben }]
 }
 
 test "a family that was saved before there were marks has none" {

@@ -68,6 +68,16 @@ pub fn copied_link(tab: BrowserTab) -> Text {
   "/#{link.cut('#').1 else ""}"
 }
 
+// The newest toast is first. If `name` was removed more than once, `skip` passes over later Undos.
+pub fn press_undo(tab: BrowserTab, name: Str, skip: Int = 0) {
+  toasts = tab.texts(css(".toast"))
+  places =
+    List.filled_by(toasts.size, at => at).filter(at => toasts[at].starts_with("{name} was r"))
+  tab.click(css(".toast:nth-child({places[skip] + 1}) button", text: "Undo"))
+}
+
+pub fn pairs(tab: BrowserTab) -> List<Text> { tab.texts(css(".never-met li b")) }
+
 pub fn stub(tab: BrowserTab) -> List<Text> { tab.texts(css(".stub > *")) }
 
 pub fn train_names(tab: BrowserTab) -> List<Text> { tab.texts(css(".nameplate b")) }

@@ -1,14 +1,12 @@
 import test_tabs { BrowserTab, css, open_tab }
 import ./family { Family }
 import ./helpers {
-  ada, add_relative, ben, choose, cleo, copied_link, dot, edit_relative, eve, gus, marked,
-  open_between, open_family, open_with, pick_from_menu, silas, stub,
+  ada, add_relative, ben, choose, cleo, copied_link, dot, eve, gus, marked, open_between,
+  open_family, open_with, pairs, pick_from_menu, silas, stub,
 }
 import ./samples
 
 with test_tabs
-
-fn pairs(tab: BrowserTab) -> List<Text> { tab.texts(css(".never-met li b")) }
 
 fn mark_in_the_list(tab: BrowserTab, one: Person, other: Person) {
   choose(tab, "One relative", one)
@@ -75,36 +73,6 @@ test "a link that has every mark opens without asking, whichever way round it ha
   tab = open_family(marked([ada, ben], [(ada, ben)]))
   tab.visit(link)
   expect pairs(tab) == ["Ben and Ada", "Ben and Cleo"]
-}
-
-test "a mark follows a relative through corrections, the platform, a removal and Undo" {
-  tab = open_between(ada, cleo, marked([ada, ben, cleo, eve], [(ada, ben)]))
-  edit_relative(tab, "Ben", "Name", "Benjamin")
-  expect pairs(tab) == ["Ada and Benjamin"]
-  for died in ["", "1999"] {
-    edit_relative(tab, "Benjamin", "Died", died)
-    expect pairs(tab) == ["Ada and Benjamin"]
-  }
-
-  tab.click("Remove Benjamin")
-  expect pairs(tab).is_empty()
-  tab.click("Undo")
-  expect pairs(tab) == ["Ada and Benjamin"] and stub(tab)[0] == "3 handshakes"
-}
-
-test "Undo brings back a mark whose other person has been corrected meanwhile, in any tab" {
-  tab = open_family(marked([ada, ben, cleo, eve], [(ada, ben), (ben, eve)]))
-  second = open_tab("/")
-  tab.click("Remove Ben")
-  editor = if each(true, false) { tab } else { second }
-  edit_relative(editor, "Ada", "Name", "Adelaide")
-  edit_relative(editor, "Adelaide", "Died", "")
-
-  // Someone new in Eve's place isn't Eve.
-  second.click("Remove Eve")
-  add_relative(second, "Gus", "1870", "1950")
-  tab.click("Undo")
-  expect pairs(tab) == ["Adelaide and Ben"]
 }
 
 test "any two different relatives can be marked, and namesakes get their dates" {

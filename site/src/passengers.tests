@@ -1,5 +1,5 @@
 import test_tabs { BrowserTab, css, open_tab, role }
-import ./helpers { ada, add_relative, ben, choose, cleo, open_with, silas, this_year, train_names }
+import ./helpers { ada, add_relative, ben, cleo, open_with, silas, this_year, train_names }
 import ./person { Year }
 
 with test_tabs
@@ -26,25 +26,6 @@ test "the list gives everyone's dates and their part in the story" {
     "Hears it from Ben",
     "Left out: dates unknown",
   ]
-}
-
-test "removing a carrier breaks the chain, and Undo mends it without losing later work" {
-  tab = open_with([cleo, ada, ben])
-  tab.click("Remove Ben")
-  expect tab.texts(css(".stub h2")) == ["The story is lost in 1930"]
-  tab.click("Edit Ada")
-  tab.type(role(:field, "Name"), "Adelaide")
-  tab.click("Save")
-  tab.click("Undo")
-  expect train_names(tab) == ["Adelaide", "Ben", "Cleo"]
-}
-
-test "Undo gives a relative back their part as the child" {
-  tab = open_with([ada, ben, cleo])
-  choose(tab, "To the child", ben)
-  tab.click("Remove Ben")
-  tab.click("Undo")
-  expect tab.texts(css(".picker b")) == ["Ada", "Ben"]
 }
 
 test "two tabs that work on one family keep each other's changes" {
@@ -94,15 +75,6 @@ test "a short year is asked about even once another tab has removed the relative
   expect column(first, 2) == ["1850", "1910"]
   first.click("Add as written")
   expect column(first, 2) == ["21", "1850", "1910"]
-}
-
-test "Undo brings back the same chain, even where another is as short" {
-  tab = open_with([ada, ben, Person { ..ben, name: "Twin" }, cleo])
-  answer = tab.texts(css(".stub p"))
-  expect answer[0].ends_with("through Ben.")
-  tab.click("Remove Ben")
-  tab.click("Undo")
-  expect tab.texts(css(".stub p")) == answer
 }
 
 test "holding Enter on Remove doesn't take a namesake too" {

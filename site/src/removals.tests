@@ -1,136 +1,22 @@
+// Undo's rules, and the page, against a slow model. undo.tests has the page's own cases.
 import json
 import random
-import test_tabs { BrowserTab, css, open_tab, wait }
+import test_tabs { BrowserTab }
 import ./helpers {
-  ada, add_relative, ben, choose, cleo, dot, edit_relative, marked, open_family, open_with,
-  pick_from_menu, stub,
+  ada, add_relative, ben, choose, cleo, edit_relative, marked, open_family, press_undo, silas,
 }
 
 with test_tabs
 
-fn pairs(tab: BrowserTab) -> List<Text> { tab.texts(css(".never-met li b")) }
-
-// The newest toast is first. If `name` was removed more than once, `skip` passes over later Undos.
-fn undo(tab: BrowserTab, name: Str, skip: Int = 0) {
-  toasts = tab.texts(css(".toast"))
-  places =
-    List.filled_by(toasts.size, at => at).filter(at => toasts[at].starts_with("{name} was r"))
-  tab.click(css(".toast:nth-child({places[skip] + 1}) button", text: "Undo"))
-}
-
-fn without_ben_and_cleo() -> BrowserTab {
-  tab = open_family(marked([ada, ben, cleo, dot], [(ben, cleo)]))
-  tab.click("Remove Ben")
-  tab.click("Remove Cleo")
-  tab
-}
-
-test "two Undos give back the mark between their relatives, in either order" {
-  tab = without_ben_and_cleo()
-  for name in each(["Ben", "Cleo"], ["Cleo", "Ben"]) { undo(tab, name) }
-
-  expect pairs(tab) == ["Ben and Cleo"] and stub(tab)[0] == "A missed connection"
-  expect tab.texts(css(".handshake h3")) == ["1922"]
-}
-
-test "a mark that's waiting for a second Undo follows a correction" {
-  tab = without_ben_and_cleo()
-  undo(tab, "Ben")
-  edit_relative(tab, "Ben", "Name", "Benjamin")
-  undo(tab, "Cleo")
-  expect pairs(tab) == ["Benjamin and Cleo"]
-}
-
-test "someone who's typed in afresh gets no old mark, before the other's Undo or after it" {
-  is_undone_first = each(true, false)
-  tab = without_ben_and_cleo()
-  if is_undone_first { undo(tab, "Ben") }
-  tab.click("Add relatives")
-  add_relative(tab, "Cleo", "1985", "2020")
-  if not is_undone_first { undo(tab, "Ben") }
-  expect pairs(tab).is_empty() and stub(tab)[0] == "3 handshakes"
-}
-
-test "two Undos give back the list's order, and so the go-between" {
-  tab = open_with([ada, ben, Person { ..ben, name: "Bob" }, cleo])
-  answer = stub(tab)
-  expect answer[0] == "2 handshakes" and answer[1].ends_with("through Ben.")
-  tab.click("Remove Ben")
-  tab.click("Remove Bob")
-  for name in each(["Ben", "Bob"], ["Bob", "Ben"]) { undo(tab, name) }
-
-  expect stub(tab) == answer
-  pick_from_menu(tab, "Download the list")
-  expect tab.downloads()[0]
-    .text()
-    .ends_with("Ada,1850,1930\r\nBen,1910,1999\r\nBob,1910,1999\r\nCleo,1985,2020\r\n")
-}
-
-test "an Undo doesn't take the ticket from someone who was chosen later, and removed too" {
-  tab = open_with([ada, ben, cleo, dot])
-  for person in [ben, cleo] {
-    choose(tab, "From the ancestor", person)
-    tab.click("Remove {person.name}")
-  }
-
-  for name in each(["Ben", "Cleo"], ["Cleo", "Ben"]) { undo(tab, name) }
-
-  expect tab.texts(css(".picker b")) == ["Cleo", "Dot"]
-}
-
-test "two tabs that each remove someone get everything back, if the later one undoes first" {
-  family = marked([ada, ben, cleo, dot], [(ben, cleo)])
-  (first, second) = (open_family(family), open_tab("/"))
-  first.click("Remove Ben")
-  second.click("Remove Cleo")
-  second.click("Undo")
-  first.click("Undo")
-  expect first.stored(:local, "family") == json.encode(family)
-}
-
-test "the compared age drops while the longest life is removed, and Undo gives it back" {
-  compared = css(".comparison b, .comparison p, .tag text")
-  at_85: List<Text> = ["Everyone at age 85", "Reached by 1 of 4, in the years on the tags.", "1995"]
-  tab = open_with([ada, ben, cleo, dot])
-  tab.click("Line up by age")
-  wait(2s)
-  tab.type("Age to compare", "85")
-  expect tab.texts(compared) == at_85
-  tab.click("Remove Ben")
-  expect tab.texts(compared)
-    == ["Everyone at age 80", "Reached by 1 of 3, in the years on the tags.", "1930"]
-  tab.click("Undo")
-  expect tab.texts(compared) == at_85
-}
-
-test "Undo doesn't bring back the picks that a removal forgot" {
-  tab = open_with([ada, ben, cleo, dot])
-  tab.type("Year of handshake 1", "1930")
-  expect tab.is_visible("Back to the middle years")
-  tab.click("Remove Cleo")
-  expect stub(tab)[0] == "The story is lost in 1999" and tab.texts(css(".handshake h3")) == ["1922"]
-  tab.click("Undo")
-  expect stub(tab)[0] == "3 handshakes" and not tab.is_visible("Back to the middle years")
-  expect tab.texts(css(".handshake h3")) == ["1922", "1994", "2017"]
-}
-
-test "Undo puts a chosen child back on the platform, with their mark and their notice" {
-  shown = css(".notice, .never-met li b, .platform li b, .platform li small")
-  at_first: List<Text> = [
-    "Cleo was chosen as the child, but their dates are unknown, so Dot stands in.",
-    "Ada and Cleo",
-    "Cleo",
-    "1985–?",
-  ]
-
-  tab = open_family(marked([ada, ben, cleo, dot], [(ada, cleo)]))
-  choose(tab, "To the child", cleo)
-  edit_relative(tab, "Cleo", "Died", "unknown")
-  expect tab.texts(shown) == at_first
-  tab.click("Remove Cleo")
-  expect tab.texts(shown).is_empty()
-  tab.click("Undo")
-  expect tab.texts(shown) == at_first
+test "a removal drops its marks, and Undo brings back those whose other person is still listed" {
+  var family = marked([ada, ben, cleo, silas], [(ada, ben), (ben, cleo), (ada, silas)])
+  var removals = Removals()
+  removals.remove(edit family, ben)
+  expect family.marks == [Mark { one: ada, other: silas }]
+  family.remove(cleo)
+  family.unmark(Mark { one: ada, other: silas })
+  removals.undo(edit family, ben, 0)
+  expect family.marks == [Mark { one: ada, other: ben }]
 }
 
 // Names are few and the dates all alike, so that what's typed is often someone who was removed.
@@ -312,7 +198,7 @@ fn take_on_the_page(tab: BrowserTab, step: Step, earlier: Model) {
   match step {
     :undo(removal) => {
       names = earlier.on_offer_from(removal).map(person => person.name)
-      undo(tab, names[0], skip: names[1..].count(name => name == names[0]))
+      press_undo(tab, names[0], skip: names[1..].count(name => name == names[0]))
     }
     :remove(cousin) => tab.click("Remove {cousins[cousin].name}")
     :type_in(cousin) => add_relative(tab, cousins[cousin].name, "1910", "1999")

@@ -1,7 +1,5 @@
-import test_tabs { BrowserTab, css, open_tab, role }
-import ./helpers {
-  ada, ben, choose, cleo, copied_link, marked, open_with, pick_from_menu, silas, train_names,
-}
+import test_tabs { css, open_tab, role }
+import ./helpers { ada, ben, choose, cleo, copied_link, marked, open_with, silas, train_names }
 import ./mark { Mark }
 import ./person { Person }
 

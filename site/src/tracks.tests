@@ -1,8 +1,8 @@
 import json
-import test_tabs { BrowserTab, css, open_tab }
+import test_tabs { BrowserTab, css }
 import ./helpers {
-  ada, ben, choose, cleo, dot, eve, fay, gus, marked, numbers, open_between, open_family, open_with,
-  stub, train_names, window_range,
+  ada, ben, choose, cleo, dot, eve, fay, gus, marked, numbers, open_between, open_with, stub,
+  train_names, window_range,
 }
 import ./person { Fate, Person, Year }
 

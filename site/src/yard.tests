@@ -1,4 +1,4 @@
-import test_tabs { css, open_tab, wait }
+import test_tabs { css, open_tab }
 import ./helpers { ada, ben, cleo, open_with, silas, this_year, window_range }
 import ./person { Person }
 
