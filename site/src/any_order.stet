@@ -4,7 +4,7 @@ import ./family { Family }
 import ./mark { are_marked }
 import ./person { Person }
 import ./removals {
-  Relative, Removals, all_swapped, are_paired, pairs_swapped, shown, shown_people,
+  Hideable, Removals, all_swapped, has_mark_between, marks_swapped, shown, shown_people,
 }
 
 type Press = remove(Person) | undo(Person, Int)
@@ -24,7 +24,7 @@ pub proof fn any_order_gives_it_all_back(family: Family, earlier: Removals, pres
 
   tab = after_all(family, earlier, presses)
   if tab.family != family and every person in family.people { undone.people.has(person) } {
-    nothing_is_left_hidden(tab, family, earlier.count)
+    nothing_is_left_hidden(tab, family, earlier.next_number)
   }
 }
 
@@ -43,17 +43,17 @@ pub proof fn no_undo_reaches_the_next_family(
 }
 
 fn after_all(family: Family, earlier: Removals, presses: [Press]) -> Tab {
-  claim result.family == family or result.stands_for(family, earlier.count)
+  claim result.family == family or result.stands_for(family, earlier.next_number)
 
   var tab = Tab { family, removals: earlier }.caught_up()
   for press in presses {
     match press {
       :remove(person) if tab.family.people.has(person) => {
-        proof a_removal_only_hides(tab, family, earlier.count, person)
+        proof a_removal_only_hides(tab, family, earlier.next_number, person)
         tab = tab.removed(person)
       }
-      :undo(person, removal) if removal >= earlier.count => {
-        proof an_undo_only_shows(tab, family, earlier.count, person, removal)
+      :undo(person, removal) if removal >= earlier.next_number => {
+        proof an_undo_only_shows(tab, family, earlier.next_number, person, removal)
         tab = tab.undone(person, removal)
       }
       else => {}
@@ -87,7 +87,7 @@ fn Tab.replaced_by(take self, next: Family) -> Tab {
 // The tab's family is what isn't hidden, and `whole` is that with what the removals from `since` on
 // have hidden.
 spec fn Tab.stands_for(self, whole: Family, since: Int) -> Bool {
-  since <= @removals.count
+  since <= @removals.next_number
     and @removals.edition == @family.edition
     and @family.remembering_age == whole.remembering_age
     and shown_people(@removals.relatives) == @family.people
@@ -100,11 +100,11 @@ spec fn Tab.stands_for(self, whole: Family, since: Int) -> Bool {
     and @holds_choice(@removals.child, whole.chosen_child, since)
 }
 
-spec fn is_there(relative: Relative, since: Int) -> Bool {
+spec fn is_there(relative: Hideable, since: Int) -> Bool {
   not relative.is_hidden() or relative.was_removed_since(since)
 }
 
-spec fn people_there(relatives: [Relative], since: Int) -> [Person] {
+spec fn people_there(relatives: [Hideable], since: Int) -> [Person] {
   relatives.filter(relative => is_there(relative, since)).map(relative => relative.person)
 }
 
@@ -112,16 +112,16 @@ spec fn Tab.shows_marks(self) -> Bool {
   every one: Person {
     every other: Person {
       are_marked(@family.marks, one, other)
-        == are_paired(@removals.marks, Relative { person: one }, Relative { person: other })
+        == has_mark_between(@removals.marks, Hideable { person: one }, Hideable { person: other })
     }
   }
 }
 
 spec fn Tab.holds_marks(self, whole: Family, since: Int) -> Bool {
-  every one: Relative {
-    every other: Relative {
+  every one: Hideable {
+    every other: Hideable {
       if is_there(one, since) and is_there(other, since) {
-        are_paired(@removals.marks, one, other)
+        has_mark_between(@removals.marks, one, other)
           == (@removals.relatives.has(one)
             and @removals.relatives.has(other)
             and are_marked(whole.marks, one.person, other.person))
@@ -130,7 +130,7 @@ spec fn Tab.holds_marks(self, whole: Family, since: Int) -> Bool {
   }
 }
 
-spec fn Tab.holds_choice(self, choice: Relative?, chosen: Person?, since: Int) -> Bool {
+spec fn Tab.holds_choice(self, choice: Hideable?, chosen: Person?, since: Int) -> Bool {
   relative = choice else return chosen is none
   if not is_there(relative, since) { return chosen is none }
   chosen == relative.person and if relative.is_hidden() { @removals.relatives.has(relative) }
@@ -140,9 +140,9 @@ proof fn a_removal_only_hides(tab: Tab, whole: Family, since: Int, person: Perso
   require tab.stands_for(whole, since) and tab.family.people.has(person)
   claim tab.removed(person).stands_for(whole, since)
 
-  (before, after) = (Relative { person }, Relative { person, removal: tab.removals.count })
+  (before, after) = (Hideable { person }, Hideable { person, removal: tab.removals.next_number })
   a_swap_moves_nobody(tab.removals.relatives, before, after, since)
-  hiding_is_removing(tab.removals.relatives, person, tab.removals.count)
+  hiding_is_removing(tab.removals.relatives, person, tab.removals.next_number)
   next = tab.removed(person)
   prove next.removals.relatives == all_swapped(tab.removals.relatives, before, after)
   prove shown(next.removals.ancestor) == next.family.chosen_ancestor
@@ -150,20 +150,21 @@ proof fn a_removal_only_hides(tab: Tab, whole: Family, since: Int, person: Perso
   prove next.holds_choice(next.removals.ancestor, whole.chosen_ancestor, since)
   prove next.holds_choice(next.removals.child, whole.chosen_child, since)
   caught_up = tab.caught_up().removals
-  prove every one: Relative {
-    every other: Relative {
-      are_paired(caught_up.marks, one, other) == are_paired(tab.removals.marks, one, other)
+  prove every one: Hideable {
+    every other: Hideable {
+      has_mark_between(caught_up.marks, one, other)
+        == has_mark_between(tab.removals.marks, one, other)
     }
   }
 
-  prove next.removals.marks == pairs_swapped(caught_up.marks, before, after)
+  prove next.removals.marks == marks_swapped(caught_up.marks, before, after)
   prove next.shows_marks()
-  prove every one: Relative {
-    every other: Relative {
-      are_paired(next.removals.marks, one, other)
+  prove every one: Hideable {
+    every other: Hideable {
+      has_mark_between(next.removals.marks, one, other)
         == (one != before
           and other != before
-          and are_paired(
+          and has_mark_between(
             tab.removals.marks,
             one.swapped(after, before),
             other.swapped(after, before),
@@ -176,7 +177,7 @@ proof fn an_undo_only_shows(tab: Tab, whole: Family, since: Int, person: Person,
   require tab.stands_for(whole, since) and removal >= since
   claim tab.undone(person, removal).stands_for(whole, since)
 
-  (before, after) = (Relative { person, removal }, Relative { person })
+  (before, after) = (Hideable { person, removal }, Hideable { person })
   if not tab.removals.relatives.has(before) { return }
   nobody_is_there_twice(tab.removals.relatives, whole, since)
   a_swap_moves_nobody(tab.removals.relatives, before, after, since)
@@ -206,7 +207,7 @@ proof fn nothing_is_left_hidden(tab: Tab, whole: Family, since: Int) {
   }
 }
 
-proof fn nobody_is_there_twice(relatives: [Relative], whole: Family, since: Int) {
+proof fn nobody_is_there_twice(relatives: [Hideable], whole: Family, since: Int) {
   require people_there(relatives, since) == whole.people
   claim every one in relatives {
     every other in relatives {
@@ -223,7 +224,7 @@ proof fn nobody_is_there_twice(relatives: [Relative], whole: Family, since: Int)
   claim shown_people(relatives).all_distinct(person => person)
 }
 
-proof fn a_swap_moves_nobody(relatives: [Relative], before: Relative, after: Relative, since: Int) {
+proof fn a_swap_moves_nobody(relatives: [Hideable], before: Hideable, after: Hideable, since: Int) {
   require before.person == after.person and is_there(before, since) and is_there(after, since)
   claim people_there(all_swapped(relatives, before, after), since) == people_there(relatives, since)
 
@@ -232,8 +233,8 @@ proof fn a_swap_moves_nobody(relatives: [Relative], before: Relative, after: Rel
   }
 }
 
-proof fn hiding_is_removing(relatives: [Relative], person: Person, removal: Int) {
-  claim shown_people(all_swapped(relatives, Relative { person }, Relative { person, removal }))
+proof fn hiding_is_removing(relatives: [Hideable], person: Person, removal: Int) {
+  claim shown_people(all_swapped(relatives, Hideable { person }, Hideable { person, removal }))
     == shown_people(relatives).filter(other => other != person)
 
   if relatives.size > 0 {

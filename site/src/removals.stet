@@ -4,34 +4,37 @@ import ./family { Family }
 import ./mark { Mark, are_marked }
 import ./person { Person }
 
-// While they're removed, the removal's number tells them from anyone who's typed in afresh.
-pub data Relative { person: Person, removal: Int? = none }
-pub data Pair { one: Relative, other: Relative }
+// A Person, and the number of the removal that hides them, if any. That number tells them from
+// anyone who's typed in afresh with the same name and dates.
+pub data Hideable { person: Person, removal: Int? = none }
+
+// A Mark that's hidden while either of its people is.
+pub data HideableMark { one: Hideable, other: Hideable }
 
 // What isn't hidden here may be out of date, so a removal and an Undo both begin by catching up.
 pub type Removals {
-  pub readonly relatives: List<Relative> = [],
-  pub readonly marks: List<Pair> = [],
-  pub readonly ancestor: Relative? = none,
-  pub readonly child: Relative? = none,
-  pub readonly count: Int = 0,
+  pub readonly relatives: List<Hideable> = [],
+  pub readonly marks: List<HideableMark> = [],
+  pub readonly ancestor: Hideable? = none,
+  pub readonly child: Hideable? = none,
+  pub readonly next_number: Int = 0,
   pub readonly edition: Int? = none,
 }
   // The next removal's number is on nothing yet.
-  claim every relative in @relatives { not relative.was_removed_since(@count) }
-  claim every pair in @marks {
-    not pair.one.was_removed_since(@count) and not pair.other.was_removed_since(@count)
+  claim every relative in @relatives { not relative.was_removed_since(@next_number) }
+  claim every mark in @marks {
+    not mark.one.was_removed_since(@next_number) and not mark.other.was_removed_since(@next_number)
   }
-  claim if @ancestor is some(relative) { not relative.was_removed_since(@count) }
-  claim if @child is some(relative) { not relative.was_removed_since(@count) }
+  claim if @ancestor is some(relative) { not relative.was_removed_since(@next_number) }
+  claim if @child is some(relative) { not relative.was_removed_since(@next_number) }
 
 pub fn Removals.new() -> Removals { Removals {} }
 
 spec fn Removals.can_undo(self, family: Family, person: Person, removal: Int) -> Bool {
-  @edition == family.edition and @relatives.has(Relative { person, removal })
+  @edition == family.edition and @relatives.has(Hideable { person, removal })
 }
 
-// The removal's number is the count before it.
+// The removal takes `next_number`, by which it can be undone.
 pub fn Removals.remove(edit self, edit family: Family, person: Person) {
   claim family.people == (old family).people.filter(other => other != person)
   claim every one: Person {
@@ -44,7 +47,7 @@ pub fn Removals.remove(edit self, edit family: Family, person: Person) {
   claim every other: Person {
     every removal: Int {
       @can_undo(family, other, removal)
-        == if removal == old @count {
+        == if removal == old @next_number {
           other == person and (old family).people.has(person)
         } else {
           (old self).can_undo(old family, other, removal)
@@ -54,8 +57,8 @@ pub fn Removals.remove(edit self, edit family: Family, person: Person) {
 
   @forget_if_replaced(family)
   @catch_up(family)
-  @count += 1
-  @swap(Relative { person }, Relative { person, removal: @count - 1 })
+  @next_number += 1
+  @swap(Hideable { person }, Hideable { person, removal: @next_number - 1 })
   family.remove(person)
 }
 
@@ -89,7 +92,7 @@ pub fn Removals.undo(edit self, edit family: Family, person: Person, removal: In
 
   // It overrides no choice, and gives nobody a part on the ticket that they didn't have.
   spec before = old family
-  spec had = Relative { person, removal }
+  spec had = Hideable { person, removal }
   claim family.remembering_age == before.remembering_age
   claim family.chosen_ancestor == before.chosen_ancestor
     or (before.chosen_ancestor is none
@@ -98,13 +101,13 @@ pub fn Removals.undo(edit self, edit family: Family, person: Person, removal: In
   claim family.chosen_child == before.chosen_child
     or (before.chosen_child is none and old @child == had and family.chosen_child == person)
 
-  removed = Relative { person, removal }
+  removed = Hideable { person, removal }
   if @edition != family.edition or not @relatives.has(removed) { return }
   @catch_up(family)
 
   // The same name and dates are one relative, so if they've been typed in again, they stay there.
   if family.people.has(person) { @relatives.retain(relative => relative != removed) }
-  @swap(removed, Relative { person })
+  @swap(removed, Hideable { person })
 
   family.refill(shown_people(@relatives), @shown_marks())
   (family.chosen_ancestor, family.chosen_child) = (shown(@ancestor), shown(@child))
@@ -112,7 +115,7 @@ pub fn Removals.undo(edit self, edit family: Family, person: Person, removal: In
 
 // A hidden mark follows a correction to its other person.
 pub fn Removals.correct(edit self, before: Person, after: Person) {
-  @swap(Relative { person: before }, Relative { person: after })
+  @swap(Hideable { person: before }, Hideable { person: after })
 }
 
 // A correction leaves a relative in their place, so it shows as a list that differs in just one.
@@ -125,20 +128,22 @@ pub fn correction_between(earlier: [Person], later: [Person]) -> (Person, Person
 }
 
 pub fn Removals.forget_if_replaced(edit self, family: Family) {
-  if @edition != family.edition { self = Removals { count: @count, edition: family.edition } }
+  if @edition != family.edition {
+    self = Removals { next_number: @next_number, edition: family.edition }
+  }
 }
 
-fn Removals.swap(edit self, before: Relative, after: Relative) {
-  proved require not after.was_removed_since(@count)
+fn Removals.swap(edit self, before: Hideable, after: Hideable) {
+  proved require not after.was_removed_since(@next_number)
 
   @relatives = all_swapped(@relatives, before, after)
-  @marks = pairs_swapped(@marks, before, after)
+  @marks = marks_swapped(@marks, before, after)
   if @ancestor == before { @ancestor = after }
   if @child == before { @child = after }
 }
 
-pub fn all_swapped(relatives: [Relative], before: Relative, after: Relative) -> List<Relative> {
-  claim every relative: Relative {
+pub fn all_swapped(relatives: [Hideable], before: Hideable, after: Hideable) -> List<Hideable> {
+  claim every relative: Hideable {
     result.has(relative)
       == ((relative != before and relatives.has(relative))
         or (relative == after and relatives.has(before)))
@@ -147,28 +152,32 @@ pub fn all_swapped(relatives: [Relative], before: Relative, after: Relative) -> 
   relatives.map(relative => relative.swapped(before, after))
 }
 
-pub fn pairs_swapped(pairs: [Pair], before: Relative, after: Relative) -> List<Pair> {
-  claim every one: Relative {
-    every other: Relative {
-      are_paired(result, one, other)
+pub fn marks_swapped(
+  marks: [HideableMark],
+  before: Hideable,
+  after: Hideable,
+) -> List<HideableMark> {
+  claim every one: Hideable {
+    every other: Hideable {
+      has_mark_between(result, one, other)
         == if before == after {
-          are_paired(pairs, one, other)
+          has_mark_between(marks, one, other)
         } else {
           one != before
             and other != before
-            and (are_paired(pairs, one, other)
-              or (one == after and are_paired(pairs, before, other))
-              or (other == after and are_paired(pairs, one, before))
-              or (one == after and other == after and are_paired(pairs, before, before)))
+            and (has_mark_between(marks, one, other)
+              or (one == after and has_mark_between(marks, before, other))
+              or (other == after and has_mark_between(marks, one, before))
+              or (one == after and other == after and has_mark_between(marks, before, before)))
         }
     }
   }
 
-  pairs.map(pair => pair.swapped(before, after))
+  marks.map(mark => mark.swapped(before, after))
 }
 
 pub fn Removals.catch_up(edit self, family: Family) {
-  claim every relative: Relative {
+  claim every relative: Hideable {
     @relatives.has(relative)
       == if relative.is_hidden() {
         (old @relatives).has(relative)
@@ -177,11 +186,11 @@ pub fn Removals.catch_up(edit self, family: Family) {
       }
   }
 
-  claim every one: Relative {
-    every other: Relative {
-      are_paired(@marks, one, other)
+  claim every one: Hideable {
+    every other: Hideable {
+      has_mark_between(@marks, one, other)
         == if one.is_hidden() or other.is_hidden() {
-          are_paired(old @marks, one, other)
+          has_mark_between(old @marks, one, other)
         } else {
           are_marked(family.marks, one.person, other.person)
         }
@@ -192,16 +201,16 @@ pub fn Removals.catch_up(edit self, family: Family) {
   claim if shown_people(old @relatives) == family.people { @relatives == old @relatives }
   claim @ancestor == latest_choice(family.chosen_ancestor, old @ancestor)
   claim @child == latest_choice(family.chosen_child, old @child)
-  claim @count == old @count and @edition == old @edition
+  claim @next_number == old @next_number and @edition == old @edition
 
-  relatives = family.people.map(person => Relative { person })
-  marks = family.marks.map(mark => Pair {
-    one: Relative { person: mark.one },
-    other: Relative { person: mark.other },
+  relatives = family.people.map(person => Hideable { person })
+  marks = family.marks.map(mark => HideableMark {
+    one: Hideable { person: mark.one },
+    other: Hideable { person: mark.other },
   })
 
   @relatives = with_hidden(relatives, @relatives, relative => relative.is_hidden())
-  @marks = with_hidden(marks, @marks, pair => pair.is_hidden())
+  @marks = with_hidden(marks, @marks, mark => mark.is_hidden())
   @ancestor = latest_choice(family.chosen_ancestor, @ancestor)
   @child = latest_choice(family.chosen_child, @child)
 }
@@ -239,13 +248,13 @@ fn with_hidden<T: Equal + Copy>(current: [T], earlier: [T], is_hidden: fn(T) -> 
 }
 
 // A removed relative keeps their part on the ticket until someone else is chosen for it.
-fn latest_choice(chosen: Person?, earlier: Relative?) -> Relative? {
-  if chosen is some(person) { return Relative { person } }
+fn latest_choice(chosen: Person?, earlier: Hideable?) -> Hideable? {
+  if chosen is some(person) { return Hideable { person } }
   if earlier is some(relative) and relative.is_hidden() { relative } else { none }
 }
 
-pub fn shown_people(relatives: [Relative]) -> List<Person> {
-  claim every person: Person { result.has(person) == relatives.has(Relative { person }) }
+pub fn shown_people(relatives: [Hideable]) -> List<Person> {
+  claim every person: Person { result.has(person) == relatives.has(Hideable { person }) }
 
   relatives.filter(relative => not relative.is_hidden()).map(relative => relative.person)
 }
@@ -254,35 +263,35 @@ fn Removals.shown_marks(self) -> List<Mark> {
   claim every one: Person {
     every other: Person {
       are_marked(result, one, other)
-        == are_paired(@marks, Relative { person: one }, Relative { person: other })
+        == has_mark_between(@marks, Hideable { person: one }, Hideable { person: other })
     }
   }
 
-  @marks.filter(pair => not pair.is_hidden()).map(pair => pair.mark())
+  @marks.filter(mark => not mark.is_hidden()).map(mark => mark.shown())
 }
 
-pub spec fn are_paired(pairs: [Pair], one: Relative, other: Relative) -> Bool {
-  pairs.has(Pair { one, other }) or pairs.has(Pair { one: other, other: one })
+pub spec fn has_mark_between(marks: [HideableMark], one: Hideable, other: Hideable) -> Bool {
+  marks.has(HideableMark { one, other }) or marks.has(HideableMark { one: other, other: one })
 }
 
-pub fn shown(choice: Relative?) -> Person? {
+pub fn shown(choice: Hideable?) -> Person? {
   if choice is some(relative) and not relative.is_hidden() { relative.person } else { none }
 }
 
-pub fn Relative.is_hidden(self) -> Bool { @removal is not none }
+pub fn Hideable.is_hidden(self) -> Bool { @removal is not none }
 
-pub spec fn Relative.was_removed_since(self, since: Int) -> Bool {
+pub spec fn Hideable.was_removed_since(self, since: Int) -> Bool {
   @removal is some(number) and number >= since
 }
 
-pub fn Relative.swapped(self, before: Relative, after: Relative) -> Relative {
+pub fn Hideable.swapped(self, before: Hideable, after: Hideable) -> Hideable {
   if self == before { after } else { self }
 }
 
-fn Pair.is_hidden(self) -> Bool { @one.is_hidden() or @other.is_hidden() }
+fn HideableMark.is_hidden(self) -> Bool { @one.is_hidden() or @other.is_hidden() }
 
-fn Pair.swapped(self, before: Relative, after: Relative) -> Pair {
-  Pair { one: @one.swapped(before, after), other: @other.swapped(before, after) }
+fn HideableMark.swapped(self, before: Hideable, after: Hideable) -> HideableMark {
+  HideableMark { one: @one.swapped(before, after), other: @other.swapped(before, after) }
 }
 
-fn Pair.mark(self) -> Mark { Mark { one: @one.person, other: @other.person } }
+fn HideableMark.shown(self) -> Mark { Mark { one: @one.person, other: @other.person } }

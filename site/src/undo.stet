@@ -10,7 +10,7 @@ var removals = Removals()
 var people_last_seen = List<Person>()
 
 pub fn remove_and_offer(person: Person) {
-  (edition, number) = (@removals.edition, @removals.count)
+  (edition, number) = (@removals.edition, @removals.next_number)
   change_both((record, family) => record.remove(edit family, person))
 
   // A tab that was asleep may only now have seen that the family was replaced.
