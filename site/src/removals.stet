@@ -34,6 +34,25 @@ spec fn Removals.can_undo(self, family: Family, person: Person, removal: Int) ->
   @edition == family.edition and @relatives.has(Hideable { person, removal })
 }
 
+// The marks that wait for other Undos are those of `earlier`, but any that was with `before` is now
+// with `after`.
+spec fn Removals.keeps_waiting_marks(
+  self,
+  earlier: Removals,
+  before: Hideable,
+  after: Hideable,
+) -> Bool {
+  every waiting: Hideable {
+    every other: Hideable {
+      if waiting.removal is not none and waiting != before and waiting != after {
+        has_mark_between(@marks, waiting, other)
+          == ((other != before and has_mark_between(earlier.marks, waiting, other))
+            or (other == after and has_mark_between(earlier.marks, waiting, before)))
+      }
+    }
+  }
+}
+
 // The removal takes `next_number`, by which it can be undone.
 pub fn Removals.remove(edit self, edit family: Family, person: Person) {
   claim family.people == (old family).people.filter(other => other != person)
@@ -55,6 +74,17 @@ pub fn Removals.remove(edit self, edit family: Family, person: Person) {
     }
   }
 
+  // The marks that it drops wait for its Undo, and no others join them from the family.
+  spec removed = Hideable { person, removal: old @next_number }
+  claim every other: Person {
+    has_mark_between(@marks, removed, Hideable { person: other })
+      == are_marked((old family).marks, person, other)
+  }
+
+  claim if old @edition == family.edition {
+    @keeps_waiting_marks(old self, Hideable { person }, removed)
+  }
+
   @forget_if_replaced(family)
   @catch_up(family)
   @next_number += 1
@@ -64,7 +94,8 @@ pub fn Removals.remove(edit self, edit family: Family, person: Person) {
 
 pub fn Removals.undo(edit self, edit family: Family, person: Person, removal: Int) {
   spec is_due = (old self).can_undo(old family, person, removal)
-  claim if not is_due { identical(family, old family) }
+  spec had = Hideable { person, removal }
+  claim if not is_due { identical(family, old family) and identical(self, old self) }
 
   // It adds the relative who was removed and nobody else, loses nobody, and uses up no other Undo.
   claim every other: Person {
@@ -90,9 +121,22 @@ pub fn Removals.undo(edit self, edit family: Family, person: Person, removal: In
     }
   }
 
+  // It adds just the marks that were waiting for it, with those who are listed. A mark with someone
+  // who's still removed goes on waiting, for their Undo.
+  claim if is_due {
+    every other: Person {
+      are_marked(family.marks, person, other)
+        == (are_marked((old family).marks, person, other)
+          or (other != person
+            and (old family).people.has(other)
+            and has_mark_between(old @marks, had, Hideable { person: other })))
+    }
+  }
+
+  claim if is_due { @keeps_waiting_marks(old self, had, Hideable { person }) }
+
   // It overrides no choice, and gives nobody a part on the ticket that they didn't have.
   spec before = old family
-  spec had = Hideable { person, removal }
   claim family.remembering_age == before.remembering_age
   claim family.chosen_ancestor == before.chosen_ancestor
     or (before.chosen_ancestor is none
@@ -115,6 +159,8 @@ pub fn Removals.undo(edit self, edit family: Family, person: Person, removal: In
 
 // A hidden mark follows a correction to its other person.
 pub fn Removals.correct(edit self, before: Person, after: Person) {
+  claim @keeps_waiting_marks(old self, Hideable { person: before }, Hideable { person: after })
+
   @swap(Hideable { person: before }, Hideable { person: after })
 }
 
