@@ -2,10 +2,7 @@
 // goes to whom.
 import json { Json }
 import ./mark { Mark, are_marked, never_met }
-import ./person {
-  Person, RememberingAge, Terms, Year, has_possible_dates, has_train, is_dated, is_of_age,
-}
-import ./span { Span }
+import ./person { Person, RememberingAge }
 
 pub const usual_remembering_age = 5
 
@@ -36,17 +33,6 @@ pub type Family {
   }
 
 pub Family is Json
-
-// Someone whose dates are known, and could be right.
-pub data Rider { person: Person, life: Span }
-
-pub fn Rider.year_at_age(self, age: Int) -> Int? {
-  claim (result is not none) == (0 <= age <= @life.last - @life.first)
-  claim if result is some(reached) { reached - @life.first == age }
-
-  year = @life.first + age
-  if @life.has(year) { year } else { none }
-}
 
 pub fn Family.new(people: [Person] = []) -> Family {
   claim every person: Person { result.people.has(person) == people.has(person) }
@@ -232,186 +218,4 @@ pub spec fn Family.has_choices_of(self, other: Family) -> Bool {
 // Who has a part on the ticket once `leaver` has made way for `successor`.
 spec fn handed_on(chosen: Person?, leaver: Person, successor: Person?) -> Person? {
   if chosen == leaver { successor } else { chosen }
-}
-
-// Everyone who gets a train, in order of birth.
-pub fn Family.riders(self, this_year: Year) -> List<Rider> {
-  claim every rider in result {
-    @people.has(rider.person) and rider.person.life(this_year) == rider.life
-  }
-
-  claim every person in @people {
-    if has_train(person, this_year) {
-      any rider in result { rider.person == person }
-    }
-  }
-
-  claim result.size == @people.count(person => has_train(person, this_year))
-  claim result.all_distinct(rider => rider.person)
-  claim every later in 0..result.size {
-    every earlier in 0..later { result[earlier].life.first <= result[later].life.first }
-  }
-
-  @people
-    .filter_map(person => Rider { person, life: try person.life(this_year) })
-    .sorted_by(rider => (rider.life.first, rider.life.last))
-}
-
-pub fn Family.undated(self) -> List<Person> {
-  claim every person: Person {
-    result.has(person) == (@people.has(person) and not is_dated(person))
-  }
-
-  @people.filter(person => person.lacks_a_date())
-}
-
-// Those who have both dates, which can't be right.
-pub fn Family.misdated(self, this_year: Year) -> List<Person> {
-  claim every person: Person {
-    result.has(person)
-      == (@people.has(person) and is_dated(person) and not has_possible_dates(person, this_year))
-  }
-
-  @people.filter(person => not person.lacks_a_date() and person.flaw(this_year) is not none)
-}
-
-// Each relative is on a train or in one of the platform's two lists, and nobody is there twice.
-pub proof fn everyone_has_one_place(family: Family, this_year: Year) {
-  spec riders = family.riders(this_year)
-  spec undated = family.undated()
-  spec misdated = family.misdated(this_year)
-  claim every person in family.people {
-    rides = any rider in riders { rider.person == person }
-    rides != (undated.has(person) or misdated.has(person))
-  }
-
-  claim riders.size + undated.size + misdated.size == family.people.size
-
-  places_add_up(family.people, this_year)
-}
-
-proof fn places_add_up(people: [Person], this_year: Year) {
-  claim people.size
-    == people.count(person => has_train(person, this_year))
-      + people.count(person => not is_dated(person))
-      + people.count(person => is_dated(person) and not has_possible_dates(person, this_year))
-
-  if people.size > 0 { places_add_up(people[..people.size - 1], this_year) }
-}
-
-pub spec fn Family.has_rider(self, person: Person, this_year: Year) -> Bool {
-  @people.has(person) and has_train(person, this_year)
-}
-
-pub spec fn Family.has_two_of_age(self, this_year: Year) -> Bool {
-  any one in @people {
-    any other in @people {
-      one != other
-        and is_of_age(one, @remembering_age, this_year)
-        and is_of_age(other, @remembering_age, this_year)
-    }
-  }
-}
-
-// While two are of age, a stand-in is one of them, and not the one who's chosen for the other end.
-spec fn Family.may_stand_in(self, person: Person, other_end: Person?, this_year: Year) -> Bool {
-  @has_rider(person, this_year)
-    and if @has_two_of_age(this_year) {
-      is_of_age(person, @remembering_age, this_year) and person != other_end
-    }
-}
-
-// The ancestor is whoever was chosen, while they have a train, and otherwise the first born of
-// those who may stand in.
-pub spec fn Family.is_ancestor(self, person: Person, this_year: Year) -> Bool {
-  if @chosen_ancestor is some(chosen) and @has_rider(chosen, this_year) { return person == chosen }
-  @may_stand_in(person, @chosen_child, this_year) and every other in @people {
-    not (@may_stand_in(other, @chosen_child, this_year) and is_older(other, person))
-  }
-}
-
-// The child is whoever was chosen, while they have a train, and otherwise the last born of those
-// who may stand in.
-pub spec fn Family.is_child(self, person: Person, this_year: Year) -> Bool {
-  if @chosen_child is some(chosen) and @has_rider(chosen, this_year) { return person == chosen }
-  @may_stand_in(person, @chosen_ancestor, this_year) and every other in @people {
-    not (@may_stand_in(other, @chosen_ancestor, this_year) and is_older(person, other))
-  }
-}
-
-pub spec fn is_older(person: Person, other: Person) -> Bool {
-  person.born is some(born) and other.born is some(other_born) and born < other_born
-}
-
-pub fn Family.ends(self, this_year: Year) -> (Person, Person)? {
-  claim (result is none) == (@people.count(person => has_train(person, this_year)) < 2)
-  claim if result is some((ancestor, child)) {
-    @is_ancestor(ancestor, this_year) and @is_child(child, this_year)
-  }
-
-  // Until someone's chosen, the story is between two people, even if all were born in one year.
-  claim if result is some((ancestor, child))
-      and @chosen_ancestor is none
-      and @chosen_child is none {
-    ancestor != child
-  }
-
-  // While two are of age, nobody is at both ends unless they were chosen for both.
-  claim if result is some((ancestor, child)) and ancestor == child and @has_two_of_age(this_year) {
-    @chosen_ancestor == ancestor and @chosen_child == child
-  }
-
-  dated = @by_birth(this_year)
-  if dated.size < 2 { return none }
-  ancestor = dated.first_where(person => person == @chosen_ancestor)
-    else @stand_ins(@chosen_child, this_year).first()
-  child = dated.first_where(person => person == @chosen_child)
-    else @stand_ins(@chosen_ancestor, this_year).last()
-  (try ancestor, try child)
-}
-
-pub fn Family.by_birth(self, this_year: Year) -> List<Person> {
-  claim every person: Person { result.has(person) == @has_rider(person, this_year) }
-  claim result.size == @people.count(person => has_train(person, this_year))
-  claim is_in_line(result)
-
-  @riders(this_year).map(rider => rider.person)
-}
-
-fn Family.stand_ins(self, other_end: Person?, this_year: Year) -> List<Person> {
-  claim every person: Person {
-    result.has(person) == @may_stand_in(person, other_end, this_year)
-  }
-
-  claim is_in_line(result)
-
-  of_age = @of_age(this_year)
-  if of_age.size < 2 { return @by_birth(this_year) }
-  of_age.filter(person => person != other_end)
-}
-
-fn Family.of_age(self, this_year: Year) -> List<Person> {
-  claim every person: Person {
-    result.has(person) == (@people.has(person) and is_of_age(person, @remembering_age, this_year))
-  }
-
-  claim is_in_line(result)
-  claim (result.size >= 2) == @has_two_of_age(this_year)
-
-  terms = Terms { remembering_age: @remembering_age, this_year }
-  found = @by_birth(this_year).filter(person => person.story_years(terms) is not none)
-  prove if found.size >= 2 {
-    @people.has(found[0]) and @people.has(found[1]) and found[0] != found[1]
-  }
-
-  found
-}
-
-// They're in order of birth, and nobody is there twice.
-spec fn is_in_line(line: [Person]) -> Bool {
-  every later in 0..line.size {
-    every earlier in 0..later {
-      line[earlier] != line[later] and not is_older(line[later], line[earlier])
-    }
-  }
 }

@@ -1,5 +1,6 @@
+import ./boarding
 import ./helpers { marked }
-import ./person { Fate }
+import ./stand_ins
 
 const ada = Person { name: "Ada", born: 1850, fate: :died(1930) }
 const ben = Person { name: "Ben", born: 1910, fate: :died(1999) }
@@ -13,19 +14,8 @@ test "namesakes are kept apart, but the same relative is only entered once" {
 
 test "everyone either rides, in order of birth, or is listed as undated" {
   family = Family([cleo, silas, ada, ben])
-  expect family.riders(2027).map(rider => rider.person) == [ada, ben, cleo]
-  expect family.undated() == [silas]
-}
-
-test "the story goes from the first born to the last until others are chosen" {
-  var family = Family([cleo, silas, ada, ben])
-  expect family.ends(2027) == (ada, cleo)
-  family.chosen_child = ben
-  expect family.ends(2027) == (ada, ben)
-  family.remove(ben)
-  family.add(ben)
-  expect family.ends(2027) == (ada, cleo)
-  expect Family([ada, silas]).ends(2027) is none
+  expect boarding.riders(family, 2027).map(rider => rider.person) == [ada, ben, cleo]
+  expect boarding.undated(family) == [silas]
 }
 
 test "a corrected relative stays chosen while their dates are known" {
@@ -34,60 +24,15 @@ test "a corrected relative stays chosen while their dates are known" {
   family.chosen_ancestor = ben
   expect family.correct(ben, benjamin)
   expect family.correct(benjamin, benjamin)
-  expect family.people == [ada, benjamin, cleo] and family.ends(2027) == (benjamin, cleo)
+  expect family.people == [ada, benjamin, cleo] and stand_ins.ends(family, 2027) == (benjamin, cleo)
   expect family.correct(benjamin, Person { ..benjamin, born: none })
-  expect family.ends(2027) == (ada, cleo)
+  expect stand_ins.ends(family, 2027) == (ada, cleo)
 }
 
 test "a correction is refused if the relative was removed meanwhile" {
   var family = Family([ada])
   expect not family.correct(ben, cleo)
   expect family.people == [ada]
-}
-
-test "of those born in one year, the first to die is the ancestor, and then the list decides" {
-  twin = Person { ..ada, name: "Twin" }
-  brief = Person { ..ada, name: "Brief", fate: :died(1855) }
-  infant = Person { ..ada, name: "Infant", fate: :died(1854) }
-  expect Family([ada, twin, infant]).ends(2027) == (ada, twin)
-
-  var family = Family([ada, twin, brief, infant])
-  expect family.ends(2027) == (brief, twin)
-  family.chosen_ancestor = twin
-  expect family.ends(2027) == (twin, ada)
-}
-
-// These are small, so that generated lives often tie, and often just miss the remembering age.
-type Few = Int where 0 <= it <= 3
-
-test "the ends agree with picking them by hand" (
-  dates: List<(Few, Few?)>,
-  from: Few?,
-  to: Few?,
-  age: Few,
-) {
-  var family = Family(), ranks = List<(Int, Int, Int)>()
-  for place, (start, length) in dates {
-    fate: Fate = if length is some(years) { :died(Year(1900 + start + years)) } else { :unknown }
-    family.add(Person { name: "{place}", born: Year(1900 + start), fate })
-    if length is some(years) { ranks.push((start, years, place)) }
-  }
-
-  family.remembering_age = age
-  if from is some(place) { family.chosen_ancestor = family.people.get(place) }
-  if to is some(place) { family.chosen_child = family.people.get(place) }
-  if ranks.size < 2 {
-    expect family.ends(2027) is none
-    return
-  }
-
-  anyone_will_do = ranks.count(rank => rank.1 >= age) < 2
-  ancestor = ranks.first_where(rank => rank.2 == from)
-    else ranks.filter(rank => anyone_will_do or (rank.1 >= age and rank.2 != to)).min()
-  child = ranks.first_where(rank => rank.2 == to)
-    else ranks.filter(rank => anyone_will_do or (rank.1 >= age and rank != ancestor)).max()
-  expect family.ends(2027).map(((first, last)) => (first.name.to_int(), last.name.to_int()))
-    == (ancestor?.2, child?.2)
 }
 
 test "a mark is listed once, works both ways, and needs two different relatives" {

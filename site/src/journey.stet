@@ -7,6 +7,7 @@ import ./mark { Mark, are_marked }
 import ./person { Person, Terms, Year, has_train, is_dated }
 import ./promises
 import ./span { Span }
+import ./stand_ins
 import ./timing
 
 // A handoff between two relatives. `offered` is every year in which it fits into its chain.
@@ -36,7 +37,8 @@ pub fn through(family: Family, this_year: Year) -> Journey? {
   claim never panics
   claim (result is none) == (family.people.count(person => has_train(person, this_year)) < 2)
   claim if result is some(trip) {
-    family.is_ancestor(trip.ancestor, this_year) and family.is_child(trip.child, this_year)
+    stand_ins.is_ancestor(family, trip.ancestor, this_year)
+      and stand_ins.is_child(family, trip.child, this_year)
   }
 
   claim if result is some(trip) {
@@ -93,7 +95,7 @@ pub fn through(family: Family, this_year: Year) -> Journey? {
 
   // While two relatives could take part, only the family's own choice can stop a story from setting
   // out because someone is too young, or is at both ends.
-  claim if result is some(trip) and family.has_two_of_age(this_year) {
+  claim if result is some(trip) and stand_ins.has_two_of_age(family, this_year) {
     match trip.outcome {
       :too_young(person) => family.chosen_ancestor == person or family.chosen_child == person
       :same_person => family.chosen_ancestor == trip.child and family.chosen_child == trip.child
@@ -101,7 +103,7 @@ pub fn through(family: Family, this_year: Year) -> Journey? {
     }
   }
 
-  (ancestor, child) = try family.ends(this_year)
+  (ancestor, child) = try stand_ins.ends(family, this_year)
   terms = Terms { remembering_age: family.remembering_age, this_year }
   plan(family.people, terms, family.marks, ancestor, child)
 }
@@ -111,7 +113,7 @@ pub fn through(family: Family, this_year: Year) -> Journey? {
 pub proof fn marks_only_matter_in_the_way(family: Family, unmarked: Family, this_year: Year) {
   require family.people == unmarked.people and family.has_choices_of(unmarked)
   require unmarked.marks.is_empty()
-  claim family.ends(this_year) == unmarked.ends(this_year)
+  claim stand_ins.ends(family, this_year) == stand_ins.ends(unmarked, this_year)
   claim if through(unmarked, this_year) is some(trip)
       and (every meeting in trip.meetings {
         not are_marked(family.marks, meeting.teller, meeting.listener)

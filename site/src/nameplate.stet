@@ -1,6 +1,6 @@
 // A name is HTML over the drawing, so that it can be a button and stay in view while its train is
 // scrolled.
-import ./family { Rider }
+import ./boarding { Rider }
 import ./layout { Layout, track_height }
 import ./mark { Mark }
 import ./person { Person }

@@ -1,6 +1,7 @@
 // The family that's on the page, which is kept in this browser.
 import storage
 import widgets/toasts
+import ./boarding
 import ./calendar
 import ./family { Family }
 import ./journey
@@ -12,9 +13,9 @@ live saved = storage.slot("family", samples.invented)
 
 pub live family = @saved.value
 pub live terms = Terms { remembering_age: @family.remembering_age, this_year: calendar.this_year }
-pub live riders = @family.riders(calendar.this_year)
-pub live undated = @family.undated()
-pub live misdated = @family.misdated(calendar.this_year)
+pub live riders = boarding.riders(@family, calendar.this_year)
+pub live undated = boarding.undated(@family)
+pub live misdated = boarding.misdated(@family, calendar.this_year)
 pub live trip = journey.through(@family, calendar.this_year)
 pub live meetings = @trip?.meetings else []
 

@@ -1,5 +1,5 @@
 // Which trains are left in the yard when it shows only the chain.
-import ./family { Rider }
+import ./boarding { Rider }
 import ./journey { Journey }
 
 pub fn of_chain(riders: [Rider], trip: Journey) -> List<Rider> {

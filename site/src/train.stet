@@ -1,5 +1,5 @@
 // One life, drawn as a train with a window for each year and a carriage for each decade.
-import ./family { Rider }
+import ./boarding { Rider }
 import ./glow { Glow }
 import ./layout { Layout, window_y }
 import ./person { Person, Terms }
