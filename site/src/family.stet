@@ -2,7 +2,7 @@
 // goes to whom.
 import json { Json }
 import ./mark { Mark, are_marked, never_met }
-import ./person { Person, RememberingAge }
+import ./person { Person, RememberingAge, Terms, Year }
 
 pub const usual_remembering_age = 5
 
@@ -57,13 +57,7 @@ pub fn Family.add(edit self, person: Person) {
 // This does nothing unless they're two different relatives, as when another tab has removed one.
 pub fn Family.mark(edit self, mark: Mark) {
   claim @people == old @people and @has_choices_of(old self)
-  claim every one: Person {
-    every other: Person {
-      are_marked(@marks, one, other)
-        == (are_marked(old @marks, one, other)
-          or (mark.is_between(one, other) and @has_both(one, other)))
-    }
-  }
+  claim @has_gained([mark], earlier: old @marks)
 
   is_sound = @people.has(mark.one) and @people.has(mark.other) and mark.one != mark.other
   if is_sound and not @has_mark(mark) { @marks.push(mark) }
@@ -83,19 +77,18 @@ pub fn Family.unmark(edit self, mark: Mark) {
 
 fn Family.mark_all(edit self, marks: [Mark]) {
   claim @people == old @people and @has_choices_of(old self)
-  claim @has_gained(marks, old self)
+  claim @has_gained(marks, earlier: old @marks)
   claim never panics
 
   for mark in marks { @mark(mark) }
 }
 
-// It has the marks that `earlier` had, those of `added` that are between two of its people, and no
-// others.
-spec fn Family.has_gained(self, added: [Mark], earlier: Family) -> Bool {
+// It has the `earlier` marks, those of `added` that are between two of its people, and no others.
+spec fn Family.has_gained(self, added: [Mark], earlier: [Mark]) -> Bool {
   every one: Person {
     every other: Person {
       are_marked(@marks, one, other)
-        == (are_marked(earlier.marks, one, other)
+        == (are_marked(earlier, one, other)
           or (are_marked(added, one, other) and @has_both(one, other)))
     }
   }
@@ -122,11 +115,7 @@ pub fn Family.remove(edit self, person: Person) {
 pub fn Family.refill(edit self, people: [Person], marks: [Mark]) {
   claim @has_choices_of(old self) and @edition == old @edition
   claim every person: Person { @people.has(person) == people.has(person) }
-  claim every one: Person {
-    every other: Person {
-      are_marked(@marks, one, other) == (are_marked(marks, one, other) and @has_both(one, other))
-    }
-  }
+  claim @has_gained(marks, earlier: [])
 
   // The order is kept too, since it settles ties between chains.
   claim if people.all_distinct(person => person) { @people == people }
@@ -203,6 +192,13 @@ pub fn Family.make_way_for(edit self, next: Family, forgettable: Family) -> Bool
 
   self = Family { ..next, edition: (@edition else 0) + 1 }
   true
+}
+
+// Claims use this too, so it has a claim of its own.
+pub fn Family.terms(self, this_year: Year) -> Terms {
+  claim result.remembering_age == @remembering_age and result.this_year == this_year
+
+  Terms { remembering_age: @remembering_age, this_year }
 }
 
 pub fn Family.without_edition(self) -> Family { Family { ..self, edition: none } }

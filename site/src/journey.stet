@@ -32,7 +32,7 @@ pub data Journey {
 
 // The journey that the page shows.
 pub fn through(family: Family, this_year: Year) -> Journey? {
-  spec chosen_terms = Terms { remembering_age: family.remembering_age, this_year }
+  spec terms = family.terms(this_year)
   claim terminates
   claim never panics
   claim (result is none) == (family.people.count(person => has_train(person, this_year)) < 2)
@@ -41,33 +41,29 @@ pub fn through(family: Family, this_year: Year) -> Journey? {
       and stand_ins.is_child(family, trip.child, this_year)
   }
 
-  claim if result is some(trip) {
-    promises.could_have_happened(trip, family.people, chosen_terms)
-  }
+  claim if result is some(trip) { promises.could_have_happened(trip, family.people, terms) }
 
   claim if result is some(trip) {
-    promises.has_fewest_hands(trip, family.people, chosen_terms, family.marks)
+    promises.has_fewest_hands(trip, family.people, terms, family.marks)
   }
 
-  claim if result is some(trip) { promises.has_true_outcome(trip, family.people, chosen_terms) }
-  claim if result is some(trip) {
-    promises.offers_the_years_that_fit(trip.meetings, chosen_terms)
-  }
+  claim if result is some(trip) { promises.has_true_outcome(trip, family.people, terms) }
+  claim if result is some(trip) { promises.offers_the_years_that_fit(trip.meetings, terms) }
 
   claim if result is some(trip) {
     promises.shows_the_middle_years(trip.meetings) and promises.are_in_step(trip.meetings)
   }
 
   claim if result is some(trip) {
-    promises.counts_the_cost_of_marks(trip, family.people, chosen_terms)
+    promises.counts_the_cost_of_marks(trip, family.people, terms)
   }
 
   claim if result is some(trip) and trip.outcome is :missed(miss) {
-    promises.is_in_the_way(miss, trip, family.people, chosen_terms, family.marks)
+    promises.is_in_the_way(miss, trip, family.people, terms, family.marks)
   }
 
   claim if result is some(trip) and family.marks.is_empty() {
-    promises.any_shared_year_would_do(trip.meetings, chosen_terms)
+    promises.any_shared_year_would_do(trip.meetings, terms)
   }
 
   // A family is never shown a meeting that they've said didn't happen.
@@ -104,8 +100,7 @@ pub fn through(family: Family, this_year: Year) -> Journey? {
   }
 
   (ancestor, child) = try stand_ins.ends(family, this_year)
-  terms = Terms { remembering_age: family.remembering_age, this_year }
-  plan(family.people, terms, family.marks, ancestor, child)
+  plan(family.people, family.terms(this_year), family.marks, ancestor, child)
 }
 
 // Marks don't change who's on the ticket, and those that its chain doesn't use change nothing at

@@ -1,7 +1,7 @@
 // The years that have been picked on the cards, and the journey as it's shown with them.
 import ./family { Family }
 import ./journey { Journey, Meeting }
-import ./person { Terms, Year }
+import ./person { Year }
 import ./promises
 
 pub data Pick { card: Size, year: Int }
@@ -137,7 +137,7 @@ spec fn is_in_the_way(card: Int, year: Int, wish: Pick) -> Bool {
 
 // Whatever is picked, the cards tell a story that could have happened, and the ticket stays true.
 pub proof fn no_pick_spoils_a_journey(family: Family, this_year: Year, picks: Picks) {
-  spec terms = Terms { remembering_age: family.remembering_age, this_year }
+  spec terms = family.terms(this_year)
   claim if journey.through(family, this_year) is some(trip) {
     shown = picks.applied_to(trip)
     promises.could_have_happened(shown, family.people, terms)

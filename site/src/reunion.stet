@@ -6,13 +6,13 @@ import ./calendar
 import ./family { Family }
 import ./journey
 import ./mark { Mark }
-import ./person { Person, RememberingAge, Terms }
+import ./person { Person, RememberingAge }
 import ./samples
 
 live saved = storage.slot("family", samples.invented)
 
 pub live family = @saved.value
-pub live terms = Terms { remembering_age: @family.remembering_age, this_year: calendar.this_year }
+pub live terms = @family.terms(calendar.this_year)
 pub live riders = boarding.riders(@family, calendar.this_year)
 pub live undated = boarding.undated(@family)
 pub live misdated = boarding.misdated(@family, calendar.this_year)

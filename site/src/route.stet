@@ -69,7 +69,7 @@ spec fn has_ends_of(way: [Stop], trip: Journey) -> Bool {
 }
 
 pub proof fn parcel_follows_every_journey(family: Family, this_year: Year, picked: Picks) {
-  spec terms = Terms { remembering_age: family.remembering_age, this_year }
+  spec terms = family.terms(this_year)
   claim if journey.through(family, this_year) is some(trip) {
     shown = picked.applied_to(trip)
     way = stops(shown, terms)

@@ -2,7 +2,7 @@
 // notice.stet has what the ticket then says.
 import ./boarding { has_rider }
 import ./family { Family }
-import ./person { Person, Terms, Year, has_train, is_of_age }
+import ./person { Person, Year, has_train, is_of_age }
 
 pub spec fn has_two_of_age(family: Family, this_year: Year) -> Bool {
   any one in family.people {
@@ -130,7 +130,7 @@ pub fn passed_over(
   }
 
   if first == ancestor or first == child { return none }
-  terms = Terms { remembering_age: family.remembering_age, this_year }
+  terms = family.terms(this_year)
   if first.story_years(terms) is none { first } else { none }
 }
 
@@ -163,7 +163,7 @@ fn of_age(family: Family, this_year: Year) -> List<Person> {
   claim is_in_line(result)
   claim (result.size >= 2) == has_two_of_age(family, this_year)
 
-  terms = Terms { remembering_age: family.remembering_age, this_year }
+  terms = family.terms(this_year)
   found = by_birth(family, this_year).filter(person => person.story_years(terms) is not none)
   prove if found.size >= 2 {
     family.people.has(found[0]) and family.people.has(found[1]) and found[0] != found[1]
