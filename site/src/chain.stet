@@ -74,13 +74,13 @@ pub fn shortest(people: [Person], terms: Terms, from: Size, to: Size) -> Chain {
       return Chain { handoffs, arrives: false }
     }
 
-    year = meeting_year(held, years)
+    year = first_shared_year(held, years)
     handoffs.push(Handoff { teller: holder, listener: heir, year })
     holder = heir
     held = Span { first: year, last: years.last }
   }
 
-  handoffs.push(Handoff { teller: holder, listener: to, year: meeting_year(held, goal) })
+  handoffs.push(Handoff { teller: holder, listener: to, year: first_shared_year(held, goal) })
   Chain { handoffs, arrives: true }
 }
 
@@ -147,8 +147,8 @@ pub fn longest_lasting(people: [Person], terms: Terms, year: Int) -> (Size, Span
   best
 }
 
-// Any shared year would do.
-fn meeting_year(told: Span, heard: Span) -> Int {
+// Any shared year would show that the two could meet.
+fn first_shared_year(told: Span, heard: Span) -> Int {
   shared = told.shared_with(heard) else panic("a story is only offered to a contemporary")
-  shared.middle()
+  shared.first
 }

@@ -8,10 +8,10 @@ fn lives(dates: [(Year, Year)]) -> List<Person> {
 
 fn listeners(chain: Chain) -> List<Size> { chain.handoffs.map(handoff => handoff.listener) }
 
-test "contemporaries need one handoff, in the middle of the years that they share" {
+test "contemporaries need one handoff, in the first year that they share" {
   chain = shortest(lives([(1800, 1885), (1870, 1950)]), terms, 0, 1)
   expect chain
-    == Chain { handoffs: [Handoff { teller: 0, listener: 1, year: 1880 }], arrives: true }
+    == Chain { handoffs: [Handoff { teller: 0, listener: 1, year: 1875 }], arrives: true }
 }
 
 test "the story goes to whoever lives latest, and not to the youngest" {

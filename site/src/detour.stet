@@ -28,13 +28,15 @@ pub fn shortest(people: [Person], terms: Terms, marks: [Mark], from: Size, to: S
     none => chain.goes_as_far_as_any(result, people, terms, from, to)
   }
 
-  usual = chain.shortest(people, terms, from, to)
-  if not usual.handoffs.any(step => never_met(marks, people[step.teller], people[step.listener])) {
-    return usual
+  without_marks = chain.shortest(people, terms, from, to)
+  if not without_marks.handoffs.any(
+    step => never_met(marks, people[step.teller], people[step.listener])
+  ) {
+    return without_marks
   }
 
-  start = people[from].story_years(terms) else panic("the usual chain has set out")
-  goal = people[to].story_years(terms) else panic("the usual chain has set out")
+  start = people[from].story_years(terms) else panic("the chain without marks has set out")
+  goal = people[to].story_years(terms) else panic("the chain without marks has set out")
   ways = spread.ways_from(people, terms, marks, from, start)
   prove start.first <= goal.last
   prove every rival: List<Handoff> {

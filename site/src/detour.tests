@@ -60,12 +60,12 @@ test "the search agrees with trying every chain" (dates: [(Start, Cut); 6], have
     (kept, unmarked) = (every_chain(lives, strangers, from), every_chain(lives, [], from))
     lost_in = last_held(lives, kept)
     for to in 0..people.size {
-      (found, usual) =
+      (found, without_marks) =
         (shortest(people, terms, marks, from, to), chain.shortest(people, terms, from, to))
       hands = [Int(from)] + found.handoffs.map(step => Int(step.listener))
-      usual_hands = [Int(from)] + usual.handoffs.map(step => Int(step.listener))
-      if kept.any(rival => rival.0 == usual_hands) {
-        expect found == usual
+      hands_without_marks = [Int(from)] + without_marks.handoffs.map(step => Int(step.listener))
+      if kept.any(rival => rival.0 == hands_without_marks) {
+        expect found == without_marks
       } else if kept.first_where(rival => end_of(rival.0) == to) is some(best) {
         expect found.arrives and found.missed is none and hands == best.0
       } else if unmarked.any(rival => end_of(rival.0) == to)

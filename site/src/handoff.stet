@@ -3,6 +3,8 @@
 import ./mark { Mark, are_marked }
 import ./person { Person, Terms, can_take_part }
 
+// The year is there to show that the chain could take place in order, which `is_chain` asks. It
+// isn't the one on the card: `journey.arrange` works that out, once the whole chain is known.
 pub data Handoff { teller: Size, listener: Size, year: Int }
 
 // Who has the story after the first `count` handoffs.

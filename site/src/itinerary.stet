@@ -14,11 +14,17 @@ import ./wording
 import ./yard
 
 pub view Itinerary() {
-  if not reunion.meetings.is_empty() {
+  live meetings = picking.meetings_with_picks
+
+  if not @meetings.is_empty() {
     <div class="itinerary" tabindex="-1">
       <ol aria-label="The handshakes" tabindex="-1">
-        for index, meeting in picking.meetings key index {
-          <Handshake meeting={meeting} index={index}/>
+        for index, meeting in @meetings key index {
+          <Handshake
+            meeting={meeting}
+            index={index}
+            offered_before={@meetings.get(index - 1)?.offered}
+          />
         }
       </ol>
       // Above the cards, this would push a slider out from under the finger that's moving it.
@@ -31,7 +37,8 @@ pub view Itinerary() {
   }
 }
 
-view Handshake(meeting: Meeting, index: Size) {
+// `offered_before` is the years that the card before this one offers.
+view Handshake(meeting: Meeting, index: Size, offered_before: Span?) {
   // The parcel rides along a train before each handoff.
   live leg_start = F64(2 * index + 1)
   live crossed = (playback.progress - @leg_start).clamp(0.0, 1.0)
@@ -62,8 +69,8 @@ view Handshake(meeting: Meeting, index: Size) {
         {wording.telling(meeting.teller, meeting.listener, meeting.year, reunion.family.people)}
       </p>
       <small>{wording.leeway(meeting.offered)}</small>
-      if reunion.meetings.get(index - 1) is some(heard)
-          and wording.proviso(heard, meeting, reunion.family.people) is some(proviso) {
+      if offered_before is some(heard_in)
+          and wording.proviso(heard_in, meeting, reunion.family.people) is some(proviso) {
         <small class="proviso">{proviso}</small>
       }
     </div>

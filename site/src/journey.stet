@@ -160,9 +160,9 @@ fn plan(people: [Person], terms: Terms, marks: [Mark], ancestor: Person, child: 
       and heard.offered.last <= miss.year
   }
 
-  usual_count = chain.shortest(people, terms, from, to).handoffs.size
-  count_without_marks = if found.arrives and usual_count < meetings.size {
-    some(usual_count)
+  fewest_without_marks = chain.shortest(people, terms, from, to).handoffs.size
+  count_without_marks = if found.arrives and fewest_without_marks < meetings.size {
+    some(fewest_without_marks)
   } else {
     none
   }

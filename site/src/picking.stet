@@ -4,9 +4,9 @@ import ./reunion
 
 var picked = Picks()
 
-// Whatever shows a handshake's year reads it from here.
-pub live trip = reunion.trip.map(usual => @picked.applied_to(usual))
-pub live meetings = @trip?.meetings else []
+// Whatever shows a handshake's year reads it from here. All else is as in `reunion.trip`.
+pub live trip_with_picks = reunion.trip.map(trip => @picked.applied_to(trip))
+pub live meetings_with_picks = @trip_with_picks?.meetings else []
 pub live has_picks = not @picked.made_on(reunion.meetings).is_empty()
 
 pub fn pick(card: Size, year: Int) { @picked.add(reunion.meetings, Pick { card, year }) }

@@ -10,9 +10,9 @@ pub var progress = 0.0
 pub var is_playing = false
 
 // Picking a year moves some stops, but doesn't make it a new route.
-live usual_stops = reunion.trip.map(trip => route.stops(trip, reunion.terms)) else []
+live stops_without_picks = reunion.trip.map(trip => route.stops(trip, reunion.terms)) else []
 
-pub live stops = picking.trip.map(trip => route.stops(trip, reunion.terms)) else []
+pub live stops = picking.trip_with_picks.map(trip => route.stops(trip, reunion.terms)) else []
 pub live leg_count = max(@stops.size - 1, 0)
 pub live leg = route.leg_at(@stops, @progress.floor() + motion.ease(@progress - @progress.floor()))
 pub live has_ended = @progress >= F64(@leg_count)
@@ -28,7 +28,7 @@ pub fn pause_at(legs: F64) {
 }
 
 task send_along_each_new_route {
-  restart on @usual_stops
+  restart on @stops_without_picks
 
   @is_playing = @leg_count > 0 and not motion.is_unwanted()
   @progress = if @is_playing { 0.0 } else { F64(@leg_count) }

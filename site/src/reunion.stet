@@ -16,6 +16,8 @@ pub live terms = @family.terms(calendar.this_year)
 pub live riders = boarding.riders(@family, calendar.this_year)
 pub live undated = boarding.undated(@family)
 pub live misdated = boarding.misdated(@family, calendar.this_year)
+
+// No pick changes these, so each meeting has its middle year. picking.stet has the years to show.
 pub live trip = journey.through(@family, calendar.this_year)
 pub live meetings = @trip?.meetings else []
 

@@ -75,8 +75,8 @@ pub fn leeway(offered: Span) -> Text {
 }
 
 // If the two cards have a year in common, the years alone don't put them in order.
-pub fn proviso(heard: Meeting, told: Meeting, people: [Person]) -> Text? {
-  if heard.offered.shared_with(told.offered) is none { return none }
+pub fn proviso(heard_in: Span, told: Meeting, people: [Person]) -> Text? {
+  if heard_in.shared_with(told.offered) is none { return none }
   "{told.teller.name_among(people)} must have heard it first."
 }
 
