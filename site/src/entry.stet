@@ -27,7 +27,7 @@ pub fn Slip.message(self) -> Text {
   }
 }
 
-pub fn Slip.can_be_waived(self) -> Bool { self is :short_years(_, none) }
+pub fn Slip.can_go_ahead(self) -> Bool { self is :short_years(_, none) }
 
 pub fn ask_in_full(years: [Year]) -> Text {
   named = years.map(year => "{year}").join(" and ")
@@ -96,12 +96,12 @@ spec fn is_in_doubt(year: Year, person: Person, before: Person?) -> Bool {
   year < 100 and (is_new_birth or is_new_death)
 }
 
-// `before` is the relative who's being edited, and `even_short` is the user's word to go ahead.
+// `before` is the relative who's being edited, and `go_ahead` is the user's yes to a short year.
 pub fn Entry.to_person(
   self,
   this_year: Year,
   before: Person? = none,
-  even_short: Bool = false,
+  go_ahead: Bool = false,
 ) -> Person fails Slip {
   claim if succeeds {
     (some(@as_written()) catch _ { none }) == result
@@ -113,15 +113,15 @@ pub fn Entry.to_person(
   }
 
   claim if succeeds { has_possible_dates(result, this_year) }
-  claim if succeeds and not even_short {
+  claim if succeeds and not go_ahead {
     every year: Year { not is_in_doubt(year, result, before) }
   }
 
-  claim if succeeds and not even_short and before is none { has_full_years(result) }
+  claim if succeeds and not go_ahead and before is none { has_full_years(result) }
 
   person = @as_written()
   doubted = short_years(person, before)
-  if not even_short and not doubted.is_empty() {
+  if not go_ahead and not doubted.is_empty() {
     fail Slip.short_years(doubted, person.flaw(this_year))
   }
 
@@ -135,13 +135,13 @@ pub proof fn possible_dates_read_back(
   person: Person,
   this_year: Year,
   before: Person?,
-  even_short: Bool,
+  go_ahead: Bool,
 ) {
   require has_possible_dates(person, this_year) and not unicode.trim(person.name).is_empty()
-  require even_short or every year: Year { not is_in_doubt(year, person, before) }
+  require go_ahead or every year: Year { not is_in_doubt(year, person, before) }
 
   spec typed = Entry.from_person(person)
-  claim (some(typed.to_person(this_year, before, even_short)) catch _ { none }) is some(entered)
+  claim (some(typed.to_person(this_year, before, go_ahead)) catch _ { none }) is some(entered)
     and entered.born == person.born
     and entered.fate == person.fate
 }

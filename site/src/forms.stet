@@ -21,8 +21,8 @@ pub view AddForm() {
   var entry = Entry {}
   var slip: Slip? = none
 
-  fn add(even_short: Bool = false) {
-    person = read_entry(@entry, none, even_short) catch refusal {
+  fn add(go_ahead: Bool = false) {
+    person = read_entry(@entry, none, go_ahead) catch refusal {
       @slip = refusal
       return
     }
@@ -42,7 +42,7 @@ pub view AddForm() {
           <button type="button" class="ghost" on.click={@is_adding = false}>"Close"</button>
         }
       </div>
-      <Advice slip={@slip} verb="Add" on.waive={add(even_short: true)}/>
+      <Advice slip={@slip} verb="Add" on.go_ahead={add(go_ahead: true)}/>
     </form>
   }
 }
@@ -62,19 +62,19 @@ view CorrectionForm(person: Person) {
 
   live is_gone = not reunion.family.people.has(person)
 
-  fn read_form(even_short: Bool) -> Person? {
-    some(read_entry(@entry, person, even_short)) catch refusal {
+  fn read_form(go_ahead: Bool) -> Person? {
+    some(read_entry(@entry, person, go_ahead)) catch refusal {
       @slip = refusal
       none
     }
   }
 
-  fn save(even_short: Bool = false) {
-    if reunion.correct(person, read_form(even_short) else return) { @being_corrected = none }
+  fn save(go_ahead: Bool = false) {
+    if reunion.correct(person, read_form(go_ahead) else return) { @being_corrected = none }
   }
 
-  fn add_as_new(even_short: Bool = false) {
-    reunion.add(read_form(even_short) else return)
+  fn add_as_new(go_ahead: Bool = false) {
+    reunion.add(read_form(go_ahead) else return)
     @being_corrected = none
   }
 
@@ -83,7 +83,7 @@ view CorrectionForm(person: Person) {
     <Advice
       slip={@slip}
       verb={if @is_gone { "Add" } else { "Save" }}
-      on.waive={if @is_gone { add_as_new(even_short: true) } else { save(even_short: true) }}
+      on.go_ahead={if @is_gone { add_as_new(go_ahead: true) } else { save(go_ahead: true) }}
     />
     if @is_gone {
       <p class="advice danger" role="alert">
@@ -121,12 +121,12 @@ view Fields(edit entry: Entry, name_id: HtmlName) {
   </label>
 }
 
-view Advice(slip: Slip?, verb: Str, on.waive) {
+view Advice(slip: Slip?, verb: Str, on.go_ahead) {
   if slip is some(refusal) {
     <p class="advice danger" role="alert">{refusal.message()}</p>
-    if refusal.can_be_waived() {
+    if refusal.can_go_ahead() {
       <p class="advice">
-        <button type="button" class="link" on.click={on.waive()}>"{verb} as written"</button>
+        <button type="button" class="link" on.click={on.go_ahead()}>"{verb} as written"</button>
       </p>
     }
   } else {
@@ -134,8 +134,8 @@ view Advice(slip: Slip?, verb: Str, on.waive) {
   }
 }
 
-fn read_entry(entry: Entry, replacing: Person?, even_short: Bool) -> Person fails Slip {
-  person = entry.to_person(calendar.this_year, replacing, even_short)
+fn read_entry(entry: Entry, replacing: Person?, go_ahead: Bool) -> Person fails Slip {
+  person = entry.to_person(calendar.this_year, replacing, go_ahead)
   if person != replacing and reunion.family.people.has(person) { fail Slip.already_entered }
   person
 }

@@ -9,7 +9,7 @@ import ./roster
 
 // Short years and dates that can't be right are likelier a slip, but they mustn't keep out a
 // downloaded family.
-data Problem { messages: List<Text>, can_be_waived: Bool = false }
+data Problem { messages: List<Text>, can_go_ahead: Bool = false }
 
 // The tab keeps the text, so that neither a reload nor a stray click outside the dialog loses it.
 live draft = storage.slot<Text>("list", "", area: :tab)
@@ -46,9 +46,9 @@ pub view ListDialog() {
           <div class="problems" role="alert">
             for index, message in problem.messages key index { <p class="danger">{message}</p> }
           </div>
-          if problem.can_be_waived {
+          if problem.can_go_ahead {
             <p>
-              <button type="button" class="link" on.click={add_everyone(as_written: true)}>
+              <button type="button" class="link" on.click={add_everyone(go_ahead: true)}>
                 "Add them anyway"
               </button>
               ", with their years as written. Anyone whose dates can't be right will wait on the platform."
@@ -83,15 +83,15 @@ action load(file: File) {
   }
 }
 
-fn add_everyone(as_written: Bool = false) {
+fn add_everyone(go_ahead: Bool = false) {
   people = roster.read(@text) catch bad_row {
     @problem = Problem { messages: [bad_row.message] }
     return
   }
 
   warnings = roster.warnings(people, calendar.this_year)
-  if not as_written and not warnings.is_empty() {
-    @problem = Problem { messages: warnings.map(warning => warning.message), can_be_waived: true }
+  if not go_ahead and not warnings.is_empty() {
+    @problem = Problem { messages: warnings.map(warning => warning.message), can_go_ahead: true }
     return
   }
 

@@ -16,7 +16,7 @@ pub view Nameplate(rider: Rider, layout: Layout) {
       class="plain nameplate"
       style.min-width="{F64(rider.life.year_count()) * layout.scale()}px"
       aria-pressed={scene.spotlit == rider.person}
-      on.click={pick(rider.person)}
+      on.click={pause_and_toggle_spotlight(rider.person)}
     >
       <span>
         <b dir="auto">{rider.person.name}</b>
@@ -31,8 +31,8 @@ pub view Nameplate(rider: Rider, layout: Layout) {
   </div>
 }
 
-// The parcel is hidden while a train is picked, so it waits where it is.
-fn pick(person: Person) {
+// The parcel is hidden while a train is spotlit, so it waits where it is.
+fn pause_and_toggle_spotlight(person: Person) {
   playback.pause_at(playback.progress)
   scene.toggle_spotlight(person)
 }

@@ -13,7 +13,8 @@ const page_margins = 64
 
 const glide_seconds = 1.3
 
-var clicked: Person? = none
+// The page invites you to "pick" a train. Here that's the spotlight, and a pick is always a year.
+var spotlight: Person? = none
 var chosen_age = 30
 
 pub var frame_width = measure_frame()
@@ -26,7 +27,9 @@ pub live riders = match reunion.trip {
   else => reunion.riders
 }
 
-pub live spotlit = @riders.first_where(rider => rider.person == @clicked)?.person
+// Whoever the spotlight is on, while their train is shown.
+pub live spotlit = @riders.first_where(rider => rider.person == @spotlight)?.person
+
 pub live layout = Layout(reunion.riders.map(rider => rider.life), @frame_width, @slide)
 pub live is_lined_up = @slide == 1.0
 pub live oldest_age = reunion.riders.map(rider => rider.life.last - rider.life.first).max() else 0
@@ -48,10 +51,10 @@ pub fn show_only_the_chain(is_on: Bool) {
 }
 
 pub fn toggle_spotlight(person: Person) {
-  @clicked = if @clicked == person { none } else { person }
+  @spotlight = if @spotlight == person { none } else { person }
 }
 
-pub fn clear_spotlight() { @clicked = none }
+pub fn clear_spotlight() { @spotlight = none }
 
 pub fn compare_at(age: Int) { @chosen_age = age }
 

@@ -80,7 +80,7 @@ pub fn proviso(heard_in: Span, told: Meeting, people: [Person]) -> Text? {
   "{told.teller.name_among(people)} must have heard it first."
 }
 
-// A train's label, beside the one that's picked.
+// A train's label, beside the one that's spotlit.
 pub fn in_common(shared: Span?, never_met: Bool) -> Text? {
   years = shared else return if never_met { "never met" } else { none }
   count = years.year_count().with_noun("shared year", "shared years")
