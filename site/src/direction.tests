@@ -4,7 +4,7 @@ import json
 import test_tabs { BrowserTab, css, role }
 import ./family { Family }
 import ./helpers {
-  ada, add_relative, ben, cleo, copied_link, marked, open_with, pick_from_menu, silas,
+  ada, add_relative, baby, ben, cleo, copied_link, dot, marked, open_with, pick_from_menu, sid,
 }
 import ./person { Person }
 
@@ -41,9 +41,9 @@ const relatives = [
   ada,
   ben,
   cleo,
-  Person { name: "Ada", born: 2010, fate: :living },
-  Person { name: "Baby", born: 2025, fate: :living },
-  silas,
+  Person { ..dot, name: "Ada" },
+  baby,
+  sid,
 ].map(in_hebrew)
 
 test "whatever the journey, every name on the page is on its own" {

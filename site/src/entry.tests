@@ -1,10 +1,12 @@
+import ./helpers { ada, gaius }
+
 fn enter(born: Str, died: Str, is_living: Bool = false) -> Person {
   Entry { name: " Ada ", born, died, is_living }.to_person(2027)
 }
 
 test "years are read, and a blank or a question mark is unknown" {
-  expect enter(" 1850", "1930 ") == Person { name: "Ada", born: 1850, fate: :died(1930) }
-  expect enter("?", "") == Person { name: "Ada", born: none, fate: :unknown }
+  expect enter(" 1850", "1930 ") == ada
+  expect enter("?", "") == Person { ..ada, born: none, fate: :unknown }
   expect enter("2027", "2027").fate == :died(2027)
 }
 
@@ -23,7 +25,6 @@ test "slips are refused" {
 }
 
 test "a year is short below 100, and is new if it has moved to the other field" {
-  gaius = Person { name: "Gaius", born: 1, fate: :died(70) }
   expect enter("99", "100") fails Slip.short_years([99], none)
   expect enter("0021", "21") fails Slip.short_years([21], none)
   expect enter("21", "99", is_living: true) fails Slip.short_years([21], some(:too_old(2006)))

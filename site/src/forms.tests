@@ -1,5 +1,7 @@
 import test_tabs { css, role }
-import ./helpers { ada, add_relative, ben, cleo, dot, edit_relative, open_with, silas, train_names }
+import ./helpers {
+  ada, add_relative, ben, cleo, dot, edit_relative, gaius, open_with, sid, train_names,
+}
 
 with test_tabs
 
@@ -55,12 +57,12 @@ test "a half-filled form survives being closed" {
 }
 
 test "finding a missing date can bridge a gap, and canceling changes nothing" {
-  tab = open_with([ada, silas, cleo])
-  tab.click("Add dates for Silas")
+  tab = open_with([ada, sid, cleo])
+  tab.click("Add dates for Sid")
   tab.type(role(:field, "Died"), "1990")
   tab.click("Cancel")
   expect tab.texts(css(".stub h2")) == ["The story is lost in 1930"]
-  tab.click("Add dates for Silas")
+  tab.click("Add dates for Sid")
   expect tab.value(role(:field, "Born")) == "1900" and tab.value(role(:field, "Died")) == ""
   tab.type(role(:field, "Died"), "1990")
   tab.click("Save")
@@ -83,7 +85,7 @@ test "a correction can't give someone impossible dates, or turn them into anothe
 }
 
 test "a short year is held back until it's written in full" {
-  tab = open_with([ada, ben, cleo, Person { name: "Dot", born: 2010, fate: :living }])
+  tab = open_with([ada, ben, cleo, dot])
   tab.click("Add relatives")
   add_relative(tab, "Gran", "21", "99")
   expect train_names(tab) == ["Ada", "Ben", "Cleo", "Dot"]
@@ -114,7 +116,7 @@ test "a short year can be added as written, and that yes covers nothing else" {
 }
 
 test "editing asks only about a year that has changed" {
-  tab = open_with([Person { name: "Gaius", born: 1, fate: :died(70) }, ada])
+  tab = open_with([gaius, ada])
   edit_relative(tab, "Gaius", "Name", "Caius")
   expect train_names(tab) == ["Caius", "Ada"]
   edit_relative(tab, "Caius", "Died", "71")

@@ -1,17 +1,18 @@
 import json
 import test_tabs { BrowserTab, css }
 import ./helpers {
-  ada, axis_reading, ben, choose, cleo, marked, numbers, open_family, open_with, stub, window_range,
+  ada, axis_reading, ben, choose, cleo, dot, marked, numbers, open_family, open_with, stub,
+  window_range,
 }
 
 with test_tabs
 
-const dot = Person { name: "Dot", born: 1920, fate: :died(1960) }
+const dee = Person { name: "Dee", born: 1920, fate: :died(1960) }
 
 fn pick_train(tab: BrowserTab, name: Str) { tab.click(css(".nameplate b", text: name)) }
 
 test "each handshake's shared years glow on both trains, and on no other" {
-  tab = open_with([ada, ben, dot, cleo])
+  tab = open_with([ada, ben, dee, cleo])
   expect window_range(tab, 0, ".tone-0") == (1915, 1930)
   expect window_range(tab, 1, ".tone-0") == (1915, 1930)
   expect window_range(tab, 1, ".tone-1") == (1990, 1999)
@@ -20,7 +21,7 @@ test "each handshake's shared years glow on both trains, and on no other" {
 }
 
 test "a beam joins the two trains over their shared years" {
-  tab = open_with([cleo, dot, ben, ada])
+  tab = open_with([cleo, dee, ben, ada])
   corners = numbers(tab, ".beam.tone-1", "points")
   expect [0, 2, 4, 6].map(at => axis_reading(tab, corners[at])) == [1990, 2000, 2000, 1990]
   expect corners[1] == numbers(tab, "[data-track='1']", "transform")[1]
@@ -34,19 +35,18 @@ test "a gap is marked over the years that nobody bridges" {
 }
 
 test "picking a train lights the years that it shares with everyone, until it's picked again" {
-  tab = open_with([ada, ben, dot, cleo])
-  pick_train(tab, "Dot")
+  tab = open_with([ada, ben, dee, cleo])
+  pick_train(tab, "Dee")
   expect window_range(tab, 0, ".glowing") == (1925, 1930)
   expect window_range(tab, 1, ".glowing") == (1925, 1960)
   expect tab.texts(css(".nameplate em")) == ["6 shared years", "36 shared years"]
   expect tab.count(css(".beam")) == 0 and tab.is_visible("Carry on")
-  pick_train(tab, "Dot")
+  pick_train(tab, "Dee")
   expect tab.count(css(".beam")) == 2 and tab.count(css(".nameplate em")) == 0
 }
 
 test "beside a picked train, those who never met its person say so, and still glow" {
-  child = helpers.dot
-  tab = open_family(marked([ada, ben, cleo, child], [(ben, cleo), (ben, child)]))
+  tab = open_family(marked([ada, ben, cleo, dot], [(ben, cleo), (ben, dot)]))
   pick_train(tab, "Ben")
   expect tab.texts(css(".legend span:has(.glowing)")) == ["shared with Ben"]
   expect tab.texts(css(".nameplate")) == [
@@ -66,12 +66,12 @@ test "beside a picked train, those who never met its person say so, and still gl
   expect tab.texts(css(".nameplate em")) == ["10 shared years", "6 shared years"]
 }
 
-// Eve shares just one year with Ada, and Pip has none to share.
+// Ida shares just one year with Ada, and Pip has none to share.
 test "whichever train is picked, every label follows the marks as they change" {
   set_time_limit(120s)
-  eve = Person { name: "Eve", born: 1925, fate: :died(1940) }
+  ida = Person { name: "Ida", born: 1925, fate: :died(1940) }
   pip = Person { name: "Pip", born: 1950, fate: :died(1952) }
-  people = [ada, ben, eve, pip, cleo]
+  people = [ada, ben, ida, pip, cleo]
   picked = each(people)
   tab = open_with(people)
   pick_train(tab, picked.name)
@@ -106,8 +106,8 @@ fn expected_label(person: Person, picked: Person, never_met: Bool) -> Text {
 }
 
 test "a new chain takes over from a picked train" {
-  tab = open_with([ada, ben, dot, cleo])
-  pick_train(tab, "Dot")
+  tab = open_with([ada, ben, dee, cleo])
+  pick_train(tab, "Dee")
   choose(tab, "To the child", ben)
   expect tab.count(css(".beam")) == 1
 }

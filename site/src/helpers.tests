@@ -1,4 +1,4 @@
-// Ways to open the page and to read its drawing back, which the page tests share.
+// The relatives, the steps on the page and the ways to read it back that the tests share.
 import clock { FakeClock }
 import json
 import test_tabs { BrowserTab, css, open_tab, role }
@@ -7,6 +7,8 @@ import ./family { Family }
 import ./mark { Mark }
 import ./person { Person, Year }
 
+// Each of these names is one person in every test. A test that needs other dates for one of them
+// says so, as in `Person { ..cleo, born: 1994 }`.
 pub const ada = Person { name: "Ada", born: 1850, fate: :died(1930) }
 pub const ben = Person { name: "Ben", born: 1910, fate: :died(1999) }
 pub const cleo = Person { name: "Cleo", born: 1985, fate: :died(2020) }
@@ -14,7 +16,16 @@ pub const dot = Person { name: "Dot", born: 2010, fate: :living }
 pub const eve = Person { name: "Eve", born: 1840, fate: :died(1920) }
 pub const fay = Person { name: "Fay", born: 1880, fate: :died(1900) }
 pub const gus = Person { name: "Gus", born: 1870, fate: :died(1950) }
-pub const silas = Person { name: "Silas", born: 1900, fate: :unknown }
+pub const liv = Person { name: "Liv", born: 1985, fate: :living }
+pub const mia = Person { name: "Mia", born: 2016, fate: :living }
+pub const baby = Person { name: "Baby", born: 2025, fate: :living }
+pub const gaius = Person { name: "Gaius", born: 1, fate: :died(70) }
+
+// These have no train.
+pub const bea = Person { name: "Bea", born: none, fate: :died(1940) }
+pub const rex = Person { name: "Rex", born: 1900, fate: :died(1850) }
+pub const sid = Person { name: "Sid", born: 1900, fate: :unknown }
+pub const silas = Person { name: "Silas", born: 1800, fate: :unknown }
 
 pub fn marked(people: [Person], pairs: [(Person, Person)]) -> Family {
   var family = Family(people)

@@ -1,6 +1,4 @@
-const ada = Person { name: "Ada", born: 1850, fate: :died(1930) }
-const ben = Person { name: "Ben", born: 1910, fate: :died(1999) }
-const cleo = Person { name: "Cleo", born: 1985, fate: :living }
+import ./helpers { ada, baby, ben, liv }
 
 fn outcome(people: [Person], ancestor: Person, child: Person) -> Outcome? {
   var family = Family(people)
@@ -10,17 +8,12 @@ fn outcome(people: [Person], ancestor: Person, child: Person) -> Outcome? {
 }
 
 test "a journey names each meeting, with all the years in which it could have been" {
-  expect through(Family([cleo, ada, ben]), 2027) == Journey {
+  expect through(Family([liv, ada, ben]), 2027) == Journey {
     ancestor: ada,
-    child: cleo,
+    child: liv,
     meetings: [
       Meeting { teller: ada, listener: ben, year: 1922, offered: Span { first: 1915, last: 1930 } },
-      Meeting {
-        teller: ben,
-        listener: cleo,
-        year: 1994,
-        offered: Span { first: 1990, last: 1999 },
-      },
+      Meeting { teller: ben, listener: liv, year: 1994, offered: Span { first: 1990, last: 1999 } },
     ],
     outcome: :arrived,
   }
@@ -28,19 +21,18 @@ test "a journey names each meeting, with all the years in which it could have be
 
 test "a gap runs from the last keeper's death until anyone else is old enough" {
   dan = Person { name: "Dan", born: 1900, fate: :died(1950) }
-  eve = Person { name: "Eve", born: 1960, fate: :living }
-  expect outcome([ada, cleo, dan, eve], ada, cleo)
+  flo = Person { name: "Flo", born: 1960, fate: :living }
+  expect outcome([ada, liv, dan, flo], ada, liv)
     == Outcome.gap(Gap { keeper: dan, lost_in: 1950, resumes_in: 1965 })
 }
 
 test "a story that can't set out says why" {
-  baby = Person { name: "Baby", born: 2025, fate: :living }
   infant = Person { name: "Infant", born: 1900, fate: :died(1902) }
-  people = [ada, ben, cleo, baby, infant]
-  expect outcome(people, cleo, ada) == Outcome.backward
+  people = [ada, ben, liv, baby, infant]
+  expect outcome(people, liv, ada) == Outcome.backward
   expect outcome(people, ben, ben) == Outcome.same_person
   expect outcome(people, ada, baby) == Outcome.too_young(baby)
-  expect outcome(people, infant, cleo) == Outcome.too_young(infant)
+  expect outcome(people, infant, liv) == Outcome.too_young(infant)
 }
 
 test "there's no journey without two people whose dates are known" {

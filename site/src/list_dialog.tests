@@ -1,5 +1,5 @@
 import test_tabs { BrowserTab, css }
-import ./helpers { ada, ben, cleo, dot, open_with, pick_from_menu, silas, train_names }
+import ./helpers { ada, ben, cleo, dot, gaius, open_with, pick_from_menu, rex, sid, train_names }
 import ./person { Person }
 
 with test_tabs
@@ -33,16 +33,16 @@ fn download_and_start_over_from_it(tab: BrowserTab) {
 }
 
 test "a downloaded list can be opened again" {
-  tab = open_with([ada, ben, silas])
+  tab = open_with([ada, ben, sid])
   download_and_start_over_from_it(tab)
   expect tab.downloads()[0]
     .text()
-    .ends_with("Name,Born,Died\r\nAda,1850,1930\r\nBen,1910,1999\r\nSilas,1900,\r\n")
-  expect train_names(tab) == ["Ada", "Ben"] and tab.texts(css(".platform li b")) == ["Silas"]
+    .ends_with("Name,Born,Died\r\nAda,1850,1930\r\nBen,1910,1999\r\nSid,1900,\r\n")
+  expect train_names(tab) == ["Ada", "Ben"] and tab.texts(css(".platform li b")) == ["Sid"]
 }
 
 test "a downloaded list brings back a misdated relative too, after a warning" {
-  tab = open_with([ada, Person { name: "Rex", born: 1900, fate: :died(1850) }, ben])
+  tab = open_with([ada, rex, ben])
   download_and_start_over_from_it(tab)
   expect tab.texts(css("dialog [role=alert]"))
     == ["In “Rex, 1900, 1850”: The year of death is before the year of birth."]
@@ -144,10 +144,7 @@ test "a list's short years are held back, and so are its download's, but both ca
 }
 
 test "a warning about impossible dates doesn't hide one about a short year" {
-  tab = open_with([
-    Person { name: "Gaius", born: 1, fate: :unknown },
-    Person { name: "Rex", born: 1900, fate: :died(1850) },
-  ])
+  tab = open_with([Person { ..gaius, fate: :unknown }, rex])
   download_and_start_over_from_it(tab)
   expect tab.texts(css("dialog [role=alert] p")) == [
     "In “Rex, 1900, 1850”: The year of death is before the year of birth.",

@@ -2,7 +2,7 @@ import test_tabs { BrowserTab, css, open_tab }
 import ./family { Family }
 import ./helpers {
   ada, add_relative, ben, choose, cleo, copied_link, dot, eve, gus, marked, open_between,
-  open_family, open_with, pairs, pick_from_menu, silas, stub,
+  open_family, open_with, pairs, pick_from_menu, sid, stub,
 }
 import ./samples
 
@@ -77,14 +77,14 @@ test "a link that has every mark opens without asking, whichever way round it ha
 
 test "any two different relatives can be marked, and namesakes get their dates" {
   junior = Person { ..ben, name: "Ada" }
-  tab = open_with([ada, junior, silas])
+  tab = open_with([ada, junior, sid])
   choose(tab, "One relative", ada)
   expect tab.is_disabled("Mark them")
   choose(tab, "Another relative", ada)
   expect tab.is_disabled("Mark them") and tab.is_visible("Choose two different people.")
-  mark_in_the_list(tab, silas, junior)
+  mark_in_the_list(tab, sid, junior)
   mark_in_the_list(tab, ada, junior)
-  expect pairs(tab) == ["Silas and Ada (1910–1999)", "Ada (1850–1930) and Ada (1910–1999)"]
+  expect pairs(tab) == ["Sid and Ada (1910–1999)", "Ada (1850–1930) and Ada (1910–1999)"]
   expect stub(tab)[1]
     == "Ada (1850–1930) could have had the story in time to tell Ada (1910–1999), but they never met."
 }

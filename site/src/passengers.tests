@@ -1,5 +1,5 @@
 import test_tabs { BrowserTab, css, open_tab, role }
-import ./helpers { ada, add_relative, ben, cleo, open_with, silas, this_year, train_names }
+import ./helpers { ada, add_relative, bea, ben, cleo, open_with, sid, this_year, train_names }
 import ./person { Year }
 
 with test_tabs
@@ -10,10 +10,9 @@ fn column(tab: BrowserTab, number: Int) -> List<Text> {
 
 test "the list gives everyone's dates and their part in the story" {
   pip = Person { name: "Pip", born: 1880, fate: :died(1882) }
-  dot = Person { name: "Dot", born: 1950, fate: :living }
-  bea = Person { name: "Bea", born: none, fate: :died(1940) }
-  tab = open_with([bea, cleo, dot, ben, silas, pip, ada])
-  expect column(tab, 1) == ["Ada", "Pip", "Silas", "Ben", "Dot", "Cleo", "Bea"]
+  gran = Person { name: "Gran", born: 1950, fate: :living }
+  tab = open_with([bea, cleo, gran, ben, sid, pip, ada])
+  expect column(tab, 1) == ["Ada", "Pip", "Sid", "Ben", "Gran", "Cleo", "Bea"]
   expect column(tab, 2) == ["1850", "1880", "1900", "1910", "1950", "1985", "unknown"]
   expect column(tab, 3) == ["1930", "1882", "unknown", "1999", "living", "2020", "1940"]
   expect column(tab, 4) == ["80", "2", "", "89", "{this_year() - 1950}", "35", ""]
@@ -67,10 +66,10 @@ test "a correction isn't lost if another tab has removed the relative" {
 }
 
 test "a short year is asked about even once another tab has removed the relative" {
-  first = open_with([ada, ben, silas])
-  first.click("Edit Silas")
+  first = open_with([ada, ben, sid])
+  first.click("Edit Sid")
   first.type(role(:field, "Born"), "21")
-  open_tab("/").click("Remove Silas")
+  open_tab("/").click("Remove Sid")
   first.click("Add as a new relative")
   expect column(first, 2) == ["1850", "1910"]
   first.click("Add as written")

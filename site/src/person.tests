@@ -1,7 +1,7 @@
 const terms = Terms { remembering_age: 5, this_year: 2027 }
 
 fn story_years(born: Year?, fate: Fate) -> Span? {
-  Person { name: "Ada", born, fate }.story_years(terms)
+  Person { name: "Jo", born, fate }.story_years(terms)
 }
 
 test "story years run from the remembering age through the year of death" {
@@ -34,7 +34,7 @@ test "a life can be 125 years long, and no longer" {
 }
 
 test "dates show what's unknown" {
-  expect Person { name: "Ada", born: 1900, fate: :unknown }.dates() == "1900–?"
-  expect Person { name: "Ada", born: none, fate: :died(1980) }.dates() == "?–1980"
-  expect Person { name: "Ada", born: 1990, fate: :living }.dates() == "b. 1990"
+  expect Person { name: "Jo", born: 1900, fate: :unknown }.dates() == "1900–?"
+  expect Person { name: "Jo", born: none, fate: :died(1980) }.dates() == "?–1980"
+  expect Person { name: "Jo", born: 1990, fate: :living }.dates() == "b. 1990"
 }

@@ -3,18 +3,18 @@ import json
 import random
 import test_tabs { BrowserTab }
 import ./helpers {
-  ada, add_relative, ben, choose, cleo, edit_relative, marked, open_family, press_undo, silas,
+  ada, add_relative, ben, choose, cleo, edit_relative, marked, open_family, press_undo, sid,
 }
 
 with test_tabs
 
 test "a removal drops its marks, and Undo brings back those whose other person is still listed" {
-  var family = marked([ada, ben, cleo, silas], [(ada, ben), (ben, cleo), (ada, silas)])
+  var family = marked([ada, ben, cleo, sid], [(ada, ben), (ben, cleo), (ada, sid)])
   var removals = Removals()
   removals.remove(edit family, ben)
-  expect family.marks == [Mark { one: ada, other: silas }]
+  expect family.marks == [Mark { one: ada, other: sid }]
   family.remove(cleo)
-  family.unmark(Mark { one: ada, other: silas })
+  family.unmark(Mark { one: ada, other: sid })
   removals.undo(edit family, ben, 0)
   expect family.marks == [Mark { one: ada, other: ben }]
 }

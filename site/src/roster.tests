@@ -1,8 +1,6 @@
 import unicode
+import ./helpers { ada, mia }
 import ./person { Fate }
-
-const ada = Person { name: "Ada", born: 1850, fate: :died(1930) }
-const mia = Person { name: "Mia", born: 2016, fate: :living }
 
 test "a list is read as it's typed, or as it's copied from a spreadsheet" {
   expect read("Ada, 1850, 1930\n\nMia, 2016, Living\n") == [ada, mia]
@@ -126,29 +124,31 @@ test "any family that's written reads back, whatever its names and dates" (
   expect read(write(people)) == people
 }
 
-table Mark  | text: Str {
-  comma     | ", "
-  tab       | "\t"
-  semicolon | ";"
-  bar       | "|"
-  space     | " "
+table Separator | text: Str {
+  comma         | ", "
+  tab           | "\t"
+  semicolon     | ";"
+  bar           | "|"
+  space         | " "
 }
 
 test "however a list is laid out, it's refused or everyone gets their own years" (
-  lines: List<(Mark, Year?, Fate)>,
-  heading_mark: Mark,
+  lines: List<(Separator, Year?, Fate)>,
+  heading_separator: Separator,
   is_death_first: Bool,
 ) {
   titles = if is_death_first { ["Name", "Died", "Born"] } else { ["Name", "Born", "Died"] }
-  var text = titles.join(heading_mark.text)
-  for (mark, born, fate) in lines {
-    var cells = cells_of(Person { name: "Ada", born, fate })
+  var text = titles.join(heading_separator.text)
+  for (separator, born, fate) in lines {
+    var cells = cells_of(Person { ..ada, born, fate })
     if is_death_first { cells.swap(1, 2) }
-    text.add("\n{cells.join(mark.text)}")
+    text.add("\n{cells.join(separator.text)}")
   }
 
   people = read(text) catch _ {
-    expect is_death_first or heading_mark is :space or lines.any(line => line.0 != heading_mark)
+    expect is_death_first
+      or heading_separator is :space
+      or lines.any(line => line.0 != heading_separator)
     return
   }
 

@@ -1,11 +1,11 @@
 import test_tabs { css, open_tab, role }
-import ./helpers { ada, ben, choose, cleo, copied_link, marked, open_with, silas, train_names }
+import ./helpers {
+  ada, ben, choose, cleo, copied_link, gaius, marked, mia, open_with, rex, sid, train_names,
+}
 import ./mark { Mark }
 import ./person { Person }
 
 with test_tabs
-
-const mia = Person { name: "Mia", born: 2016, fate: :living }
 
 fn link_holding(text: Str) -> Text { "/#family={codec.base64_url(text)}" }
 
@@ -53,7 +53,7 @@ test "a link that was cut short changes nothing" {
 }
 
 test "a link can't have someone who was born in 1700 tell a story today" {
-  tab = open_tab(link_to([Person { name: "Ada", born: 1700, fate: :living }, mia]))
+  tab = open_tab(link_to([Person { ..ada, born: 1700, fate: :living }, mia]))
   expect tab.count(css(".ticket")) == 0 and train_names(tab) == ["Mia"]
   expect tab.texts(css(".misdated li b")) == ["Ada"]
   expect tab.texts(css(".misdated .flaw"))
@@ -61,13 +61,12 @@ test "a link can't have someone who was born in 1700 tell a story today" {
 }
 
 test "a link's impossible dates are explained as a form would, and aren't called unknown" {
-  reversed = Person { name: "Rex", born: 1900, fate: :died(1850) }
-  foretold = Person { name: "Fay", born: 1920, fate: :died(2030) }
+  foretold = Person { name: "Flo", born: 1920, fate: :died(2030) }
   unborn = Person { name: "Una", born: 2040, fate: :living }
-  tab = open_tab(link_to([ada, reversed, silas, foretold, unborn, mia]))
+  tab = open_tab(link_to([ada, rex, sid, foretold, unborn, mia]))
   expect tab.texts(css(".stub h2")) == ["The story is lost in 1930"]
-  expect tab.texts(css(".undated li b")) == ["Silas"]
-  expect tab.texts(css(".misdated li b")) == ["Rex", "Fay", "Una"]
+  expect tab.texts(css(".undated li b")) == ["Sid"]
+  expect tab.texts(css(".misdated li b")) == ["Rex", "Flo", "Una"]
   expect tab.texts(css(".misdated .flaw")) == [
     "The year of death is before the year of birth.",
     "2030 hasn't come yet.",
@@ -112,7 +111,7 @@ test "a link that no page could have made changes nothing" {
 }
 
 test "a link's short years open without a question, and so do a saved family's" {
-  tab = open_tab(link_to([Person { name: "Gaius", born: 1, fate: :died(70) }]))
+  tab = open_tab(link_to([gaius]))
   expect tab.texts(css(".nameplate")) == ["Gaius 1–70"]
   tab.reload()
   expect tab.texts(css(".nameplate")) == ["Gaius 1–70"]

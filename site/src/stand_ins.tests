@@ -1,18 +1,14 @@
+import ./helpers { ada, ben, liv, silas }
 import ./person { Fate }
 
-const ada = Person { name: "Ada", born: 1850, fate: :died(1930) }
-const ben = Person { name: "Ben", born: 1910, fate: :died(1999) }
-const cleo = Person { name: "Cleo", born: 1985, fate: :living }
-const silas = Person { name: "Silas", born: 1800, fate: :unknown }
-
 test "the story goes from the first born to the last until others are chosen" {
-  var family = Family([cleo, silas, ada, ben])
-  expect ends(family, 2027) == (ada, cleo)
+  var family = Family([liv, silas, ada, ben])
+  expect ends(family, 2027) == (ada, liv)
   family.chosen_child = ben
   expect ends(family, 2027) == (ada, ben)
   family.remove(ben)
   family.add(ben)
-  expect ends(family, 2027) == (ada, cleo)
+  expect ends(family, 2027) == (ada, liv)
   expect ends(Family([ada, silas]), 2027) is none
 }
 

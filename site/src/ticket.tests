@@ -2,14 +2,13 @@ import json
 import test_tabs { BrowserTab, css, open_tab }
 import ./family { Family }
 import ./helpers {
-  ada, ben, choose, cleo, copied_link, dot, edit_relative, eve, fay, gus, marked, open_between,
-  open_with, silas, stub, this_year,
+  ada, baby, ben, choose, cleo, copied_link, dot, edit_relative, eve, fay, gus, marked,
+  open_between, open_with, sid, stub, this_year,
 }
 import ./person { Person }
 
 with test_tabs
 
-const baby = Person { name: "Baby", born: 2025, fate: :living }
 const pip = Person { name: "Pip", born: 1848, fate: :died(1850) }
 
 fn ends(tab: BrowserTab) -> List<Text> { tab.texts(css(".picker b")) }
@@ -37,13 +36,13 @@ test "the choices are kept after a reload" {
 }
 
 test "someone with unknown dates can't be chosen" {
-  tab = open_with([ada, silas, ben])
+  tab = open_with([ada, sid, ben])
   tab.click("To the child")
   expect tab.texts(css(".picker [role=option]")) == ["Ada 1850–1930", "Ben 1910–1999"]
 }
 
 test "a gap says whom to look for" {
-  expect stub(open_with([ada, silas, cleo])) == [
+  expect stub(open_with([ada, sid, cleo])) == [
     "The story is lost in 1930",
     "Ada died that year, and nobody after was old enough until 1990. "
       + "Look for a relative who was born by 1925 and lived past 1930.",
@@ -60,7 +59,7 @@ test "choosing one person twice, or two the wrong way round, is explained" {
 }
 
 test "a child who's too young is told when they won't be" {
-  tab = open_with([ben, Person { name: "Baby", born: this_year(), fate: :living }])
+  tab = open_with([ben, Person { ..baby, born: this_year() }])
   expect stub(tab) == ["Too young for stories", "Baby won't turn 5 until {this_year() + 5}."]
 }
 

@@ -1,7 +1,7 @@
 import json
 import test_tabs { BrowserTab, css }
 import ./family { Family }
-import ./helpers { ada, ben, cleo, open_with, silas }
+import ./helpers { ada, baby, ben, cleo, open_with, sid }
 
 with test_tabs
 
@@ -45,8 +45,8 @@ const lives = [
   ada,
   ben,
   cleo,
-  Person { name: "Baby", born: 2025, fate: :living },
-  silas,
+  baby,
+  sid,
 ]
 
 fn all_that_is_said(tab: BrowserTab, people: [Person], from: Int, to: Int) -> List<Text> {

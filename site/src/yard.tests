@@ -1,11 +1,11 @@
 import test_tabs { css, open_tab }
-import ./helpers { ada, ben, cleo, open_with, silas, this_year, window_range }
+import ./helpers { ada, ben, cleo, gaius, open_with, sid, this_year, window_range }
 import ./person { Person }
 
 with test_tabs
 
 test "each life has a train under its own years, in order of birth" {
-  tab = open_with([cleo, ada, silas, ben])
+  tab = open_with([cleo, ada, sid, ben])
   expect tab.texts(css(".nameplate b")) == ["Ada", "Ben", "Cleo"]
   expect tab.texts(css(".nameplate small")) == ["1850–1930", "1910–1999", "1985–2020"]
   expect window_range(tab, 0, ".unlit") == (1850, 1930)
@@ -33,10 +33,7 @@ test "the remembering age decides which windows are lit" {
 }
 
 test "the axis has no year before 1, though ages start at 0" {
-  tab = open_with([
-    Person { name: "Gaius", born: 1, fate: :died(70) },
-    Person { name: "Julia", born: 40, fate: :died(110) },
-  ])
+  tab = open_with([gaius, Person { name: "Julia", born: 40, fate: :died(110) }])
   expect tab.texts(css(".axis text"))[..2] == ["10", "20"]
   expect window_range(tab, 0, ".unlit") == (1, 70)
   tab.type("Slide the trains to a common start", "100")
