@@ -31,7 +31,7 @@ def line_for(scene, steps, progress):
     line += ["tab.resize(1280, 1200)", *steps, "wait(1s)"]
     for notch in (0, progress):
         picture_of(scene, notch).unlink(missing_ok=True)
-        line += [f'tab.type(progress, "{notch}")', f'tab.screenshot("label-{scene}-{notch}")']
+        line += [f'tab.type(progress_slider, "{notch}")', f'tab.screenshot("label-{scene}-{notch}")']
     line.append('tab.bounding_box(css(".track:nth-child(2) .nameplate > span"))')
     return "; ".join(line)
 

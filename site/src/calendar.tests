@@ -1,7 +1,6 @@
-import json
 import test_tabs { css, open_blank_tab, wait }
 import ./family { Family }
-import ./helpers { new_years_eve, open_with, train_names }
+import ./helpers { new_years_eve, open_with, store_family, train_names }
 import ./person { Person }
 
 test "at New Year a child comes of age, and someone still living at 126 leaves their train"
@@ -26,10 +25,7 @@ test "the year is the one where the reunion is" with test_tabs, Clock = new_year
   gran = Person { name: "Gran", born: 1950, fate: :living }
   tab = open_blank_tab()
   tab.set_time_zone(zone)
-  tab.store(:local, "family", json.encode(Family([
-    gran,
-    Person { ..gran, name: "Pip", born: 2023 },
-  ])))
+  store_family(tab, Family([gran, Person { ..gran, name: "Pip", born: 2023 }]))
   tab.visit("/")
   expect tab.texts(css(".stub h2")) == [headline]
 }

@@ -1,10 +1,10 @@
 // test/direction.py checks how some sentences are drawn. These check that no name is left out.
-import codec
 import json
 import test_tabs { BrowserTab, css, role }
 import ./family { Family }
 import ./helpers {
-  ada, add_relative, baby, ben, cleo, copied_link, dot, marked, open_with, pick_from_menu, sid,
+  ada, add_relative, baby, ben, between, choose_from_more, cleo, copied_link, dot, link_holding,
+  marked, open_with, progress_slider, sid, spotlight, store_family, stored_text,
 }
 import ./person { Person }
 
@@ -49,16 +49,15 @@ const relatives = [
 test "whatever the journey, every name on the page is on its own" {
   set_time_limit(5m)
   from = each(relatives)
-  var family = marked(relatives, [(relatives[4], relatives[5])])
+  family = marked(relatives, [(relatives[4], relatives[5])])
   tab = open_with([])
   for to in relatives {
-    (family.chosen_ancestor, family.chosen_child) = (from, to)
-    tab.store(:local, "family", json.encode(family))
+    store_family(tab, between(from, to, family))
     expect_every_name_on_its_own(tab)
     if tab.count(css(".player")) == 0 { continue }
-    end = tab.attribute("The parcel's progress", "max")?.to_int() else panic("a slider has an end")
+    end = tab.attribute(progress_slider, "max")?.to_int() else panic("a slider has an end")
     for notch in [min(30, end), end] {
-      tab.type("The parcel's progress", "{notch}")
+      tab.type(progress_slider, "{notch}")
       expect_every_name_on_its_own(tab)
     }
   }
@@ -68,7 +67,7 @@ test "so is every name in a menu, a toast, the legend or a complaint" {
   set_time_limit(120s)
   people = [ada, ben, cleo].map(in_hebrew)
   tab = open_with(people)
-  tab.click(css(".nameplate b", text: "אBen"))
+  spotlight(tab, "אBen")
   for picker in ["From the ancestor", "One relative"] {
     tab.click(picker)
     expect_every_name_on_its_own(tab)
@@ -83,13 +82,13 @@ test "so is every name in a menu, a toast, the legend or a complaint" {
 
   tab.click("Remove אCleo")
   tab.click("Edit אBen")
-  tab.store(:local, "family", json.encode(Family([people[0]])))
+  store_family(tab, Family([people[0]]))
   expect tab.is_visible("Add as a new relative")
   expect_every_name_on_its_own(tab)
   expect tab.count(css("label.name input")) == tab.count(css("label.name input[dir=auto]"))
   tab.click("Cancel")
 
-  pick_from_menu(tab, "Add a list")
+  choose_from_more(tab, "Add a list")
   for row in ["אRex, 1900, 1850", "1850, אRex, 1900", "אRex, 1, 70"] {
     tab.type(css("#list"), row)
     tab.click("Add everyone")
@@ -112,9 +111,9 @@ test "saving, searching, a link and a download have the name just as it was type
   tab.click("Add relatives")
   add_relative(tab, name, "1860", "1930")
   saved = json.encode(Family([ada, ben, Person { name, born: 1860, fate: :died(1930) }]))
-  expect tab.stored(:local, "family") == saved
-  expect copied_link(tab) == "/#family={codec.base64_url(saved)}"
-  pick_from_menu(tab, "Download the list")
+  expect stored_text(tab) == saved
+  expect copied_link(tab) == link_holding(saved)
+  choose_from_more(tab, "Download the list")
   expect tab.downloads()[0].text().ends_with("\r\n{name},1860,1930\r\n")
   tab.type("Search", name)
   expect tab.texts(css(".passengers tbody b")) == [name]

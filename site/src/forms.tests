@@ -72,9 +72,7 @@ test "finding a missing date can bridge a gap, and canceling changes nothing" {
 
 test "a correction can't give someone impossible dates, or turn them into another relative" {
   tab = open_with([ada, Person { ..ada, name: "Twin" }])
-  tab.click("Edit Twin")
-  tab.type(role(:field, "Died"), "1849")
-  tab.click("Save")
+  edit_relative(tab, "Twin", "Died", "1849")
   expect tab.texts(css("dialog .advice")) == ["The year of death is before the year of birth."]
   tab.type(role(:field, "Died"), "1930")
   tab.type(role(:field, "Name"), "Ada")

@@ -1,15 +1,12 @@
-import json
-import test_tabs { BrowserTab, css }
+import test_tabs { css }
 import ./helpers {
-  ada, axis_reading, ben, choose, cleo, dot, marked, numbers, open_family, open_with, stub,
-  window_range,
+  ada, axis_reading, ben, choose, cleo, dot, marked, numbers, open_family, open_with, spotlight,
+  store_family, stub, window_range,
 }
 
 with test_tabs
 
 const dee = Person { name: "Dee", born: 1920, fate: :died(1960) }
-
-fn pick_train(tab: BrowserTab, name: Str) { tab.click(css(".nameplate b", text: name)) }
 
 test "each handshake's shared years glow on both trains, and on no other" {
   tab = open_with([ada, ben, dee, cleo])
@@ -34,20 +31,20 @@ test "a gap is marked over the years that nobody bridges" {
   expect (axis_reading(tab, left), axis_reading(tab, left + width)) == (1930, 1990)
 }
 
-test "picking a train lights the years that it shares with everyone, until it's picked again" {
+test "a spotlit train lights the years that it shares with everyone, until it's pressed again" {
   tab = open_with([ada, ben, dee, cleo])
-  pick_train(tab, "Dee")
+  spotlight(tab, "Dee")
   expect window_range(tab, 0, ".glowing") == (1925, 1930)
   expect window_range(tab, 1, ".glowing") == (1925, 1960)
   expect tab.texts(css(".nameplate em")) == ["6 shared years", "36 shared years"]
   expect tab.count(css(".beam")) == 0 and tab.is_visible("Carry on")
-  pick_train(tab, "Dee")
+  spotlight(tab, "Dee")
   expect tab.count(css(".beam")) == 2 and tab.count(css(".nameplate em")) == 0
 }
 
-test "beside a picked train, those who never met its person say so, and still glow" {
+test "beside a spotlit train, those who never met its person say so, and still glow" {
   tab = open_family(marked([ada, ben, cleo, dot], [(ben, cleo), (ben, dot)]))
-  pick_train(tab, "Ben")
+  spotlight(tab, "Ben")
   expect tab.texts(css(".legend span:has(.glowing)")) == ["shared with Ben"]
   expect tab.texts(css(".nameplate")) == [
     "Ada 1850–1930 16 shared years",
@@ -57,32 +54,32 @@ test "beside a picked train, those who never met its person say so, and still gl
   ]
   expect window_range(tab, 2, ".glowing") == (1990, 1999)
 
-  pick_train(tab, "Cleo")
+  spotlight(tab, "Cleo")
   expect tab.texts(css(".nameplate em")) == ["10 shared years, never met", "6 shared years"]
 
   // This makes a new chain, which takes over from the picked train.
   tab.click("Take back: Ben and Cleo")
-  pick_train(tab, "Cleo")
+  spotlight(tab, "Cleo")
   expect tab.texts(css(".nameplate em")) == ["10 shared years", "6 shared years"]
 }
 
 // Ida shares just one year with Ada, and Pip has none to share.
-test "whichever train is picked, every label follows the marks as they change" {
+test "whichever train is spotlit, every label follows the marks as they change" {
   set_time_limit(120s)
   ida = Person { name: "Ida", born: 1925, fate: :died(1940) }
   pip = Person { name: "Pip", born: 1950, fate: :died(1952) }
   people = [ada, ben, ida, pip, cleo]
-  picked = each(people)
+  spotlit = each(people)
   tab = open_with(people)
-  pick_train(tab, picked.name)
+  spotlight(tab, spotlit.name)
   for one in people {
     for other in people.filter(person => person != one) {
       chain = stub(tab)
-      tab.store(:local, "family", json.encode(marked(people, [(one, other)])))
-      if stub(tab) != chain { pick_train(tab, picked.name) }
+      store_family(tab, marked(people, [(one, other)]))
+      if stub(tab) != chain { spotlight(tab, spotlit.name) }
       expect tab.texts(css(".nameplate")) == people.map(person => {
-        never_met = (person, picked) == (one, other) or (picked, person) == (one, other)
-        expected_label(person, picked, never_met)
+        never_met = (person, spotlit) == (one, other) or (spotlit, person) == (one, other)
+        expected_label(person, spotlit, never_met)
       })
     }
   }
@@ -92,10 +89,10 @@ fn is_old_enough(person: Person, year: Int) -> Bool {
   person.fate is :died(died) and person.birth_year() + 5 <= year <= died
 }
 
-fn expected_label(person: Person, picked: Person, never_met: Bool) -> Text {
+fn expected_label(person: Person, spotlit: Person, never_met: Bool) -> Text {
   years = List.filled_by(200, n => 1850 + n)
-  shared = years.count(year => is_old_enough(person, year) and is_old_enough(picked, year))
-  "{person.name} {person.dates()}" + match (if person == picked { 0 } else { shared }, never_met) {
+  shared = years.count(year => is_old_enough(person, year) and is_old_enough(spotlit, year))
+  "{person.name} {person.dates()}" + match (if person == spotlit { 0 } else { shared }, never_met) {
     (0, false) => ""
     (0, true) => " never met"
     (1, false) => " 1 shared year"
@@ -105,9 +102,9 @@ fn expected_label(person: Person, picked: Person, never_met: Bool) -> Text {
   }
 }
 
-test "a new chain takes over from a picked train" {
+test "a new chain takes over from a spotlit train" {
   tab = open_with([ada, ben, dee, cleo])
-  pick_train(tab, "Dee")
+  spotlight(tab, "Dee")
   choose(tab, "To the child", ben)
   expect tab.count(css(".beam")) == 1
 }

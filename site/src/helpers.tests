@@ -1,5 +1,6 @@
 // The relatives, the steps on the page and the ways to read it back that the tests share.
 import clock { FakeClock }
+import codec
 import json
 import test_tabs { BrowserTab, css, open_tab, role }
 import time
@@ -34,25 +35,66 @@ pub fn marked(people: [Person], pairs: [(Person, Person)]) -> Family {
   family
 }
 
-pub fn open_with(people: [Person]) -> BrowserTab { open_family(Family(people)) }
-
-pub fn open_family(family: Family) -> BrowserTab {
-  tab = open_tab("/")
-  tab.store(:local, "family", json.encode(family))
-  tab.reload()
-  tab
-}
-
-pub fn open_between(ancestor: Person, child: Person, take family: Family) -> BrowserTab {
+pub fn between(ancestor: Person, child: Person, take family: Family) -> Family {
   (family.chosen_ancestor, family.chosen_child) = (ancestor, child)
-  open_family(family)
+  family
 }
 
 pub fn this_year() -> Year { Year(time.date(Clock.now()).year) }
 
-pub fn choose(tab: BrowserTab, picker: Str, person: Person) {
-  tab.click(picker)
+// An open page takes this for another tab's change.
+pub fn store_family(tab: BrowserTab, family: Family) { store_text(tab, json.encode(family)) }
+
+pub fn store_text(tab: BrowserTab, text: Str, is_heard: Bool = true) {
+  tab.store(:local, "family", text, is_heard)
+}
+
+pub fn stored_text(tab: BrowserTab) -> Text {
+  tab.stored(:local, "family") else panic("no family is saved")
+}
+
+pub fn open_with(people: [Person]) -> BrowserTab { open_family(Family(people)) }
+
+pub fn open_family(family: Family) -> BrowserTab {
+  tab = open_tab("/")
+  store_family(tab, family)
+  tab.reload()
+  tab
+}
+
+pub fn open_between(ancestor: Person, child: Person, family: Family) -> BrowserTab {
+  open_family(between(ancestor, child, family))
+}
+
+// sharing.tests checks that this is the link that the page would copy.
+pub fn link_to(people: [Person]) -> Text { link_holding(json.encode(Family(people))) }
+
+pub fn link_holding(text: Str) -> Text { "/#family={codec.base64_url(text)}" }
+
+pub fn copied_link(tab: BrowserTab) -> Text {
+  choose_from_more(tab, "Copy a link to this family")
+  link = tab.copied() else panic("nothing was copied")
+  "/#{link.cut('#').1 else ""}"
+}
+
+pub const progress_slider = "The parcel's progress"
+pub const line_up_slider = "Slide the trains to a common start"
+
+pub fn year_slider(card: Int) -> Text { "Year of handshake {card}" }
+
+pub fn pick_year(tab: BrowserTab, card: Int, year: Int) { tab.type(year_slider(card), "{year}") }
+
+// Doing this to the same train again puts the chain back on show.
+pub fn spotlight(tab: BrowserTab, name: Str) { tab.click(css(".nameplate b", text: name)) }
+
+pub fn choose(tab: BrowserTab, menu: Str, person: Person) {
+  tab.click(menu)
   tab.click(role(:option, "{person.name} {person.dates()}"))
+}
+
+pub fn choose_from_more(tab: BrowserTab, item: Str) {
+  tab.click("More")
+  tab.click(item)
 }
 
 pub fn add_relative(tab: BrowserTab, name: Str, born: Str, died: Str) {
@@ -68,15 +110,20 @@ pub fn edit_relative(tab: BrowserTab, name: Str, field: Str, typed: Str) {
   tab.click("Save")
 }
 
-pub fn pick_from_menu(tab: BrowserTab, item: Str) {
-  tab.click("More")
-  tab.click(item)
+pub fn mark_in_the_list(tab: BrowserTab, one: Person, other: Person) {
+  choose(tab, "One relative", one)
+  choose(tab, "Another relative", other)
+  tab.click("Mark them")
 }
 
-pub fn copied_link(tab: BrowserTab) -> Text {
-  pick_from_menu(tab, "Copy a link to this family")
-  link = tab.copied() else panic("nothing was copied")
-  "/#{link.cut('#').1 else ""}"
+pub fn type_list(tab: BrowserTab, list: Str) {
+  choose_from_more(tab, "Add a list")
+  tab.type(css("#list"), list)
+}
+
+pub fn add_list(tab: BrowserTab, list: Str) {
+  type_list(tab, list)
+  tab.click("Add everyone")
 }
 
 // The newest toast is first. If `name` was removed more than once, `skip` passes over later Undos.
@@ -92,6 +139,10 @@ pub fn pairs(tab: BrowserTab) -> List<Text> { tab.texts(css(".never-met li b")) 
 pub fn stub(tab: BrowserTab) -> List<Text> { tab.texts(css(".stub > *")) }
 
 pub fn train_names(tab: BrowserTab) -> List<Text> { tab.texts(css(".nameplate b")) }
+
+pub fn ticket_ends(tab: BrowserTab) -> List<Text> { tab.texts(css(".picker b")) }
+
+pub fn card_years(tab: BrowserTab) -> Text { tab.texts(css(".handshake h3")).join(" ") }
 
 // The numbers in an attribute such as a path or a transform.
 pub fn numbers(tab: BrowserTab, selector: Str, attribute: Str) -> List<F64> {

@@ -1,6 +1,6 @@
 import test_tabs { BrowserTab, css }
 import ./helpers {
-  ada, ben, cleo, eve, fay, gus, marked, numbers, open_between, open_with, window_range,
+  ada, ben, cleo, eve, fay, gus, marked, numbers, open_between, open_with, spotlight, window_range,
 }
 import ./person { Person }
 
@@ -61,7 +61,7 @@ test "a card offers only the years that fit the whole chain, and only those glow
   expect small_print(tab, 2)
     == "Any of 16 years would do, from 1885 to 1900. Gus must have heard it first."
   expect window_range(tab, each(0, 1), ".tone-0") == (1875, 1900)
-  tab.click(css(".nameplate b", text: "Ada"))
+  spotlight(tab, "Ada")
   expect window_range(tab, 1, ".glowing") == (1875, 1930)
 }
 

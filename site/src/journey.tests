@@ -1,10 +1,7 @@
-import ./helpers { ada, baby, ben, liv }
+import ./helpers { ada, baby, ben, between, liv }
 
 fn outcome(people: [Person], ancestor: Person, child: Person) -> Outcome? {
-  var family = Family(people)
-  family.chosen_ancestor = ancestor
-  family.chosen_child = child
-  through(family, 2027)?.outcome
+  through(between(ancestor, child, Family(people)), 2027)?.outcome
 }
 
 test "a journey names each meeting, with all the years in which it could have been" {

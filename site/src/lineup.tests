@@ -1,13 +1,13 @@
 import test_tabs { css, wait }
-import ./helpers { ada, axis_reading, ben, cleo, numbers, open_with, window_range }
+import ./helpers {
+  ada, axis_reading, ben, cleo, line_up_slider, numbers, open_with, progress_slider, window_range,
+}
 
 with test_tabs
 
-const slider = "Slide the trains to a common start"
-
 test "lined up, the trains start together and the shared years glow at each one's own age" {
   tab = open_with([ada, ben, cleo])
-  tab.type("The parcel's progress", "40")
+  tab.type(progress_slider, "40")
   tab.click("Line up by age")
   wait(2s)
   expect window_range(tab, 0, ".unlit") == (0, 80)
@@ -24,7 +24,7 @@ test "lined up, the trains start together and the shared years glow at each one'
 
 test "everyone who reached an age is tagged with the year when they did" {
   tab = open_with([ada, ben, cleo])
-  tab.type(slider, "100")
+  tab.type(line_up_slider, "100")
   tab.type("Age to compare", "35")
   expect tab.texts(css(".tag text")) == ["1885", "1945", "2020"]
   tab.type("Age to compare", "36")
@@ -37,12 +37,12 @@ test "a glide gives way to the slider, or to a glide the other way" {
   tab = open_with([ada, ben])
   tab.click("Line up by age")
   wait(400ms)
-  tab.type(slider, "80")
+  tab.type(line_up_slider, "80")
   wait(2s)
-  expect tab.value(slider) == "80"
+  expect tab.value(line_up_slider) == "80"
   tab.click("Line up by age")
   wait(400ms)
   tab.click("By year")
   wait(2s)
-  expect tab.value(slider) == "0"
+  expect tab.value(line_up_slider) == "0"
 }

@@ -1,34 +1,39 @@
 import test_tabs { BrowserTab, css }
-import ./helpers { ada, ben, cleo, dot, gaius, open_with, pick_from_menu, rex, sid, train_names }
+import ./helpers {
+  ada, add_list, ben, choose_from_more, cleo, dot, gaius, open_with, rex, sid, train_names,
+  type_list,
+}
 import ./person { Person }
 
 with test_tabs
 
 test "a list with a slip adds nobody, and waits to be mended even if the dialog is closed" {
   tab = open_with([ada])
-  pick_from_menu(tab, "Add a list")
-  tab.type(css("#list"), "Ben, 1910, 1999\nCleo, 1985, 1920")
-  tab.click("Add everyone")
+  add_list(tab, "Ben, 1910, 1999\nCleo, 1985, 1920")
   expect tab.has_text(css("dialog [role=alert]"), "In “Cleo, 1985, 1920”")
   tab.press("escape")
   expect train_names(tab) == ["Ada"]
 
-  pick_from_menu(tab, "Add a list")
+  choose_from_more(tab, "Add a list")
   tab.type(css("#list"), tab.value(css("#list")).replace("1920", "2020\nAda, 1850, 1930"))
   tab.click("Add everyone")
   expect train_names(tab) == ["Ada", "Ben", "Cleo"]
   expect tab.is_visible("Added 2 relatives. The rest were already on the list.")
 }
 
+fn open_file(tab: BrowserTab, name: Str, content_type: Str, contents: [u8]) {
+  tab.add_file(name, content_type, contents)
+  tab.type(css("input[type=file]"), name)
+}
+
 // This is what the page advises before a family is replaced.
 fn download_and_start_over_from_it(tab: BrowserTab) {
-  pick_from_menu(tab, "Download the list")
+  choose_from_more(tab, "Download the list")
   file = tab.downloads()[0]
-  pick_from_menu(tab, "Start a new family")
+  choose_from_more(tab, "Start a new family")
   tab.click("Replace them")
-  pick_from_menu(tab, "Add a list")
-  tab.add_file(file.name, "text/csv", file.body)
-  tab.type(css("input[type=file]"), file.name)
+  choose_from_more(tab, "Add a list")
+  open_file(tab, file.name, "text/csv", file.body)
   tab.click("Add everyone")
 }
 
@@ -59,10 +64,8 @@ test "a downloaded list brings back a first relative who's called Name" {
 
 test "a typed line's years aren't lost when a file with tabs is opened above it" {
   tab = open_with([ada])
-  pick_from_menu(tab, "Add a list")
-  tab.type(css("#list"), "Cleo, 1985, 2020")
-  tab.add_file("cousins.tsv", "text/plain", "Name\tBorn\tDied\nBen\t1910\t1999\n".bytes)
-  tab.type(css("input[type=file]"), "cousins.tsv")
+  type_list(tab, "Cleo, 1985, 2020")
+  open_file(tab, "cousins.tsv", "text/plain", "Name\tBorn\tDied\nBen\t1910\t1999\n".bytes)
   tab.click("Add everyone")
   expect tab.texts(css(".platform li b")).is_empty() and train_names(tab) == ["Ada"]
   expect tab.texts(css("dialog [role=alert]")) == [
@@ -77,9 +80,7 @@ test "a heading that names other columns adds nobody, and can't be overruled" {
     each("Name, Born, Age at death", "Name, Birthplace, Died", "Name, Age at first birth, Death")
   list = "{heading}\n{each("Bea, ?, 101", "Ada, 1850, 80")}"
   tab = open_with([])
-  pick_from_menu(tab, "Add a list")
-  tab.type(css("#list"), list)
-  tab.click("Add everyone")
+  add_list(tab, list)
   expect tab.texts(css("dialog [role=alert]"))
     == ["In “{heading}”: The columns have to be Name, Born and Died, in that order."]
   expect tab.count(css(".passengers")) == 0 and tab.value(css("#list")) == list
@@ -90,32 +91,27 @@ test "a heading with known titles is passed over, with no warning" {
   heading =
     each("Name, Born, Died", "NAME, Year of birth, Death", "Name, Date of birth, Date of death")
   tab = open_with([])
-  pick_from_menu(tab, "Add a list")
-  tab.type(css("#list"), "{heading}\nAda, 1850, 1930")
-  tab.click("Add everyone")
+  add_list(tab, "{heading}\nAda, 1850, 1930")
   expect tab.texts(css(".nameplate")) == ["Ada 1850–1930"] and tab.is_visible("Added 1 relative.")
 }
 
 test "a half-typed list outlasts a reload, until it's added" {
   tab = open_with([ada])
-  pick_from_menu(tab, "Add a list")
-  tab.type(css("#list"), "Ben, 1910, 1999\nCleo, 1985, 2020")
+  type_list(tab, "Ben, 1910, 1999\nCleo, 1985, 2020")
   tab.reload()
-  pick_from_menu(tab, "Add a list")
+  choose_from_more(tab, "Add a list")
   expect tab.value(css("#list")) == "Ben, 1910, 1999\nCleo, 1985, 2020"
   tab.click("Add everyone")
   tab.reload()
   expect train_names(tab) == ["Ada", "Ben", "Cleo"]
-  pick_from_menu(tab, "Add a list")
+  choose_from_more(tab, "Add a list")
   expect tab.value(css("#list")) == ""
 }
 
 test "a list can be typed and added though the browser will store nothing" {
   tab = open_with([ada])
   tab.set_storage_full(true)
-  pick_from_menu(tab, "Add a list")
-  tab.type(css("#list"), "Ben, 1910, 1999")
-  tab.click("Add everyone")
+  add_list(tab, "Ben, 1910, 1999")
   expect train_names(tab) == ["Ada", "Ben"]
 }
 
@@ -128,9 +124,7 @@ test "a list's short years are held back, and so are its download's, but both ca
   ]
 
   tab = open_with([])
-  pick_from_menu(tab, "Add a list")
-  tab.type(css("#list"), "Gaius, 1, 70\nJulia, 40, 110")
-  tab.click("Add everyone")
+  add_list(tab, "Gaius, 1, 70\nJulia, 40, 110")
   expect train_names(tab).is_empty() and tab.texts(css("dialog [role=alert] p")) == warnings
   expect tab.value(css("#list")) == "Gaius, 1, 70\nJulia, 40, 110"
   tab.click("Add them anyway")
@@ -156,9 +150,7 @@ test "a warning about impossible dates doesn't hide one about a short year" {
 
 test "a heading alone adds nobody" {
   tab = open_with([ada, ben, cleo, dot])
-  pick_from_menu(tab, "Add a list")
-  tab.type(css("#list"), "Name, Born, Died")
-  tab.click("Add everyone")
+  add_list(tab, "Name, Born, Died")
   expect tab.is_visible("Added 0 relatives.") and tab.count(css(".passengers tbody tr")) == 4
 }
 
@@ -178,9 +170,7 @@ test "each kind of bad list adds nobody, and gets its own message" {
   )
 
   tab = open_with([ada, ben, cleo, dot])
-  pick_from_menu(tab, "Add a list")
-  tab.type(css("#list"), list)
-  tab.click("Add everyone")
+  add_list(tab, list)
   expect tab.texts(css("dialog [role=alert]")) == [message]
   expect tab.count(css(".passengers tbody tr")) == 4
 }
@@ -188,10 +178,8 @@ test "each kind of bad list adds nobody, and gets its own message" {
 test "a file that isn't UTF-8 is refused, and what was typed stays" {
   zoe_in_latin_1 = concat(["Zo", [0xeb], ",1900"])
   tab = open_with([ada, ben, cleo, dot])
-  pick_from_menu(tab, "Add a list")
-  tab.type(css("#list"), "Gus, 1870, 1950")
-  tab.add_file("cousins.csv", "text/csv", zoe_in_latin_1)
-  tab.type(css("input[type=file]"), "cousins.csv")
+  type_list(tab, "Gus, 1870, 1950")
+  open_file(tab, "cousins.csv", "text/csv", zoe_in_latin_1)
   expect tab.texts(css("dialog [role=alert]"))
     == ["That file isn't plain text. Save it as “CSV UTF-8”, and try again."]
   expect tab.value(css("#list")) == "Gus, 1870, 1950"

@@ -1,18 +1,12 @@
-import test_tabs { BrowserTab, css, open_tab }
+import test_tabs { css, open_tab }
 import ./family { Family }
 import ./helpers {
-  ada, add_relative, ben, choose, cleo, copied_link, dot, eve, gus, marked, open_between,
-  open_family, open_with, pairs, pick_from_menu, sid, stub,
+  ada, add_list, add_relative, ben, choose, cleo, copied_link, dot, eve, gus, mark_in_the_list,
+  marked, open_between, open_family, open_with, pairs, sid, stub,
 }
 import ./samples
 
 with test_tabs
-
-fn mark_in_the_list(tab: BrowserTab, one: Person, other: Person) {
-  choose(tab, "One relative", one)
-  choose(tab, "Another relative", other)
-  tab.click("Mark them")
-}
 
 test "a card marks its pair, who are listed once, and taking that back restores the chain" {
   [eliza, thomas, nora, hattie, ..] = samples.invented.people else panic("the example has twelve")
@@ -131,9 +125,7 @@ test "long names in a mark don't push the page off a phone" {
 
 test "a mark's menu offers the trains and then the platform, and the ticket's just the trains" {
   tab = open_with([ada, ben, cleo, dot])
-  pick_from_menu(tab, "Add a list")
-  tab.type(css("#list"), "Rex, 1900, 1850")
-  tab.click("Add everyone")
+  add_list(tab, "Rex, 1900, 1850")
   tab.click("Add them anyway")
   tab.click("Add relatives")
   add_relative(tab, "Silas", "1800", "")

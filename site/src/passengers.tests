@@ -1,5 +1,7 @@
 import test_tabs { BrowserTab, css, open_tab, role }
-import ./helpers { ada, add_relative, bea, ben, cleo, open_with, sid, this_year, train_names }
+import ./helpers {
+  ada, add_relative, bea, ben, cleo, edit_relative, open_with, sid, this_year, train_names,
+}
 import ./person { Year }
 
 with test_tabs
@@ -44,9 +46,7 @@ test "a form that's left open doesn't bring back dates that another tab has corr
   second = open_tab("/")
   first.click("Edit Ben")
   first.type(role(:field, "Name"), "Benjamin")
-  second.click("Edit Ben")
-  second.type(role(:field, "Died"), "1950")
-  second.click("Save")
+  edit_relative(second, "Ben", "Died", "1950")
   first.press("enter")
   expect train_names(second) == ["Ada", "Ben", "Cleo"]
   expect second.texts(css(".stub h2")) == ["The story is lost in 1950"]

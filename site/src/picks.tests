@@ -1,14 +1,13 @@
-import ./helpers { ada, ben, cleo, fay, gus, marked }
+import ./helpers { ada, ben, between, cleo, fay, gus, marked }
 import ./person { Person }
 
-fn between(
+fn trip_between(
   ancestor: Person,
   child: Person,
   people: [Person],
   apart: [(Person, Person)],
 ) -> Journey {
-  var family = marked(people, apart)
-  (family.chosen_ancestor, family.chosen_child) = (ancestor, child)
+  family = between(ancestor, child, marked(people, apart))
   journey.through(family, 2027) else panic("there are two trains")
 }
 
@@ -24,7 +23,7 @@ fn years_after(trip: Journey, in_turn: [(Size, Int)]) -> List<Int> {
 }
 
 test "a pick moves its own card, to any year that it offers and no other" {
-  trip = between(ada, cleo, [ada, ben, cleo], [])
+  trip = trip_between(ada, cleo, [ada, ben, cleo], [])
   expect years_after(trip, []) == [1922, 1994]
   expect years_after(trip, [(0, 1930)]) == [1930, 1994]
   expect years_after(trip, [(0, 1930), (1, 1990), (0, 1915)]) == [1915, 1990]
@@ -32,8 +31,8 @@ test "a pick moves its own card, to any year that it offers and no other" {
 }
 
 test "picks mean nothing on other cards, and don't join the next one that's made there" {
-  before = between(ada, cleo, [ada, ben, cleo], [])
-  after = between(ada, cleo, [ada, Person { ..ben, name: "Benjamin" }, cleo], [])
+  before = trip_between(ada, cleo, [ada, ben, cleo], [])
+  after = trip_between(ada, cleo, [ada, Person { ..ben, name: "Benjamin" }, cleo], [])
   var picks = picked_on(before, [(0, 1930)])
   expect picks.applied_to(after) == after
   picks.add(after.meetings, Pick { card: 1, year: 1999 })
@@ -42,7 +41,7 @@ test "picks mean nothing on other cards, and don't join the next one that's made
 
 // The cards offer 1875 to 1900, and 1885 to 1900.
 test "where cards overlap, the others make way for the latest pick, and go back when they can" {
-  trip = between(ada, fay, [ada, fay, gus], [(ada, fay)])
+  trip = trip_between(ada, fay, [ada, fay, gus], [(ada, fay)])
   expect years_after(trip, []) == [1887, 1892]
   expect years_after(trip, [(0, 1899)]) == [1899, 1899]
   expect years_after(trip, [(0, 1899), (0, 1880)]) == [1880, 1892]
@@ -82,7 +81,8 @@ test "the years shown are the best of all timetables, for the latest wish first"
 
   // Each has met only the next, so there are four cards, and all of them overlap.
   strangers = [(0, 2), (0, 3), (0, 4), (1, 3), (1, 4), (2, 4)]
-  trip = between(people[0], people[4], people, strangers.map(((a, b)) => (people[a], people[b])))
+  trip =
+    trip_between(people[0], people[4], people, strangers.map(((a, b)) => (people[a], people[b])))
   var in_turn = List<(Size, Int)>(), wishes = List<(Size, Int)>()
   for card, meeting in trip.meetings { wishes.push((card, meeting.year)) }
 

@@ -1,6 +1,7 @@
 import test_tabs { BrowserTab, css, open_blank_tab, open_tab, wait }
 import ./helpers {
   ada, ben, choose, cleo, commentary, marked, numbers, open_family, open_with, parcel_year,
+  progress_slider,
 }
 
 with test_tabs
@@ -27,10 +28,10 @@ test "the parcel sets out by itself, never goes back in time, and reaches the ch
 
 test "dragging the parcel's slider pauses it there" {
   tab = open_with([ada, ben, cleo])
-  tab.type("The parcel's progress", "30")
+  tab.type(progress_slider, "30")
   wait(1s)
   expect commentary(tab) == "1922: Ada, 72, tells Ben, 12." and parcel_year(tab) == 1922
-  tab.type("The parcel's progress", "50")
+  tab.type(progress_slider, "50")
   expect commentary(tab) == "1958: Ben, 48, carries the story."
   expect parcel_year(tab) == 1958 and is_on_track(tab, 1)
   tab.click("Carry on")
@@ -43,7 +44,7 @@ test "dragging the parcel's slider pauses it there" {
 
 test "a shorter chain that's chosen partway starts the parcel over" {
   tab = open_with([ada, ben, cleo])
-  tab.type("The parcel's progress", "75")
+  tab.type(progress_slider, "75")
   choose(tab, "From the ancestor", ben)
   expect commentary(tab) == "1915: Ben, 5, carries the story." and tab.is_visible("Pause")
   choose(tab, "To the child", ben)
@@ -58,7 +59,7 @@ test "at a gap, the parcel stays in its keeper's last window" {
 
 test "at a missed connection, the parcel waits with the first, in a year that the two share" {
   tab = open_family(marked([ada, ben, cleo], [(cleo, ben)]))
-  tab.type("The parcel's progress", "60")
+  tab.type(progress_slider, "60")
   expect commentary(tab) == "1994: Ben never met Cleo."
   expect parcel_year(tab) == 1994 and is_on_track(tab, 1)
 }
@@ -74,7 +75,7 @@ test "on a phone, the yard scrolls to keep the parcel in view" {
   set_time_limit(120s)
   tab = open_tab("/")
   tab.resize(390, 800)
-  tab.type("The parcel's progress", "110")
+  tab.type(progress_slider, "110")
   expect 0.0 < tab.bounding_box(css("#parcel")).x < 370.0
   expect not tab.overflows_horizontally(css("html"))
 }

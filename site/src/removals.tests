@@ -3,7 +3,8 @@ import json
 import random
 import test_tabs { BrowserTab }
 import ./helpers {
-  ada, add_relative, ben, choose, cleo, edit_relative, marked, open_family, press_undo, sid,
+  ada, add_relative, ben, choose, cleo, edit_relative, mark_in_the_list, marked, open_family,
+  press_undo, sid, stored_text,
 }
 
 with test_tabs
@@ -190,7 +191,7 @@ test "the page's Undo does the same" {
     earlier = copy model
     if not model.take_step(step) { continue }
     take_on_the_page(tab, step, earlier)
-    model.expect_same_as(json.decode<Family>(tab.stored(:local, "family") else ""))
+    model.expect_same_as(json.decode<Family>(stored_text(tab)))
   }
 }
 
@@ -209,9 +210,7 @@ fn take_on_the_page(tab: BrowserTab, step: Step, earlier: Model) {
         return tab.click("Take back: {mark.one.name} and {mark.other.name}")
       }
 
-      choose(tab, "One relative", cousins[one])
-      choose(tab, "Another relative", cousins[other])
-      tab.click("Mark them")
+      mark_in_the_list(tab, cousins[one], cousins[other])
     }
     :choose_ancestor(cousin) => choose(tab, "From the ancestor", cousins[cousin])
     :choose_child(cousin) => choose(tab, "To the child", cousins[cousin])

@@ -1,7 +1,8 @@
 import json
 import test_tabs { css, open_tab, role }
 import ./helpers {
-  ada, add_relative, ben, cleo, marked, open_family, open_with, pick_from_menu, train_names,
+  ada, add_relative, ben, choose_from_more, cleo, edit_relative, marked, open_family, open_with,
+  store_family, stored_text, train_names,
 }
 
 with test_tabs
@@ -15,10 +16,10 @@ test "the example makes way for one's own family without a question" {
 
 test "one's own family is only replaced after a yes" {
   tab = open_with([ada, ben])
-  pick_from_menu(tab, "Start a new family")
+  choose_from_more(tab, "Start a new family")
   tab.click("Keep them")
   expect train_names(tab) == ["Ada", "Ben"]
-  pick_from_menu(tab, "Example: Galileo to Vera Rubin")
+  choose_from_more(tab, "Example: Galileo to Vera Rubin")
   tab.click("Replace them")
   expect tab.texts(css(".stub > *")) == [
     "6 handshakes",
@@ -30,7 +31,7 @@ test "one's own family is only replaced after a yes" {
 
 test "a yes doesn't cover relatives whom another tab added after the question" {
   first = open_with([ada, ben])
-  pick_from_menu(first, "Start a new family")
+  choose_from_more(first, "Start a new family")
   second = open_tab("/")
   second.click("Add relatives")
   add_relative(second, "Cleo", "1985", "2020")
@@ -45,13 +46,11 @@ test "a yes doesn't cover relatives whom another tab added after the question" {
 test "a family that couldn't be saved can still be replaced, after one yes" {
   tab = open_with([ada, ben, cleo])
   tab.set_storage_full(true)
-  tab.click("Edit Ben")
-  tab.type(role(:field, "Name"), "Benjamin")
-  tab.click("Save")
-  pick_from_menu(tab, "Example: Galileo to Vera Rubin")
+  edit_relative(tab, "Ben", "Name", "Benjamin")
+  choose_from_more(tab, "Example: Galileo to Vera Rubin")
   tab.click("Replace them")
   expect train_names(tab)[0] == "Galileo Galilei"
-  pick_from_menu(tab, "Example: an invented family")
+  choose_from_more(tab, "Example: an invented family")
   expect train_names(tab)[0] == "Eliza Marsh"
 }
 
@@ -72,19 +71,19 @@ test "the question says what would be lost, and that only a link keeps marks" {
   )
 
   tab = open_family(family)
-  pick_from_menu(tab, each("Example: an invented family", "Start a new family"))
+  choose_from_more(tab, each("Example: an invented family", "Start a new family"))
   expect tab.texts(css("dialog p")) == [
     "{lost} on this page will be forgotten. To keep a copy, {remedy} first. "
       + "Only a link keeps “never met” marks.",
   ]
   tab.click("Keep them")
-  expect tab.stored(:local, "family") == json.encode(family)
+  expect stored_text(tab) == json.encode(family)
 }
 
 test "a yes doesn't cover a mark that another tab made after the question" {
   tab = open_with([ada, ben])
-  pick_from_menu(tab, "Start a new family")
-  tab.store(:local, "family", json.encode(marked([ada, ben], [(ada, ben)])))
+  choose_from_more(tab, "Start a new family")
+  store_family(tab, marked([ada, ben], [(ada, ben)]))
   tab.click("Replace them")
   expect tab.has_text(css("dialog"), "and 1 “never met” mark") and train_names(tab).size == 2
   tab.click("Replace them")

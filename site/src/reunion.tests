@@ -1,7 +1,6 @@
 // The proofs stop at the rules' answers. These check what the page asks them, and what it shows.
-import json
 import test_tabs { css, open_blank_tab }
-import ./helpers { open_with }
+import ./helpers { open_with, store_family, store_text, ticket_ends }
 import ./person { Year }
 
 // Dates go in steps of five years, so that lives often touch, tie and just miss each other.
@@ -64,9 +63,9 @@ test "the ticket and the cards agree with living through every year" (
   (entered.chosen_ancestor, entered.chosen_child) = (people[from], people[to])
   entered.remembering_age = age
   tab = open_blank_tab()
-  tab.store(:local, "family", json.encode(entered))
+  store_family(tab, entered)
   tab.visit("/")
-  expect tab.texts(css(".picker b")) == [lives[from].name, lives[to].name]
+  expect ticket_ends(tab) == [lives[from].name, lives[to].name]
   expect tab.texts(css(".stub h2")) == [expected_headline(lives, from, to, age)]
 
   for index, telling in tab.texts(css(".handshake p")) {
@@ -87,7 +86,7 @@ test "the ticket and the cards agree with living through every year" (
 test "a saved family that can't be read isn't quietly swapped for the example" with test_tabs {
   tab = open_with([])
   expect tab.count(css(".toast")) == 0
-  tab.store(:local, "family", `{"people":[{"name":"Ada","born":18`)
+  store_text(tab, `{"people":[{"name":"Ada","born":18`)
   tab.reload()
   expect tab.is_visible(
     "The family that's saved in this browser can't be read, so this is the example."

@@ -1,15 +1,12 @@
 import test_tabs { css, open_tab, role }
 import ./helpers {
-  ada, ben, choose, cleo, copied_link, gaius, marked, mia, open_with, rex, sid, train_names,
+  ada, ben, choose, cleo, copied_link, gaius, link_holding, link_to, marked, mia, open_with, rex,
+  sid, ticket_ends, train_names,
 }
 import ./mark { Mark }
 import ./person { Person }
 
 with test_tabs
-
-fn link_holding(text: Str) -> Text { "/#family={codec.base64_url(text)}" }
-
-fn link_to(people: [Person]) -> Text { link_holding(json.encode(Family(people))) }
 
 test "a link shows a cousin the same family and chain, which they can then change" {
   tab = open_with([ada, ben, Person { ..cleo, name: "Zoë?>" }])
@@ -91,7 +88,7 @@ test "a link can't put someone on the ticket who has no train" {
   var shared = Family([ada, ben, Person { ..mia, born: 1700 }])
   (shared.chosen_ancestor, shared.chosen_child) = (shared.people[2], cleo)
   tab = open_tab(link_holding(json.encode(shared)))
-  expect tab.texts(css(".picker b")) == ["Ada", "Ben"]
+  expect ticket_ends(tab) == ["Ada", "Ben"]
 }
 
 test "a link that no page could have made changes nothing" {

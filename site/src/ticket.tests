@@ -1,17 +1,14 @@
-import json
 import test_tabs { BrowserTab, css, open_tab }
 import ./family { Family }
 import ./helpers {
   ada, baby, ben, choose, cleo, copied_link, dot, edit_relative, eve, fay, gus, marked,
-  open_between, open_with, sid, stub, this_year,
+  open_between, open_with, sid, store_family, stub, this_year, ticket_ends,
 }
 import ./person { Person }
 
 with test_tabs
 
 const pip = Person { name: "Pip", born: 1848, fate: :died(1850) }
-
-fn ends(tab: BrowserTab) -> List<Text> { tab.texts(css(".picker b")) }
 
 fn notices(tab: BrowserTab) -> List<Text> { tab.texts(css(".stub .notice")) }
 
@@ -31,7 +28,7 @@ test "the choices are kept after a reload" {
   tab.type("Remembers from age", "9")
   tab.reload()
   expect stub(tab) == ["1 handshake", "Ben could have told Cleo in person."]
-  expect tab.texts(css(".picker b")) == ["Ben", "Cleo"]
+  expect ticket_ends(tab) == ["Ben", "Cleo"]
   expect tab.value("Remembers from age") == "9"
 }
 
@@ -73,17 +70,19 @@ test "a chosen child who loses their train is named, until the dates are mended"
   choose(tab, "To the child", cleo)
   edit_relative(tab, "Cleo", "Died", "")
   said = stub(tab)
-  expect ends(tab) == ["Ada", "Dot"] and said[0] == "The story is lost in 1999"
+  expect ticket_ends(tab) == ["Ada", "Dot"] and said[0] == "The story is lost in 1999"
   expect notices(tab)
     == ["Cleo was chosen as the child, but their dates are unknown, so Dot stands in."]
 
   tab.reload()
   cousin = open_tab(copied_link(tab), browser: "cousin")
-  expect ends(tab) == ["Ada", "Dot"] and stub(tab) == said
-  expect ends(cousin) == ["Ada", "Dot"] and stub(cousin) == said
+  expect ticket_ends(tab) == ["Ada", "Dot"] and stub(tab) == said
+  expect ticket_ends(cousin) == ["Ada", "Dot"] and stub(cousin) == said
 
   edit_relative(tab, "Cleo", "Died", "2020")
-  expect ends(tab) == ["Ada", "Cleo"] and stub(tab)[0] == "2 handshakes" and notices(tab).is_empty()
+  expect ticket_ends(tab) == ["Ada", "Cleo"]
+    and stub(tab)[0] == "2 handshakes"
+    and notices(tab).is_empty()
 }
 
 test "choosing the stand-in ends the notice, and they keep the part" {
@@ -99,7 +98,7 @@ test "choosing the stand-in ends the notice, and they keep the part" {
   choose(tab, "From the ancestor", ben)
   expect notices(tab).is_empty()
   edit_relative(tab, "Ada", "Died", "1930")
-  expect ends(tab) == ["Ben", "Dot"]
+  expect ticket_ends(tab) == ["Ben", "Dot"]
 }
 
 test "removing the chosen relative just drops the choice" {
@@ -107,7 +106,7 @@ test "removing the chosen relative just drops the choice" {
   choose(tab, "To the child", cleo)
   edit_relative(tab, "Cleo", "Died", each("2020", ""))
   tab.click("Remove Cleo")
-  expect ends(tab) == ["Ada", "Dot"] and notices(tab).is_empty()
+  expect ticket_ends(tab) == ["Ada", "Dot"] and notices(tab).is_empty()
 }
 
 // All that can have become of a choice. A link can name someone who isn't in its family.
@@ -147,11 +146,11 @@ test "whatever has become of the two who were chosen, each is on the ticket or i
     var saved = Family([ada, cleo])
     saved.chosen_ancestor = from.make("Una", edit saved)
     saved.chosen_child = to.make("Vic", edit saved)
-    tab.store(:local, "family", json.encode(saved))
+    store_family(tab, saved)
 
     var expected = List<Text>()
     for index, (choice, name, part) in [(from, "Una", "ancestor"), (to, "Vic", "child")] {
-      shown = ends(tab)[index]
+      shown = ticket_ends(tab)[index]
       expect (shown == name) == (choice is :aboard)
       if choice is not (:unmade | :aboard) {
         expected.push("{name} was chosen as the {part}, but {choice.reason}, so {shown} stands in.")
@@ -164,10 +163,12 @@ test "whatever has become of the two who were chosen, each is on the ticket or i
 
 test "those who are too young don't stand in, though they can be chosen" {
   tab = open_with([ada, ben, cleo, dot, pip, baby])
-  expect ends(tab) == ["Ada", "Dot"] and stub(tab)[0] == "3 handshakes"
+  expect ticket_ends(tab) == ["Ada", "Dot"] and stub(tab)[0] == "3 handshakes"
   expect notices(tab) == ["Pip and Baby are too young to stand in."]
   tab.type("Remembers from age", "0")
-  expect ends(tab) == ["Pip", "Baby"] and stub(tab)[0] == "5 handshakes" and notices(tab).is_empty()
+  expect ticket_ends(tab) == ["Pip", "Baby"]
+    and stub(tab)[0] == "5 handshakes"
+    and notices(tab).is_empty()
   tab.type("Remembers from age", "5")
   choose(tab, "To the child", baby)
   expect stub(tab)
@@ -177,17 +178,17 @@ test "those who are too young don't stand in, though they can be chosen" {
 test "a stand-in isn't the person at the other end of the ticket" {
   tab = open_with([ada, ben, cleo, dot, baby])
   choose(tab, "From the ancestor", dot)
-  expect ends(tab) == ["Dot", "Cleo"] and stub(tab)[0] == "1 handshake"
+  expect ticket_ends(tab) == ["Dot", "Cleo"] and stub(tab)[0] == "1 handshake"
   expect tab.texts(css(".handshake small")) == ["Any of 6 years would do, from 2015 to 2020."]
   expect notices(tab) == ["Baby is too young to stand in."]
 }
 
 test "while fewer than two are old enough, the first and the last born stand in" {
   tab = open_with([dot, baby])
-  expect ends(tab) == ["Dot", "Baby"]
+  expect ticket_ends(tab) == ["Dot", "Baby"]
   expect stub(tab) == ["Too young for stories", "Baby won't turn 5 until 2030."]
   choose(tab, "To the child", dot)
-  expect ends(tab) == ["Dot", "Dot"] and notices(tab).is_empty()
+  expect ticket_ends(tab) == ["Dot", "Dot"] and notices(tab).is_empty()
 }
 
 test "the ticket can say both who was replaced and who was passed over" {

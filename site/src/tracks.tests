@@ -1,8 +1,7 @@
-import json
 import test_tabs { BrowserTab, css }
 import ./helpers {
-  ada, ben, choose, cleo, dot, eve, fay, gus, marked, numbers, open_between, open_with, stub,
-  train_names, window_range,
+  ada, ben, choose, cleo, dot, eve, fay, gus, line_up_slider, marked, numbers, open_between,
+  open_with, progress_slider, spotlight, store_family, stub, train_names, window_range,
 }
 import ./person { Fate, Person, Year }
 
@@ -37,22 +36,22 @@ test "a missed connection's pair keep their trains" {
 test "the glows, beams, parcel, colors and tags go with their trains, by year and by age" {
   tab = open_with([ada, gus, fay, ben, cleo])
   tab.click("Only the chain")
-  tab.type("The parcel's progress", "50")
+  tab.type(progress_slider, "50")
   bens_track = height_of(tab, ".livery-3[data-track='1']")
   expect window_range(tab, 1, ".tone-1") == (1990, 1999)
   expect height_of(tab, "#parcel") == bens_track
   expect numbers(tab, ".beam.tone-1", "points")[1] == bens_track
 
-  tab.type("Slide the trains to a common start", "100")
+  tab.type(line_up_slider, "100")
   tab.type("Age to compare", "40")
   expect window_range(tab, 1, ".tone-1") == (80, 89)
   expect tab.texts(css(".tag text")) == ["1890", "1950"]
   expect tab.is_visible("Reached by 3 of 5. The tags give the years for the trains shown.")
 }
 
-test "a picked train that the switch hides is no longer picked" {
+test "a spotlit train that the switch hides is no longer spotlit" {
   tab = open_with([ada, gus, ben, cleo])
-  tab.click(css(".nameplate b", text: "Gus"))
+  spotlight(tab, "Gus")
   expect tab.count(css(".beam")) == 0
   for _ in 0..2 {
     tab.click("Only the chain")
@@ -77,11 +76,7 @@ test "a family of three hundred gets its detour, whose trains fit on a phone's s
   tab = open_with(people)
   tab.set_frame_rate(2)
   expect stub(tab)[0] == "5 handshakes"
-  tab.store(
-    :local,
-    "family",
-    json.encode(marked(people, people[2..66].map(other => (people[0], other)))),
-  )
+  store_family(tab, marked(people, people[2..66].map(other => (people[0], other))))
   expect stub(tab)[0] == "6 handshakes"
     and tab.texts(css(".handshake p"))[0] == "P0, 38, tells P1, 37."
   tab.resize(340, 700)

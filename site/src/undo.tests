@@ -1,9 +1,10 @@
 // Undo on the page. removals.tests compares it with a slow model.
 import json
-import test_tabs { BrowserTab, css, open_blank_tab, open_tab, role, wait }
+import test_tabs { BrowserTab, css, open_blank_tab, open_tab, wait }
 import ./helpers {
-  ada, add_relative, ben, choose, cleo, copied_link, dot, edit_relative, eve, gus, marked,
-  open_between, open_family, open_with, pairs, pick_from_menu, press_undo, stub, train_names,
+  ada, add_relative, ben, choose, choose_from_more, cleo, copied_link, dot, edit_relative, eve, gus,
+  link_to, marked, open_between, open_family, open_with, pairs, pick_year, press_undo, store_text,
+  stored_text, stub, ticket_ends, train_names,
 }
 
 with test_tabs
@@ -12,9 +13,7 @@ test "removing a carrier breaks the chain, and Undo mends it without losing late
   tab = open_with([cleo, ada, ben])
   tab.click("Remove Ben")
   expect tab.texts(css(".stub h2")) == ["The story is lost in 1930"]
-  tab.click("Edit Ada")
-  tab.type(role(:field, "Name"), "Adelaide")
-  tab.click("Save")
+  edit_relative(tab, "Ada", "Name", "Adelaide")
   tab.click("Undo")
   expect train_names(tab) == ["Adelaide", "Ben", "Cleo"]
 }
@@ -24,7 +23,7 @@ test "Undo gives a relative back their part as the child" {
   choose(tab, "To the child", ben)
   tab.click("Remove Ben")
   tab.click("Undo")
-  expect tab.texts(css(".picker b")) == ["Ada", "Ben"]
+  expect ticket_ends(tab) == ["Ada", "Ben"]
 }
 
 test "Undo brings back the same chain, even where another is as short" {
@@ -108,7 +107,7 @@ test "two Undos give back the list's order, and so the go-between" {
   for name in each(["Ben", "Bob"], ["Bob", "Ben"]) { press_undo(tab, name) }
 
   expect stub(tab) == answer
-  pick_from_menu(tab, "Download the list")
+  choose_from_more(tab, "Download the list")
   expect tab.downloads()[0]
     .text()
     .ends_with("Ada,1850,1930\r\nBen,1910,1999\r\nBob,1910,1999\r\nCleo,1985,2020\r\n")
@@ -123,7 +122,7 @@ test "an Undo doesn't take the ticket from someone who was chosen later, and rem
 
   for name in each(["Ben", "Cleo"], ["Cleo", "Ben"]) { press_undo(tab, name) }
 
-  expect tab.texts(css(".picker b")) == ["Cleo", "Dot"]
+  expect ticket_ends(tab) == ["Cleo", "Dot"]
 }
 
 test "two tabs that each remove someone get everything back, if the later one undoes first" {
@@ -133,7 +132,7 @@ test "two tabs that each remove someone get everything back, if the later one un
   second.click("Remove Cleo")
   second.click("Undo")
   first.click("Undo")
-  expect first.stored(:local, "family") == json.encode(family)
+  expect stored_text(first) == json.encode(family)
 }
 
 test "the compared age drops while the longest life is removed, and Undo gives it back" {
@@ -153,7 +152,7 @@ test "the compared age drops while the longest life is removed, and Undo gives i
 
 test "Undo doesn't bring back the picks that a removal forgot" {
   tab = open_with([ada, ben, cleo, dot])
-  tab.type("Year of handshake 1", "1930")
+  pick_year(tab, 1, 1930)
   expect tab.is_visible("Back to the middle years")
   tab.click("Remove Cleo")
   expect stub(tab)[0] == "The story is lost in 1999" and tab.texts(css(".handshake h3")) == ["1922"]
@@ -185,7 +184,7 @@ test "an Undo doesn't carry someone over into the next family" {
   tab = open_with([ada, ben, cleo])
   tab.click("Remove Ben")
   expect tab.is_visible("Undo")
-  pick_from_menu(tab, "Start a new family")
+  choose_from_more(tab, "Start a new family")
   tab.click("Replace them")
   expect not tab.is_visible("Undo")
 }
@@ -194,13 +193,6 @@ fn without_ben() -> BrowserTab {
   tab = open_family(marked([ada, ben, cleo], [(ben, cleo)]))
   tab.click("Remove Ben")
   tab
-}
-
-fn link_to(people: [Person]) -> Text {
-  tab = open_blank_tab(browser: "cousin")
-  tab.store(:local, "family", json.encode(Family(people)))
-  tab.visit("/")
-  copied_link(tab)
 }
 
 test "Undo is withdrawn when another tab replaces the family" {
@@ -221,7 +213,7 @@ test "Undo stays on offer when another tab keeps the family" {
   open_tab(link).click("Keep them")
   first.click("Undo")
   expect train_names(first) == ["Ada", "Ben", "Cleo"]
-  expect first.texts(css(".never-met li b")) == ["Ben and Cleo"]
+  expect pairs(first) == ["Ben and Cleo"]
 }
 
 // Ben has been removed, which leaves Ada and Cleo. Some replacements look just like another change.
@@ -248,15 +240,15 @@ fn make(change: Change, tab: BrowserTab) {
     :link_that_differs_in_one => tab.visit(link_to([ada, dot]))
     :link_with_one_more => tab.visit(link_to([ada, cleo, dot]))
     :link_to_the_same_family => tab.visit(copied_link(tab))
-    :example => pick_from_menu(tab, "Example: an invented family")
-    :new_start => pick_from_menu(tab, "Start a new family")
+    :example => choose_from_more(tab, "Example: an invented family")
+    :new_start => choose_from_more(tab, "Start a new family")
     :new_start_and_a_link_back => {
       link = copied_link(tab)
       make(:new_start, tab)
       tab.visit(link)
     }
     :declined_new_start => {
-      pick_from_menu(tab, "Start a new family")
+      choose_from_more(tab, "Start a new family")
       tab.click("Keep them")
     }
     :damaged_link => tab.visit("/#family=e")
@@ -286,19 +278,19 @@ test "whatever another tab does, Undo is withdrawn just when the family is repla
 // The change is made in another browser, since a tab of this one would always be heard.
 fn store_after(change: Change, tab: BrowserTab, is_heard: Bool) {
   other = open_blank_tab(browser: "other")
-  other.store(:local, "family", tab.stored(:local, "family"))
+  store_text(other, stored_text(tab))
   other.visit("/")
   make(change, other)
-  tab.store(:local, "family", other.stored(:local, "family"), is_heard)
+  store_text(tab, stored_text(other), is_heard)
 }
 
 test "a tab that slept through the change puts nothing into a family that has replaced its own" {
   change = each(Change.all)
   first = without_ben()
   store_after(change, first, is_heard: false)
-  changed = first.stored(:local, "family")
+  changed = stored_text(first)
   first.click("Undo")
-  expect (first.stored(:local, "family") == changed) == change.replaces
+  expect (stored_text(first) == changed) == change.replaces
   expect train_names(first).has("Ben") == not change.replaces
 }
 

@@ -1,7 +1,6 @@
-import json
 import test_tabs { BrowserTab, css }
 import ./family { Family }
-import ./helpers { ada, baby, ben, cleo, open_with, sid }
+import ./helpers { ada, baby, ben, between, cleo, open_with, progress_slider, sid, store_family }
 
 with test_tabs
 
@@ -23,7 +22,7 @@ test "namesakes are given their dates, and others aren't" {
     "Hears it from John Smith (1850–1930), and tells Cleo",
     "Hears it from John Smith (1910–1999)",
   ]
-  tab.type("The parcel's progress", "50")
+  tab.type(progress_slider, "50")
   expect tab.texts(css(".player p")) == ["John Smith (1910–1999), 48, carries the story."]
 }
 
@@ -33,7 +32,7 @@ test "a phone shows namesakes' dates too, on the ticket and in the commentary" {
   tab.resize(340, 700)
   expect tab.is_visible(css(".picker b + small", text: "1850–1930"))
   expect not tab.is_visible(css(".picker b + small", text: "1985–2020"))
-  tab.type("The parcel's progress", "30")
+  tab.type(progress_slider, "30")
   expect not tab.overflows_horizontally(css(".player p"))
   expect not tab.overflows_horizontally(css("html"))
 }
@@ -50,15 +49,13 @@ const lives = [
 ]
 
 fn all_that_is_said(tab: BrowserTab, people: [Person], from: Int, to: Int) -> List<Text> {
-  var saved = Family(people)
-  (saved.chosen_ancestor, saved.chosen_child) = (people[from], people[to])
-  tab.store(:local, "family", json.encode(saved))
+  store_family(tab, between(people[from], people[to], Family(people)))
   var said = tab.texts(css(".stub p, .handshake p, .passengers tbody tr > :nth-child(5)"))
   if tab.count(css(".player")) == 0 { return said }
 
-  last_notch = tab.attribute("The parcel's progress", "max") else panic("a slider has an end")
+  last_notch = tab.attribute(progress_slider, "max") else panic("a slider has an end")
   for notch in 0..=(last_notch.to_int() else panic("that's a number")) by 20 {
-    tab.type("The parcel's progress", "{notch}")
+    tab.type(progress_slider, "{notch}")
     said += tab.texts(css(".player p"))
   }
 

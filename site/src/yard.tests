@@ -1,5 +1,5 @@
 import test_tabs { css, open_tab }
-import ./helpers { ada, ben, cleo, gaius, open_with, sid, this_year, window_range }
+import ./helpers { ada, ben, cleo, gaius, line_up_slider, open_with, sid, this_year, window_range }
 import ./person { Person }
 
 with test_tabs
@@ -36,6 +36,6 @@ test "the axis has no year before 1, though ages start at 0" {
   tab = open_with([gaius, Person { name: "Julia", born: 40, fate: :died(110) }])
   expect tab.texts(css(".axis text"))[..2] == ["10", "20"]
   expect window_range(tab, 0, ".unlit") == (1, 70)
-  tab.type("Slide the trains to a common start", "100")
+  tab.type(line_up_slider, "100")
   expect tab.texts(css(".axis text"))[..2] == ["0", "10"]
 }
