@@ -5,32 +5,29 @@ Each scene is pictured before the parcel sets out, and again later. Between the 
 have to stay the same while the rows round them change, which shows that something did cross there.
 """
 import re
-import subprocess
 import sys
 from itertools import islice
-from pathlib import Path
 
 sys.dont_write_bytecode = True
-from night import read_rows
+import pictures
 
 # Each scene is the steps to take first, and the parcel's progress in the second picture.
 SCENES = {
     "dates": ([], 60),
     "name": (["pick_year(tab, 1, 1915)"], 60),
     "parcel": ([], 30),
-    "by-age": (["pick_year(tab, 1, 1915)", 'tab.type("Slide the trains to a common start", "100")'], 60),
+    "by-age": (["pick_year(tab, 1, 1915)", 'tab.type(line_up_slider, "100")'], 60),
 }
 
 
 def picture_of(scene, progress):
-    return Path(f"tmp/screenshots/label-{scene}-{progress}.png")
+    return pictures.path_of(f"label-{scene}-{progress}")
 
 
 def line_for(scene, steps, progress):
     line = ["tab = open_between(ada, dot, Family([ada, ben, dot]))", "tab.set_frame_rate(2)"]
     line += ["tab.resize(1280, 1200)", *steps, "wait(1s)"]
     for notch in (0, progress):
-        picture_of(scene, notch).unlink(missing_ok=True)
         line += [f'tab.type(progress_slider, "{notch}")', f'tab.screenshot("label-{scene}-{notch}")']
     line.append('tab.bounding_box(css(".track:nth-child(2) .nameplate > span"))')
     return "; ".join(line)
@@ -39,16 +36,16 @@ def line_for(scene, steps, progress):
 def take_pictures():
     """Returns where the label is in each scene."""
     lines = [line_for(scene, steps, progress) for scene, (steps, progress) in SCENES.items()]
-    command = ["stet", "eval", "site/src/picking.tests"]
-    run = subprocess.run(command, input="\n".join(lines), text=True, capture_output=True, timeout=300)
-    boxes = re.findall(r"BoundingBox \{ x: (.+?), y: (.+?), width: (.+?), height: (.+?) \}", run.stdout)
-    if run.returncode != 0 or len(boxes) != len(SCENES):
-        sys.exit(f"The pictures couldn't be taken.\n{run.stdout}{run.stderr}")
+    names = [f"label-{scene}-{notch}" for scene, (_, progress) in SCENES.items() for notch in (0, progress)]
+    printed = pictures.take(lines, names)
+    boxes = re.findall(r"BoundingBox \{ x: (.+?), y: (.+?), width: (.+?), height: (.+?) \}", printed)
+    if len(boxes) != len(SCENES):
+        sys.exit(f"The label couldn't be found.\n{printed}")
     return [[round(float(number)) for number in box] for box in boxes]
 
 
 def patch(path, left, right, top, bottom):
-    return [list(row)[left:right] for row in islice(read_rows(path), top, bottom)]
+    return [list(row)[left:right] for row in islice(pictures.read_rows(path), top, bottom)]
 
 
 for (scene, (_, progress)), (x, y, width, height) in zip(SCENES.items(), take_pictures()):
