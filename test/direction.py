@@ -33,7 +33,7 @@ def go_betweens(sarah, david, first, second):
         (None, f"{card} p", telling),
         (f"{card} header button", ".player p", telling),
         (None, ".track:nth-child(2) .nameplate", f"{first} 1860–1930"),
-        (".picker button", "[role=option]:nth-child(2)", f"{first} 1860–1930"),
+        (".ticket-end button", "[role=option]:nth-child(2)", f"{first} 1860–1930"),
         (f"{card} footer button", ".toast", f"{first} and {second} are on the Never met list. ×"),
     ]
 

@@ -37,6 +37,10 @@ pub fn riders(family: Family, this_year: Year) -> List<Rider> {
     .sorted_by(rider => (rider.life.first, rider.life.last))
 }
 
+pub fn place_among(riding: [Rider], person: Person) -> Int {
+  riding.find_where(rider => rider.person == person) else panic("a chain has only riders in it")
+}
+
 pub fn undated(family: Family) -> List<Person> {
   claim every person: Person {
     result.has(person) == (family.people.has(person) and not is_dated(person))

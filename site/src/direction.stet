@@ -1,7 +1,7 @@
 // Keeps right-to-left text from reordering the sentence that it's put in.
 
 // Gives typed text as one piece, which reads in its own direction. It adds characters that aren't
-// drawn, so it's only for showing. An element that holds just a name has `dir="auto"` instead.
+// drawn, so it's only for showing. For an element that holds just a name, see names.stet.
 pub fn isolated(typed: Str) -> Text {
   if not typed.chars.any(can_reorder) { return typed }
   var piece = "\u{2068}"

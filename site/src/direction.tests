@@ -68,8 +68,8 @@ test "so is every name in a menu, a toast, the legend or a complaint" {
   people = [ada, ben, cleo].map(in_hebrew)
   tab = open_with(people)
   spotlight(tab, "אBen")
-  for picker in ["From the ancestor", "One relative"] {
-    tab.click(picker)
+  for menu in ["From the ancestor", "One relative"] {
+    tab.click(menu)
     expect_every_name_on_its_own(tab)
     tab.click(role(:option, "אAda 1850–1930"))
   }

@@ -3,6 +3,7 @@ import widgets/dialog
 import widgets/toasts
 import ./calendar
 import ./entry { Entry, Slip }
+import ./names { NameField }
 import ./person { Person }
 import ./reunion
 
@@ -102,7 +103,7 @@ view CorrectionForm(person: Person) {
 
 view Fields(edit entry: Entry, name_id: HtmlName) {
   <label class="name">
-    "Name" <input id={name_id} dir="auto" autocomplete="off" value={edit @entry.name}/>
+    "Name" <NameField id={name_id} name={edit @entry.name}/>
   </label>
   <label class="year">
     "Born" <input inputmode="numeric" placeholder="Year" value={edit @entry.born}/>

@@ -140,7 +140,7 @@ pub fn stub(tab: BrowserTab) -> List<Text> { tab.texts(css(".stub > *")) }
 
 pub fn train_names(tab: BrowserTab) -> List<Text> { tab.texts(css(".nameplate b")) }
 
-pub fn ticket_ends(tab: BrowserTab) -> List<Text> { tab.texts(css(".picker b")) }
+pub fn ticket_ends(tab: BrowserTab) -> List<Text> { tab.texts(css(".ticket-end b")) }
 
 pub fn card_years(tab: BrowserTab) -> Text { tab.texts(css(".handshake h3")).join(" ") }
 

@@ -4,9 +4,6 @@ p { margin: 4px 0 0 }
 
 form { display: flex; flex-flow: row wrap; gap: 10px; align-items: center; max-width: none; margin-top: 12px }
 .relative { flex: 0 1 18rem; min-width: 0 }
-.relative > :global(button) { width: 100% }
-.relative b { overflow: hidden; text-overflow: ellipsis; white-space: nowrap }
-.relative b + small { margin-right: auto; white-space: nowrap }
 
 ul { display: flex; flex-wrap: wrap; gap: 10px; margin: 12px 0 0; padding: 0; list-style: none }
 

@@ -1,7 +1,7 @@
 // The list of those who never met, and the ways to mark a pair and to take a mark back.
-import widgets/menus
 import widgets/toasts
 import ./mark { Mark }
+import ./names { RelativeMenu }
 import ./person { Person }
 import ./reunion
 
@@ -44,54 +44,41 @@ fn names_in(mark: Mark) -> Text {
 }
 
 view MarkForm() {
-  var picked_one: Person? = none
-  var picked_other: Person? = none
+  var chosen_one: Person? = none
+  var chosen_other: Person? = none
 
-  // Whoever was picked may since have been changed or removed.
-  live one = reunion.family.people.first_where(person => person == @picked_one)
-  live other = reunion.family.people.first_where(person => person == @picked_other)
+  // Whoever was chosen may since have been changed or removed.
+  live one = reunion.family.people.first_where(person => person == @chosen_one)
+  live other = reunion.family.people.first_where(person => person == @chosen_other)
 
   fn submit() {
     mark_and_say_so(Mark { one: @one else return, other: @other else return })
-    (@picked_one, @picked_other) = (none, none)
+    (@chosen_one, @chosen_other) = (none, none)
     Window.focus("first-to-mark")
   }
 
   <form aria-label="Mark two relatives" on.submit={submit()}>
-    <RelativePicker
-      id="first-to-mark"
-      label="One relative"
-      chosen={@one}
-      on.pick={@picked_one = value}
-    />
-    <RelativePicker
-      id="second-to-mark"
-      label="Another relative"
-      chosen={@other}
-      on.pick={@picked_other = value}
-    />
+    <div class="relative">
+      <RelativeMenu
+        id="first-to-mark"
+        label="One relative"
+        people={@everyone}
+        chosen={@one}
+        on.choose={@chosen_one = value}
+      />
+    </div>
+    <div class="relative">
+      <RelativeMenu
+        id="second-to-mark"
+        label="Another relative"
+        people={@everyone}
+        chosen={@other}
+        on.choose={@chosen_other = value}
+      />
+    </div>
     <button disabled={@one is none or @other is none or @one == @other}>"Mark them"</button>
     if @one is not none and @one == @other {
       <p class="danger" role="alert">"Choose two different people."</p>
     }
   </form>
-}
-
-view RelativePicker(id: HtmlName, label: Str, chosen: Person?, on.pick: Person) {
-  <div class="relative">
-    <menus.Select id={id} type="button" aria-label={label}>
-      view label() {
-        if chosen is some(person) {
-          <b dir="auto">{person.name}</b><small class="muted">{person.dates()}</small>
-        } else {
-          <span class="muted">{label}</span>
-        }
-      }
-      for index, person in @everyone key index {
-        <menus.Option selected={person == chosen} on.click={on.pick(person)}>
-          <bdi>{person.name}</bdi> " " <small class="muted">{person.dates()}</small>
-        </menus.Option>
-      }
-    </menus.Select>
-  </div>
 }

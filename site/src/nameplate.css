@@ -22,7 +22,7 @@
   background: var(--yard);
 }
 
-.nameplate b { max-width: min(40vw, 18rem); overflow: hidden; font-weight: 600; text-overflow: ellipsis }
+.nameplate :global(b) { max-width: min(40vw, 18rem); overflow: hidden; font-weight: 600; text-overflow: ellipsis }
 .nameplate small { color: var(--dim); font-size: 12px; line-height: inherit }
 .nameplate em { color: var(--gold); font-size: 12px; font-style: normal }
-.nameplate:hover b, .nameplate[aria-pressed="true"] b { color: var(--gold) }
+.nameplate:hover :global(b), .nameplate[aria-pressed="true"] :global(b) { color: var(--gold) }

@@ -3,6 +3,7 @@
 import ./boarding { Rider }
 import ./layout { Layout, track_height }
 import ./mark { Mark }
+import ./names { Name }
 import ./person { Person }
 import ./playback
 import ./reunion
@@ -19,7 +20,7 @@ pub view Nameplate(rider: Rider, layout: Layout) {
       on.click={pause_and_toggle_spotlight(rider.person)}
     >
       <span>
-        <b dir="auto">{rider.person.name}</b>
+        <Name person={rider.person}/>
         " "
         <small>{rider.person.dates()}</small>
         if beside_spotlit(rider.person) is some(label) {

@@ -4,6 +4,7 @@ import icons { Icon }
 import extra/data_table { DataTable }
 import ./calendar
 import ./forms
+import ./names { Name }
 import ./person { Person }
 import ./reunion
 import ./undo
@@ -54,7 +55,7 @@ fn passenger(person: Person, place: Int) -> Passenger {
 
 view Cell(row: Passenger, person: Person, field: Str) {
   match field {
-    "name" => <b dir="auto">{row.name}</b>
+    "name" => <Name person={person}/>
     "born" => "{number_or(row.born, "unknown")}"
     "died" => "{number_or(row.died, if person.fate is :living { "living" } else { "unknown" })}"
     "age" => "{number_or(row.age, "")}"

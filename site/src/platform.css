@@ -15,7 +15,7 @@ li {
   color: var(--dim);
 }
 
-b { color: var(--foreground); overflow-wrap: anywhere }
+li :global(b) { color: var(--foreground); overflow-wrap: anywhere }
 small { white-space: nowrap }
 .flaw { font-size: 13px }
 

@@ -2,6 +2,7 @@
 import icons { Icon }
 import ./calendar
 import ./forms
+import ./names { Name }
 import ./person { Person }
 import ./reunion
 
@@ -23,7 +24,7 @@ view Bench(people: [Person], reason: Str, remedy: Str, ...div) {
         for index, person in people key index {
           <li>
             <Icon name={icons.luggage}/>
-            <b dir="auto">{person.name}</b>
+            <Name person={person}/>
             <small>{person.dates()}</small>
             if person.flaw(calendar.this_year) is some(flaw) {
               <span class="flaw danger">{flaw.message()}</span>

@@ -21,10 +21,6 @@ pub live misdated = boarding.misdated(@family, calendar.this_year)
 pub live trip = journey.through(@family, calendar.this_year)
 pub live meetings = @trip?.meetings else []
 
-pub fn place_by_birth(person: Person) -> Int {
-  @riders.find_where(rider => rider.person == person) else panic("a chain has only riders in it")
-}
-
 // This edits the newest saved family. It runs `make_change` again if another tab saves meanwhile.
 pub fn change<R: Owned>(make_change: pure fn(edit Family) -> R) -> R { @saved.change(make_change) }
 

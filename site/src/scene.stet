@@ -1,4 +1,5 @@
 // How the trains are being looked at. None of this is saved.
+import ./boarding
 import ./glow { Glow }
 import ./layout { Layout, blend }
 import ./motion
@@ -41,9 +42,7 @@ pub live glows: List<List<Glow>> = @riders.map(rider => match @spotlit {
   none => glow.along_chain(rider.person, reunion.meetings)
 })
 
-pub fn track_of(person: Person) -> Int {
-  @riders.find_where(rider => rider.person == person) else panic("a chain has only riders in it")
-}
+pub fn track_of(person: Person) -> Int { boarding.place_among(@riders, person) }
 
 pub fn show_only_the_chain(is_on: Bool) {
   @shows_only_the_chain = is_on

@@ -16,7 +16,7 @@
 }
 
 .choices { display: flex; flex-wrap: wrap; gap: 10px 16px; align-items: center; padding: 14px 20px }
-.picker, .age { display: grid; flex: 3 1 9rem; grid-template-columns: minmax(0, 1fr); gap: 4px }
+.ticket-end, .age { display: grid; flex: 3 1 9rem; grid-template-columns: minmax(0, 1fr); gap: 4px }
 .age { flex: 1 1 10.5rem }
 .arrow { padding-top: 20px; color: var(--faded-ink) }
 
@@ -28,9 +28,8 @@
   text-transform: uppercase;
 }
 
-.picker > :global(button) { width: 100%; height: 40px; background-color: var(--popover) }
-.picker b { overflow: hidden; font: 600 1.15rem var(--font-heading); text-overflow: ellipsis; white-space: nowrap }
-.picker b + small { margin-right: auto; color: var(--faded-ink); white-space: nowrap }
+.ticket-end > :global(button) { height: 40px; background-color: var(--popover) }
+.ticket-end :global(b) { font: 600 1.15rem var(--font-heading) }
 
 .age-slider { display: flex; gap: 6px; align-items: center; height: 40px }
 .age-slider b { min-width: 2ch; font: 600 1.5rem var(--font-heading) }
@@ -65,11 +64,11 @@
 /* A phone gets a shorter ticket, so that there are trains on its first screen. */
 @media (width < 500px) {
   .choices { gap: 4px 8px; padding: 12px 14px 4px }
-  .picker { flex-basis: 8rem }
-  .picker b { font-size: 1.05rem }
-  .picker.namesake { flex-basis: 100% }
-  .picker:not(.namesake) b { margin-right: auto }
-  .picker:not(.namesake) b + small { display: none }
+  .ticket-end { flex-basis: 8rem }
+  .ticket-end :global(b) { font-size: 1.05rem }
+  .ticket-end.namesake { flex-basis: 100% }
+  .ticket-end:not(.namesake) :global(b) { margin-right: auto }
+  .ticket-end:not(.namesake) :global(b + small) { display: none }
   .age { flex-basis: 100%; grid-template-columns: auto minmax(0, 1fr); gap: 10px; align-items: center }
   .stub { padding: 8px 14px 12px }
   .stub h2 { font-size: 1.4rem }

@@ -1,10 +1,10 @@
 // Where the ancestor, the child and the age are chosen, with the answer on its stub.
 import icons { Icon }
-import widgets/menus
 import ./calendar
 import ./journey { Journey }
 import ./mark { Mark }
 import ./marking { PairButton }
+import ./names { RelativeMenu }
 import ./notice
 import ./person { Person, oldest_remembering_age }
 import ./reunion
@@ -17,13 +17,13 @@ pub view Ticket(trip: Journey) {
 
   <section class="ticket light" aria-label="The story's ticket">
     <div class="choices">
-      <Picker
+      <TicketEnd
         label="From the ancestor"
         chosen={trip.ancestor}
-        on.pick={reunion.choose_ancestor(value)}
+        on.choose={reunion.choose_ancestor(value)}
       />
       <span class="arrow wide-only"><Icon name={icons.move_right}/></span>
-      <Picker label="To the child" chosen={trip.child} on.pick={reunion.choose_child(value)}/>
+      <TicketEnd label="To the child" chosen={trip.child} on.choose={reunion.choose_child(value)}/>
       <label class="age">
         <span class="field-name">"Remembers from age"</span>
         <span class="age-slider">
@@ -54,18 +54,11 @@ pub view Ticket(trip: Journey) {
   </section>
 }
 
-view Picker(label: Str, chosen: Person, on.pick: Person) {
-  <div class="picker" class.namesake={chosen.has_namesake(reunion.family.people)}>
+view TicketEnd(label: Str, chosen: Person, on.choose: Person) {
+  live people = reunion.riders.map(rider => rider.person)
+
+  <div class="ticket-end" class.namesake={chosen.has_namesake(reunion.family.people)}>
     <span class="field-name">{label}</span>
-    <menus.Select aria-label={label}>
-      view label() {
-        <b dir="auto">{chosen.name}</b><small>{chosen.dates()}</small>
-      }
-      for index, rider in reunion.riders key index {
-        <menus.Option selected={rider.person == chosen} on.click={on.pick(rider.person)}>
-          <bdi>{rider.person.name}</bdi> " " <small class="muted">{rider.person.dates()}</small>
-        </menus.Option>
-      }
-    </menus.Select>
+    <RelativeMenu label={label} people={@people} chosen={chosen} on.choose={on.choose(value)}/>
   </div>
 }

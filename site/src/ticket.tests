@@ -35,7 +35,7 @@ test "the choices are kept after a reload" {
 test "someone with unknown dates can't be chosen" {
   tab = open_with([ada, sid, ben])
   tab.click("To the child")
-  expect tab.texts(css(".picker [role=option]")) == ["Ada 1850–1930", "Ben 1910–1999"]
+  expect tab.texts(css(".ticket-end [role=option]")) == ["Ada 1850–1930", "Ben 1910–1999"]
 }
 
 test "a gap says whom to look for" {

@@ -10,7 +10,9 @@ import ./span { Span }
 const livery_count = 5
 
 // A train keeps its color whichever others are shown.
-pub fn livery_of(person: Person) -> Int { reunion.place_by_birth(person) % livery_count }
+pub fn livery_of(person: Person) -> Int {
+  boarding.place_among(reunion.riders, person) % livery_count
+}
 
 pub view Train(rider: Rider, track: Int, layout: Layout, terms: Terms, glows: [Glow]) {
   live born = rider.life.first

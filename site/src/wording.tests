@@ -30,8 +30,8 @@ test "a phone shows namesakes' dates too, on the ticket and in the commentary" {
   set_time_limit(120s)
   tab = open_with([elder, younger, cleo])
   tab.resize(340, 700)
-  expect tab.is_visible(css(".picker b + small", text: "1850–1930"))
-  expect not tab.is_visible(css(".picker b + small", text: "1985–2020"))
+  expect tab.is_visible(css(".ticket-end b + small", text: "1850–1930"))
+  expect not tab.is_visible(css(".ticket-end b + small", text: "1985–2020"))
   tab.type(progress_slider, "30")
   expect not tab.overflows_horizontally(css(".player p"))
   expect not tab.overflows_horizontally(css("html"))
