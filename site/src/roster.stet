@@ -1,19 +1,11 @@
 // The family as a list for a spreadsheet, with a name and two years in each row.
 import csv
 import ./direction { isolated }
-import ./entry { Entry, ask_in_full, has_full_years, short_years }
+import ./entry { Entry, Slip, ask_in_full, has_full_years, short_years }
+import ./heading { Heading, has_more_columns, heading_in, lacks_a_column }
 import ./person { Person, Year, has_possible_dates }
 
 const still_living = "living"
-
-// README.md lists these. Only a whole title will do, since "Age at death" is no year.
-const born_titles = [
-  "born", "birth", "year born", "year of birth", "birth year", "date of birth", "birth date",
-]
-
-const died_titles = [
-  "died", "death", "year died", "year of death", "death year", "date of death", "death date",
-]
 
 pub data BadRow { message: Text }
 
@@ -43,9 +35,13 @@ pub fn read(text: Str) -> List<Person> fails BadRow {
   var people = List<Person>()
   for row in rows {
     cells = row.map(cell => csv.unescape_formula(cell.trim()))
-    if cells.any(cell => not cell.is_empty()) and not is_heading(cells) {
-      people.push(read_row(cells))
-    }
+    if cells.all(cell => cell.is_empty()) { continue }
+
+    // A heading may come partway down, since each file that's opened is put above what's there.
+    kind = heading_in(cells)
+    if kind == :accepted { continue }
+    person = read_row(cells, kind) catch fault { fail bad_row(cells, refusal(fault, kind)) }
+    people.push(person)
   }
 
   people
@@ -79,53 +75,13 @@ fn bad_row(cells: [Text], reason: Str) -> BadRow {
   BadRow { message: "In “{cells.map(cell => isolated(cell)).join(", ")}”: {reason}" }
 }
 
-// One may come partway down, since each file that's opened is put above what's already there.
-fn is_heading(cells: [Text]) -> Bool {
-  titles = cells.map(cell => cell.lower_ascii())
-  (born, died) = (titles.get(1) else "born", titles.get(2) else "died")
-  titles[0] == "name"
-    and born_titles.has(born)
-    and died_titles.has(died)
-    and not has_more_columns(cells)
-}
+// Why a row isn't a relative. It gets the first of these that applies.
+type Fault = extra_columns | run_together | slip(Slip)
 
-fn has_more_columns(cells: [Text]) -> Bool {
-  cells[min(cells.size, 3)..].any(cell => not cell.is_empty())
-}
-
-// A row that can't be read may be some other heading, and then it's the columns that are wrong.
-fn refusal(cells: [Text], reason: Str) -> BadRow {
-  row = cells.join(" ").lower_ascii()
-  has_titles = row.words().any(word => word is "name" | "born" | "birth" | "died" | "death")
-  has_years = row.bytes.any(byte => byte.is_digit() or byte == '?')
-  if cells[0].lower_ascii() == "name" or (has_titles and not has_years) {
-    return bad_row(cells, "The columns have to be Name, Born and Died, in that order.")
-  }
-
-  bad_row(cells, reason)
-}
-
-// A list has one separator, so a line that uses another is left in one piece.
-fn has_run_together(cells: [Text]) -> Bool {
-  name = cells[0].lower_ascii()
-  holds_a_year = name.bytes.any(byte => byte.is_digit()) or name.ends_with(still_living)
-  holds_titles = name.contains("born") and name.contains("died")
-  cells.size < 3 and (holds_a_year or holds_titles)
-}
-
-fn read_row(cells: [Text]) -> Person fails BadRow {
-  if has_more_columns(cells) {
-    fail refusal(cells, "There's more here than a name and two years.")
-  }
-
-  if has_run_together(cells) {
-    fail bad_row(
-      cells,
-      "A year seems to be part of the name. "
-        + "Give every line three columns, with the same mark between them, such as a comma.",
-    )
-  }
-
+// A row that's only suspected of being a heading is read as a relative, if it can be.
+fn read_row(cells: [Text], kind: Heading?) -> Person fails Fault {
+  if has_more_columns(cells) { fail Fault.extra_columns }
+  if kind == :run_together or has_a_year_in_its_name(cells) { fail Fault.run_together }
   died = cells.get(2) else ""
   entry = Entry {
     name: cells[0],
@@ -134,5 +90,22 @@ fn read_row(cells: [Text]) -> Person fails BadRow {
     is_living: died.lower_ascii() == still_living,
   }
 
-  entry.as_written() catch slip { fail refusal(cells, slip.message()) }
+  entry.as_written() catch slip { fail Fault.slip(slip) }
+}
+
+// A list has one separator, so a line that uses another is left in one piece.
+fn has_a_year_in_its_name(cells: [Text]) -> Bool {
+  name = cells[0].lower_ascii()
+  lacks_a_column(cells)
+    and (name.bytes.any(byte => byte.is_digit()) or name.ends_with(still_living))
+}
+
+fn refusal(fault: Fault, kind: Heading?) -> Text {
+  match (fault, kind) {
+    (:run_together, _) => "A year seems to be part of the name. "
+      + "Give every line three columns, with the same mark between them, such as a comma."
+    (_, some(:suspected)) => "The columns have to be Name, Born and Died, in that order."
+    (:extra_columns, _) => "There's more here than a name and two years."
+    (:slip(slip), _) => slip.message()
+  }
 }

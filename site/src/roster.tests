@@ -96,6 +96,23 @@ test "a slip in a relative's row isn't taken for a heading" {
     == "In “{row}”: “{slip}” isn't a year. Write one such as 1921, or leave it blank."
 }
 
+test "a row that might be a heading gets the refusal for its first fault, or is a relative" {
+  (row, answer) = each(
+    ("Name, Born, Died, Notes", "The columns have to be"),
+    ("Name, Age in 2020", "The columns have to be"),
+    ("Who, Year of birth", "The columns have to be"),
+    ("Max Born, 1882, 1970, Breslau", "There's more here"),
+    ("Born or died, Name", "A year seems"),
+    ("Birth 1850", "A year seems"),
+    ("Osborn, unknown, young", "“young” isn't a year"),
+    ("Max Born", "Added Max Born"),
+    ("Born and died, ?, ?", "Added Born and died"),
+  )
+
+  said = ("Added {read(row)[0].name}") catch bad { bad.message.replace("In “{row}”: ", "") }
+  expect said.starts_with(answer)
+}
+
 test "what's written reads back, whatever is in a name" {
   name = each("Smith, Jr.", `"Pip" O'Neil`, "=Zoë", "a;b;c;d", "'t Hooft", "李")
   people = [
