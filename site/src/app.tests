@@ -1,9 +1,42 @@
 import test_tabs { css, open_tab }
 import ./family { Family }
-import ./helpers { ada, ben, open_with }
+import ./helpers { ada, add_list, ben, card_years, open_with, stub }
 import ./person { Person, Year }
 
 with test_tabs
+
+test "README.md's example runs as it's shown" {
+  tab = open_tab("/")
+  tab.click("Start your own")
+  add_list(
+    tab,
+    "Ada, 1850, 1930\nBen, 1910, 1999\nCleo, 1985, 2020\nDot, 2010, living\nSilas, 1800, ?",
+  )
+
+  answer = stub(tab)
+  expect answer == [
+    "3 handshakes",
+    "A story from Ada could have reached Dot, born 160 years later, through Ben and Cleo.",
+  ]
+  expect card_years(tab) == "1922 1994 2017"
+  expect tab.texts(css(".handshake p, .handshake small")) == [
+    "Ada, 72, tells Ben, 12.",
+    "Any of 16 years would do, from 1915 to 1930.",
+    "Ben, 84, tells Cleo, 9.",
+    "Any of 10 years would do, from 1990 to 1999.",
+    "Cleo, 32, tells Dot, 7.",
+    "Any of 6 years would do, from 2015 to 2020.",
+  ]
+  expect tab.texts(css(".platform li b")) == ["Silas"]
+
+  tab.click("They never met: Ben and Cleo")
+  expect stub(tab)[..2] == [
+    "A missed connection",
+    "Ben could have had the story in time to tell Cleo, but they never met.",
+  ]
+  tab.click("Take the mark back: Ben and Cleo")
+  expect stub(tab) == answer
+}
 
 test "the page survives being used at random" {
   set_time_limit(120s)
