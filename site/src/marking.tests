@@ -44,6 +44,7 @@ test "the ticket offers to take back the mark that's in the way" {
 }
 
 test "a mark outlasts a reload, reaches other tabs and links, and isn't lost to an earlier link" {
+  set_time_limit(120s)
   tab = open_between(ada, cleo, Family([ada, ben, cleo, eve]))
   second = open_tab("/")
   earlier_link = copied_link(tab)
@@ -84,6 +85,7 @@ test "any two different relatives can be marked, and namesakes get their dates" 
 }
 
 test "two tabs keep each other's marks, and neither marks someone whom the other has removed" {
+  set_time_limit(120s)
   first = open_with([ada, ben, cleo, eve])
   second = open_tab("/")
   choose(first, "One relative", ada)

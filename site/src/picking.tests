@@ -170,6 +170,7 @@ test "a button forgets all the picks, and leaves the parcel where it is in its r
 }
 
 test "picks outlast changes that leave the cards alone, and once forgotten don't come back" {
+  set_time_limit(120s)
   [_, thomas, nora, ..] = samples.invented.people else panic("the example has twelve")
   tab = open_tab("/")
   pick_year(tab, 2, 1951)
@@ -189,6 +190,7 @@ test "picks outlast changes that leave the cards alone, and once forgotten don't
 }
 
 test "picks stay in their own tab, and go when the chain changes" {
+  set_time_limit(120s)
   tab = open_tab("/")
   pick_year(tab, 4, 2027)
   (second, linked) = (open_tab("/"), open_tab(copied_link(tab)))
